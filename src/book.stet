@@ -1,0 +1,123 @@
+// The orders that are waiting, and whose turn is next. A book holds a few dozen orders at most, so
+// it's one list in order of arrival.
+import ./trading { Price, Sacks, Side, Trader }
+
+// An offer to buy or sell up to so many sacks, at this price or a better one.
+pub data Order { trader: Trader, side: Side, price: Price, sacks: Sacks }
+
+// An order in the book. Tickets are handed out in order of arrival.
+pub data Entry { ticket: Size, order: Order }
+
+pub type Book { pub readonly entries: List<Entry> = [], next_ticket: Size = 0 }
+  claim every entry in @entries { entry.ticket < @next_ticket }
+  claim every i in 0..@entries.size {
+    every j in i + 1..@entries.size { @entries[i].ticket < @entries[j].ticket }
+  }
+
+  // **A buyer and a seller who agree on a price are never left waiting.**
+  claim every bid in @entries {
+    every ask in @entries {
+      if bid.order.side is :buy and ask.order.side is :sell { bid.order.price < ask.order.price }
+    }
+  }
+
+// Of two orders on one side, whether the first has the right to trade before the second.
+spec fn is_ahead(first: Entry, second: Entry) -> Bool {
+  if first.order.price == second.order.price { return first.ticket < second.ticket }
+  match first.order.side {
+    :buy => first.order.price > second.order.price
+    :sell => first.order.price < second.order.price
+  }
+}
+
+// Whether an order that has just come in could trade with one that's waiting.
+pub spec fn can_trade(incoming: Order, waiting: Order) -> Bool {
+  match incoming.side {
+    :buy => waiting.side is :sell and waiting.price <= incoming.price
+    :sell => waiting.side is :buy and waiting.price >= incoming.price
+  }
+}
+
+pub fn Book.new() -> Book { Book {} }
+
+// The position of the order on this side that trades next.
+fn Book.front(self, side: Side) -> Size? {
+  claim (result is none) == every entry in @entries { entry.order.side != side }
+  claim if result is some(at) {
+    at < @entries.size and @entries[at].order.side == side and every entry in @entries {
+      entry.order.side != side or not is_ahead(entry, @entries[at])
+    }
+  }
+
+  var front: Size? = none
+  for at, entry in @entries {
+    if entry.order.side != side { continue }
+
+    // Only a better price displaces an order that came earlier.
+    if front is some(best) and side.accepts(entry.order.price, @entries[best].order.price) {
+      continue
+    }
+
+    front = at
+  }
+
+  front
+}
+
+// Trades an incoming order with the one whose turn it is, and returns the part of that one which
+// was taken. Returns none if no waiting order's price will do.
+pub fn Book.take_next(edit self, incoming: Order) -> Order? {
+  claim (result is none) == every entry in old @entries { not can_trade(incoming, entry.order) }
+  claim if result is none { @entries == old @entries }
+
+  // **Nobody jumps the queue.** What's left of the order keeps its place, as all the others do.
+  claim if result is some(taken) {
+    any at, entry in old @entries {
+      can_trade(incoming, entry.order)
+        and (every other in old @entries {
+          other.order.side != taken.side or not is_ahead(other, entry)
+        })
+        and taken == Order { ..entry.order, sacks: min(entry.order.sacks, incoming.sacks) }
+        and @entries == after_taking(old @entries, at, taken.sacks)
+    }
+  }
+
+  at = try @front(incoming.side.opposite())
+  waiting = @entries[at].order
+  if not incoming.side.accepts(waiting.price, incoming.price) { return none }
+
+  if waiting.sacks <= incoming.sacks {
+    @entries.remove(at)
+    return waiting
+  }
+
+  @entries[at].order.sacks = waiting.sacks - incoming.sacks
+  Order { ..waiting, sacks: incoming.sacks }
+}
+
+spec fn after_taking(entries: [Entry], at: Int, sacks: Int) -> [Entry] {
+  entry = entries.get(at) else return entries
+  left = Sacks.of(entry.order.sacks - sacks) else return entries.without(at)
+  entries.with_item_at(at, Entry { ..entry, order: Order { ..entry.order, sacks: left } })
+}
+
+// Puts an order at the back of the queue for its price.
+pub fn Book.add(edit self, order: Order) {
+  proved require every entry in @entries { not can_trade(order, entry.order) }
+  claim @entries == old @entries + [Entry { ticket: old @next_ticket, order }]
+
+  @entries.push(Entry { ticket: @next_ticket, order })
+  @next_ticket += 1
+}
+
+pub fn Book.cancel(edit self, trader: Trader) {
+  claim @entries == (old @entries).filter(entry => entry.order.trader != trader)
+
+  @entries.retain(entry => entry.order.trader != trader)
+}
+
+// One side's orders, in the order that they would trade.
+pub fn Book.queue(self, side: Side) -> List<Order> {
+  orders = @entries.map(entry => entry.order).filter(order => order.side == side)
+  orders.sorted_by(order => -side.sign * order.price)
+}

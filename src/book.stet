@@ -82,6 +82,14 @@ pub fn Book.take_next(edit self, incoming: Order) -> Order? {
     }
   }
 
+  claim if result is some(taken) {
+    every trader: Trader {
+      every side: Side {
+        @waiting(trader, side) == (old self).waiting(trader, side) - taken.sacks_for(trader, side)
+      }
+    }
+  }
+
   at = try @front(incoming.side.opposite())
   waiting = @entries[at].order
   if not incoming.side.accepts(waiting.price, incoming.price) { return none }
@@ -120,4 +128,13 @@ pub fn Book.cancel(edit self, trader: Trader) {
 pub fn Book.queue(self, side: Side) -> List<Order> {
   orders = @entries.map(entry => entry.order).filter(order => order.side == side)
   orders.sorted_by(order => -side.sign * order.price)
+}
+
+// How many sacks a trader has waiting on one side.
+pub fn Book.waiting(self, trader: Trader, side: Side) -> Int {
+  @entries.sum(entry => entry.order.sacks_for(trader, side))
+}
+
+pub fn Order.sacks_for(self, trader: Trader, side: Side) -> Int {
+  if @trader == trader and @side == side { @sacks } else { 0 }
 }

@@ -1,0 +1,131 @@
+// The one way in for every order, whoever sends it: check the credit, match it, record the trades.
+import ./book { Book, Order, can_trade }
+import ./ledger { Ledger }
+import ./trading { Sacks, Side, Tick, Trade, Trader }
+
+// The most sacks that a stall may own, or owe. Customers deal on their own account, and have no
+// limit.
+pub const credit_limit = 30
+
+// What becomes of the part of an order that can't trade at once.
+pub type Remainder = waits | lapses
+
+pub type Exchange { pub readonly book: Book, pub readonly ledger: Ledger }
+  // **No stall goes past its credit limit,** even if all of its orders on one side are filled.
+  claim every trader: Trader {
+    every side: Side {
+      trader.role != :stall
+        or side.sign * @ledger.account(trader).sacks + @book.waiting(trader, side) <= credit_limit
+    }
+  }
+
+pub fn Exchange.new() -> Exchange { Exchange { book: Book.new(), ledger: Ledger.new() } }
+
+// How many more sacks a stall's credit lets it offer on one side.
+pub fn Exchange.credit_left(self, stall: Trader, side: Side) -> Int {
+  credit_limit - side.sign * @ledger.account(stall).sacks - @book.waiting(stall, side)
+}
+
+// Trades as much of an order as can be traded now. A stall's order is first cut down to its credit.
+pub fn Exchange.submit(edit self, order: Order, remainder: Remainder, tick: Tick) {
+  spec before = old @ledger.trades
+
+  claim @ledger.trades.size >= before.size and @ledger.trades[..before.size] == before
+
+  // **Nobody gets a worse price than they asked for,** or more sacks.
+  claim every i in before.size..@ledger.trades.size { is_fill_of(@ledger.trades[i], order, tick) }
+  claim @ledger.trades[before.size..].sum(trade => trade.sacks) <= order.sacks
+
+  // A customer who could trade does.
+  claim if order.trader.role != :stall {
+    (@ledger.trades.size > before.size)
+      == any entry in old @book.entries { can_trade(order, entry.order) }
+  }
+
+  var left = Int(order.sacks)
+  if order.trader.role is :stall { left = min(left, @credit_left(order.trader, order.side)) }
+
+  while Sacks.of(left) is some(sacks) {
+    invariant @ledger.trades.size >= before.size and @ledger.trades[..before.size] == before
+    invariant every i in before.size..@ledger.trades.size {
+      is_fill_of(@ledger.trades[i], order, tick)
+    }
+
+    invariant 0 <= left
+      and @ledger.trades[before.size..].sum(trade => trade.sacks) + left <= order.sacks
+    invariant order.trader.role != :stall or left <= @credit_left(order.trader, order.side)
+    invariant if order.trader.role != :stall {
+      if @ledger.trades.size == before.size {
+        left > 0 and @book.entries == old @book.entries
+      } else {
+        any entry in old @book.entries { can_trade(order, entry.order) }
+      }
+    }
+
+    rest = Order { ..order, sacks }
+    trade = @trade_once(rest, tick) else {
+      if remainder is :waits { @book.add(rest) }
+      return
+    }
+
+    left -= trade.sacks
+  }
+}
+
+pub spec fn is_fill_of(trade: Trade, order: Order, tick: Tick) -> Bool {
+  trade.tick == tick
+    and trade.taker == order.trader
+    and trade.taker_side == order.side
+    and match order.side {
+      :buy => trade.price <= order.price
+      :sell => trade.price >= order.price
+    }
+}
+
+// Makes one trade, with the order whose turn it is and at that order's price.
+fn Exchange.trade_once(edit self, order: Order, tick: Tick) -> Trade? {
+  proved require order.trader.role != :stall
+    or order.sacks <= @credit_left(order.trader, order.side)
+  claim (result is none) == every entry in old @book.entries { not can_trade(order, entry.order) }
+  claim if result is none {
+    @book.entries == old @book.entries and identical(@ledger, old @ledger)
+  }
+
+  claim if result is some(trade) {
+    @ledger.trades == old @ledger.trades + [trade]
+      and is_fill_of(trade, order, tick)
+      and trade.sacks <= order.sacks
+      and @credit_left(order.trader, order.side)
+        >= (old self).credit_left(order.trader, order.side) - trade.sacks
+  }
+
+  // The maker is paid exactly what they asked.
+  claim if result is some(trade) {
+    any entry in old @book.entries {
+      entry.order.trader == trade.maker
+        and entry.order.side != trade.taker_side
+        and entry.order.price == trade.price
+        and entry.order.sacks >= trade.sacks
+    }
+  }
+
+  taken = try @book.take_next(order)
+  trade = Trade {
+    tick,
+    taker: order.trader,
+    maker: taken.trader,
+    taker_side: order.side,
+    price: taken.price,
+    sacks: taken.sacks,
+  }
+
+  @ledger.record(trade)
+  trade
+}
+
+// Withdraws all of a trader's orders.
+pub fn Exchange.cancel(edit self, trader: Trader) {
+  claim @ledger.trades == old @ledger.trades
+
+  @book.cancel(trader)
+}

@@ -1,0 +1,90 @@
+import ./trading { Price }
+
+fn Exchange.post(edit self, trader: Trader, side: Side, price: Price, sacks: Sacks) {
+  @submit(Order { trader, side, price, sacks }, :waits, 0)
+}
+
+fn Exchange.fills(self) -> List<(Trader, Price, Sacks)> {
+  @ledger.trades.map(trade => (trade.maker, trade.price, trade.sacks))
+}
+
+test "a large order climbs the book at the waiting prices, and the rest of it waits or lapses" {
+  var exchange = Exchange.new()
+  exchange.post(:you, :sell, 204, 3)
+  exchange.post(:lena, :sell, 203, 2)
+  exchange.post(:mirza, :sell, 206, 9)
+  remainder = each(Remainder.all)
+  exchange.submit(Order { trader: :noor, side: :buy, price: 205, sacks: 9 }, remainder, 0)
+
+  expect exchange.fills() == [(:lena, 203, 2), (:you, 204, 3)]
+  expect exchange.book.waiting(:noor, :buy) == if remainder is :waits { 4 } else { 0 }
+}
+
+test "every stall's orders are cut down to the same credit, counting those that wait" {
+  stall = each(Trader.you, Trader.lena, Trader.okoro, Trader.mirza)
+  side = each(Side.all)
+  var exchange = Exchange.new()
+  exchange.post(stall, side, 200, 25)
+  exchange.post(stall, side, 200, 25)
+  expect exchange.book.waiting(stall, side) == 30
+
+  exchange.post(:noor, side.opposite(), 200, 99)
+  exchange.post(stall, side, 200, 1)
+  expect exchange.ledger.account(stall).sacks == 30 * side.sign
+  expect exchange.credit_left(stall, side.opposite()) == 60
+}
+
+// The model splits each order into single sacks, and serves them one at a time.
+type Slip { trader: Trader, side: Side, price: Int }
+type Model { slips: List<Slip> = [], sales: List<(Trader, Trader, Int)> = [] }
+
+fn Model.allowed(self, trader: Trader, side: Side, sacks: Int) -> Int {
+  if trader is :noor { return sacks }
+  owned = @sales.count(sale => sale.0 == trader) - @sales.count(sale => sale.1 == trader)
+  offered = @slips.count(slip => slip.trader == trader and slip.side == side)
+  min(sacks, 30 - offered - if side is :buy { owned } else { -owned })
+}
+
+fn Model.send(edit self, slip: Slip, waits: Bool) {
+  prices = if slip.side is :buy { [199, 200, 201] } else { [201, 200, 199] }
+  for price in prices {
+    if @slips.find_where(other => other.side != slip.side and other.price == price) is some(at) {
+      other = @slips.remove(at).trader
+      @sales.push(
+        if slip.side is :buy { (slip.trader, other, price) } else { (other, slip.trader, price) }
+      )
+      return
+    }
+
+    if price == slip.price { break }
+  }
+
+  if waits { @slips.push(slip) }
+}
+
+type Player = Trader where it is :you | :lena | :noor
+type Near = Price where 199 <= it <= 201
+type Lot = Sacks where it <= 20
+type Step = send(Player, Side, Near, Lot, Remainder) | cancel(Player)
+
+test "the exchange agrees with a model that trades one sack at a time" (steps: List<Step>) {
+  var exchange = Exchange.new(), model = Model {}
+  for step in steps {
+    match step {
+      :send(trader, side, price, sacks, remainder) => {
+        exchange.submit(Order { trader, side, price, sacks }, remainder, 0)
+        for _ in 0..model.allowed(trader, side, sacks) {
+          model.send(Slip { trader, side, price }, remainder is :waits)
+        }
+      }
+      :cancel(trader) => {
+        exchange.cancel(trader)
+        model.slips.retain(slip => slip.trader != trader)
+      }
+    }
+  }
+
+  expect model.sales == exchange.ledger.trades.flat_map(
+    trade => List.filled(trade.sacks, (trade.buyer(), trade.seller(), Int(trade.price)))
+  )
+}

@@ -1,0 +1,40 @@
+// All that anyone on the trading floor can see. The rivals and the trading screen are given this
+// and not the day's news, which is how a secret stays a secret.
+import ./exchange { Exchange }
+import ./trading { Price, Side, Tick, Trade }
+
+// A story that has broken. `change` is how far it moved the guide price.
+pub data Bulletin { tick: Tick, headline: Text, price: Price, change: Int }
+
+pub data Floor {
+  opening_price: Price,
+  tick: Tick = 0,
+  exchange: Exchange = Exchange.new(),
+  bulletins: List<Bulletin> = [],
+}
+
+// How far back a run of buying or selling is measured.
+pub const flow_ticks = 32
+
+// What a sack is worth, going by the news that has broken.
+pub fn Floor.guide(self) -> Price { @bulletins.last()?.price else @opening_price }
+
+pub fn Floor.announce(edit self, headline: Str, price: Price) {
+  @bulletins.push(Bulletin { tick: @tick, headline, price, change: price - @guide() })
+}
+
+// The sacks that customers have lately bought or sold. A bulletin explains whatever came before
+// it, so it starts the count again.
+pub fn Floor.flow(self, side: Side) -> Int {
+  since = max(@tick - flow_ticks, @bulletins.last()?.tick else 0)
+  trades = @exchange.ledger.trades
+  recent = trades[trades.partition_point(trade => trade.tick < since)..]
+  recent.sum(trade => if is_customer_taking(trade, side) { trade.sacks } else { 0 })
+}
+
+// Positive in a run of buying, and negative in a run of selling.
+pub fn Floor.pressure(self) -> Int { @flow(:buy) - @flow(:sell) }
+
+fn is_customer_taking(trade: Trade, side: Side) -> Bool {
+  trade.taker.role != :stall and trade.taker_side == side
+}

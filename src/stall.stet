@@ -1,0 +1,90 @@
+// A market maker's stall. Yours and your rivals' are the same, and follow the same rules.
+import ./book { Order }
+import ./floor { Floor }
+import ./trading { Price, Side, Tick, Trader }
+
+pub const max_margin = 20
+pub const max_size = 15
+
+// How long a stall stays out of the market when it pulls out.
+pub const break_ticks = 20
+
+// Every stall replaces what it has bought and sold on this beat.
+pub const restock_ticks = 4
+
+// A middle leaves room for the widest margin on both sides.
+pub type Middle = Int where 1 + max_margin <= it <= 999 - max_margin
+pub type Margin = Int where 1 <= it <= max_margin
+pub type QuoteSize = Int where 1 <= it <= max_size
+
+// An offer to buy `size` sacks at `margin` below the middle, and to sell them at as much above it.
+pub data Quote { middle: Middle, margin: Margin, size: QuoteSize }
+
+pub fn Quote.price(self, side: Side) -> Price { @middle - side.sign * @margin }
+
+// A quote that's pushed against the end of its range stays there.
+pub fn Quote.centered_on(self, price: Int) -> Quote {
+  Quote { ..self, middle: price.clamp(1 + max_margin, 999 - max_margin) }
+}
+
+// What the keys can do.
+pub type Command = move(i8) | widen | narrow | larger | smaller | center | pull_out
+
+pub type Stall {
+  pub readonly owner: Trader,
+  pub readonly quote: Quote,
+  // When the stall comes back, if it has pulled out.
+  pub readonly out_until: Tick? = none,
+}
+
+pub fn Stall.new(owner: Trader, quote: Quote) -> Stall { Stall { owner, quote } }
+
+pub fn Stall.obey(edit self, command: Command, edit floor: Floor) {
+  quote = @quote
+  changed = match command {
+    :move(coins) => quote.centered_on(quote.middle + Int(coins))
+    :center => quote.centered_on(floor.guide())
+    :widen => Quote { ..quote, margin: min(quote.margin + 1, max_margin) }
+    :narrow => Quote { ..quote, margin: max(quote.margin - 1, 1) }
+    :larger => Quote { ..quote, size: min(quote.size + 1, max_size) }
+    :smaller => Quote { ..quote, size: max(quote.size - 1, 1) }
+    :pull_out => return @pull_out_or_return(edit floor)
+  }
+
+  @requote(changed, edit floor)
+}
+
+// Any change sends both of the stall's orders to the back of their queues.
+pub fn Stall.requote(edit self, quote: Quote, edit floor: Floor) {
+  if quote == @quote { return }
+  @quote = quote
+  floor.exchange.cancel(@owner)
+  @restock(edit floor)
+}
+
+// Call this once in each tick.
+pub fn Stall.tend(edit self, edit floor: Floor) {
+  if @out_until is some(tick) and tick <= floor.tick {
+    @pull_out_or_return(edit floor)
+  } else if floor.tick % restock_ticks == 0 {
+    @restock(edit floor)
+  }
+}
+
+fn Stall.pull_out_or_return(edit self, edit floor: Floor) {
+  @out_until = if @out_until is none { floor.tick + break_ticks } else { none }
+  floor.exchange.cancel(@owner)
+  @restock(edit floor)
+}
+
+// Tops each side up to the quote's size. What was already waiting keeps its place in the queue.
+fn Stall.restock(self, edit floor: Floor) {
+  if @out_until is not none { return }
+  for side in Side.all {
+    missing = @quote.size - floor.exchange.book.waiting(@owner, side)
+    if missing > 0 {
+      order = Order { trader: @owner, side, price: @quote.price(side), sacks: missing }
+      floor.exchange.submit(order, :waits, floor.tick)
+    }
+  }
+}

@@ -1,0 +1,84 @@
+// Your stall and then Lena's, each with 5 sacks at 197 and at 203.
+fn two_stalls() -> (Stall, Floor) {
+  quote = Quote { middle: 200, margin: 3, size: 5 }
+  var floor = Floor { opening_price: 200 }
+  var yours = Stall.new(:you, quote)
+  var hers = Stall.new(:lena, quote)
+  yours.tend(edit floor)
+  hers.tend(edit floor)
+  (yours, floor)
+}
+
+fn queue(floor: Floor, side: Side) -> Text {
+  floor.exchange.book.queue(side)
+    .map(order => "{order.trader} {order.sacks}@{order.price}")
+    .join(", ")
+}
+
+test "each command changes the orders in the book" {
+  (command, bids, asks) = each(
+    (Command.move(1), "you 5@198, lena 5@197", "lena 5@203, you 5@204"),
+    (Command.move(-5), "lena 5@197, you 5@192", "you 5@198, lena 5@203"),
+    (Command.widen, "lena 5@197, you 5@196", "lena 5@203, you 5@204"),
+    (Command.narrow, "you 5@198, lena 5@197", "you 5@202, lena 5@203"),
+    (Command.larger, "lena 5@197, you 6@197", "lena 5@203, you 6@203"),
+    (Command.smaller, "lena 5@197, you 4@197", "lena 5@203, you 4@203"),
+    (Command.center, "you 5@197, lena 5@197", "you 5@203, lena 5@203"),
+    (Command.pull_out, "lena 5@197", "lena 5@203"),
+  )
+
+  var (stall, floor) = two_stalls()
+  stall.obey(command, edit floor)
+  expect queue(floor, :buy) == bids and queue(floor, :sell) == asks
+}
+
+test "restocked sacks join the back of the queue" {
+  var (stall, floor) = two_stalls()
+  floor.exchange.submit(Order { trader: :hana, side: :buy, price: 203, sacks: 2 }, :lapses, 0)
+  floor.tick = restock_ticks
+  stall.tend(edit floor)
+  expect queue(floor, :sell) == "you 3@203, lena 5@203, you 2@203"
+}
+
+test "a quote that's moved across a rival's takes it" {
+  var (stall, floor) = two_stalls()
+  floor.announce("Hail", 215)
+  stall.obey(:center, edit floor)
+  expect floor.exchange.ledger.account(:you).coins == -5 * 203
+}
+
+test "a stall that pulls out can move its quotes unseen, and comes back by itself" {
+  var (stall, floor) = two_stalls()
+  stall.obey(:pull_out, edit floor)
+  stall.obey(:move(1), edit floor)
+  for tick in 1..=break_ticks {
+    expect queue(floor, :buy) == "lena 5@197"
+    floor.tick = tick
+    stall.tend(edit floor)
+  }
+
+  expect queue(floor, :buy) == "you 5@198, lena 5@197"
+}
+
+test "pulling out again comes back at once" {
+  var (stall, floor) = two_stalls()
+  stall.obey(:pull_out, edit floor)
+  stall.obey(:pull_out, edit floor)
+  expect queue(floor, :buy) == "lena 5@197, you 5@197"
+}
+
+test "a key that's held down stops at the end of its range" {
+  command = each(
+    Command.move(5),
+    Command.move(-5),
+    Command.widen,
+    Command.narrow,
+    Command.larger,
+    Command.smaller,
+  )
+  var (stall, floor) = two_stalls()
+  for _ in 0..200 { stall.obey(command, edit floor) }
+  last = stall.quote
+  stall.obey(command, edit floor)
+  expect stall.quote == last and last.price(:buy) < last.price(:sell)
+}

@@ -1,0 +1,43 @@
+// What a customer does who has heard the news early.
+import ./book { Order }
+import ./exchange { Exchange }
+import ./trading { Price, Sacks, Side, Tick, Trader }
+
+// An insider wants at least this much on each sack.
+const edge = 2
+
+// What each sack gains for someone who trades on this side at `price`, and knows what it's worth.
+spec fn gain(side: Side, price: Int, worth: Int) -> Int {
+  match side {
+    :buy => worth - price
+    :sell => price - worth
+  }
+}
+
+// Takes up to so many sacks from quotes that are wrong by the insider's knowledge.
+pub fn pick_off(edit exchange: Exchange, insider: Trader, worth: Price, sacks: Sacks, tick: Tick) {
+  require insider.role != :stall and edge < worth <= 999 - edge
+
+  spec before = old exchange.ledger.trades
+
+  // **An informed trader takes only a quote that their knowledge makes worth taking.**
+  claim every i in before.size..exchange.ledger.trades.size {
+    trade = exchange.ledger.trades[i]
+    trade.taker == insider and gain(trade.taker_side, trade.price, worth) >= 2
+  }
+
+  // And they don't pass one up.
+  claim (exchange.ledger.trades.size > before.size) == any entry in old exchange.book.entries {
+    gain(entry.order.side.opposite(), entry.order.price, worth) >= 2
+  }
+
+  is_cheap = exchange.book.entries.any(
+    entry => entry.order.side is :sell and entry.order.price <= worth - edge
+  )
+  side: Side = if is_cheap { :buy } else { :sell }
+  exchange.submit(
+    Order { trader: insider, side, price: worth - side.sign * edge, sacks },
+    :lapses,
+    tick,
+  )
+}

@@ -1,0 +1,29 @@
+// The three other stalls. They see only the trading floor, as you do.
+import ./floor { Floor }
+import ./stall { Margin, Quote, QuoteSize, Stall }
+import ./trading { Tick, Trader }
+
+// `patience` is the time between two looks at the market, and `reaction` is how long it takes to
+// read a bulletin. `suspicion` and `caution` are the coins that the quotes move for every ten sacks
+// of pressure, and of stock.
+pub table Rival | trader: Trader | margin: Margin | size: QuoteSize | patience: Tick
+    | reaction: Tick | suspicion: Int | caution: Int {
+  lena  | :lena  | 3 | 3 | 4  | 6  | 3 | 2
+  okoro | :okoro | 4 | 5 | 8  | 10 | 1 | 2
+  mirza | :mirza | 6 | 8 | 16 | 20 | 0 | 1
+}
+
+pub fn Rival.open_stall(self, floor: Floor) -> Stall { Stall.new(@trader, @quote(floor)) }
+
+// Call this once in each tick.
+pub fn Rival.think(self, edit stall: Stall, edit floor: Floor) {
+  is_reading = floor.bulletins.last() is some(bulletin) and floor.tick < bulletin.tick + @reaction
+  if floor.tick % @patience == 0 and not is_reading { stall.requote(@quote(floor), edit floor) }
+}
+
+// Leans toward a run of trades, and away from the stock that's already held.
+fn Rival.quote(self, floor: Floor) -> Quote {
+  stock = floor.exchange.ledger.account(@trader).sacks
+  lean = (@suspicion * floor.pressure() - @caution * stock) / 10
+  Quote { middle: floor.guide() + lean, margin: @margin, size: @size }
+}

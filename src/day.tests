@@ -1,0 +1,67 @@
+import ./trading { Side }
+
+// Plays a whole day, giving the next of these commands in each tick, round and round.
+fn play(seed: u32, commands: [Command]) -> Day {
+  var day = Day.new(seed)
+  while not day.is_over() {
+    if not commands.is_empty() { day.obey(commands[day.floor.tick % commands.size]) }
+    day.advance()
+  }
+
+  day
+}
+
+fn expect_fair_trades(day: Day) {
+  var sacks = Map<Trader, Int>()
+  for trade in day.floor.exchange.ledger.trades {
+    expect trade.taker != trade.maker and trade.tick < closing_bell
+    for trader in [trade.taker, trade.maker] {
+      sacks.get_or_insert(trader, 0) += trade.sacks_to(trader)
+      if trader.role is :stall { expect sacks[trader].abs() <= 30 }
+      if day.news.tip(trader, trade.tick) is some(worth) { expect trade.profit(trader, worth) > 0 }
+    }
+  }
+}
+
+test "whatever you press, no insider makes a bad trade and no stall passes its limit" (
+  seed: u32,
+  commands: List<Command>,
+) {
+  expect_fair_trades(play(seed, commands))
+}
+
+test "a day is decided by its seed, and ends at the true value" {
+  day = play(7, [:widen, :narrow])
+  expect day.floor.exchange.ledger.trades == play(7, [:widen, :narrow]).floor.exchange.ledger.trades
+  expect day.floor.exchange.ledger.trades != play(8, [:widen, :narrow]).floor.exchange.ledger.trades
+  expect day.floor.bulletins.size == 5 and day.floor.guide() == day.news.true_value()
+}
+
+test "nothing trades after the bell" {
+  var day = play(7, [])
+  trades = day.floor.exchange.ledger.trades
+  day.obey(:move(each(i8(100), i8(-100))))
+  day.advance()
+  expect day.floor.exchange.ledger.trades == trades and day.floor.tick == closing_bell
+}
+
+test "until a story leaks, the floor is the same whatever the story says" {
+  seed = u32(each(0..10))
+  var day = Day.new(seed), other = Day.new(seed)
+  for edit story in other.news.stories { story.value += 40 }
+  while day.floor.tick < day.news.stories[0].leaks_at {
+    expect day.floor == other.floor and day.secrets() is none
+    day.advance()
+    other.advance()
+  }
+}
+
+test "you and Lena open at the same prices, and each is first about half the time" {
+  side = each(Side.all)
+  var wins = 0
+  for seed in 0..400 {
+    if Day.new(u32(seed)).floor.exchange.book.queue(side)[0].trader is :you { wins += 1 }
+  }
+
+  expect 170 <= wins <= 230
+}

@@ -5,7 +5,7 @@ import ./floor { Floor }
 import ./trading { Sacks, Side, Trader }
 
 // Each of these is a chance in one tick.
-const errand_chance = 0.3
+const errand_chance = 0.28
 const standing_order_chance = 0.04
 const giving_up_chance = 0.03
 const new_cargo_chance = 0.006

@@ -12,7 +12,7 @@ import ./trading { Trader }
 pub const starting_cash = 10_000
 
 // The chance that an insider looks at the quotes in one tick.
-const insider_chance = 0.1
+const insider_chance = 0.14
 
 // Who runs a stall. Yours has no rival.
 type Keeper { stall: Stall, rival: Rival? }

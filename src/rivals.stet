@@ -8,17 +8,20 @@ import ./trading { Tick, Trader }
 // of pressure, and of stock.
 pub table Rival | trader: Trader | margin: Margin | size: QuoteSize | patience: Tick
     | reaction: Tick | suspicion: Int | caution: Int {
-  lena  | :lena  | 3 | 3 | 4  | 6  | 3 | 2
-  okoro | :okoro | 4 | 5 | 8  | 10 | 1 | 2
-  mirza | :mirza | 6 | 8 | 16 | 20 | 0 | 1
+  lena  | :lena  | 3 | 3 | 4  | 5 | 3 | 2
+  okoro | :okoro | 4 | 5 | 8  | 7 | 2 | 2
+  mirza | :mirza | 6 | 6 | 16 | 9 | 1 | 1
 }
 
 pub fn Rival.open_stall(self, floor: Floor) -> Stall { Stall.new(@trader, @quote(floor)) }
 
 // Call this once in each tick.
 pub fn Rival.think(self, edit stall: Stall, edit floor: Floor) {
-  is_reading = floor.bulletins.last() is some(bulletin) and floor.tick < bulletin.tick + @reaction
-  if floor.tick % @patience == 0 and not is_reading { stall.requote(@quote(floor), edit floor) }
+  since_reading =
+    floor.tick - (floor.bulletins.last().map(bulletin => bulletin.tick + @reaction) else 0)
+  if since_reading >= 0 and since_reading % @patience == 0 {
+    stall.requote(@quote(floor), edit floor)
+  }
 }
 
 // Leans toward a run of trades, and away from the stock that's already held.

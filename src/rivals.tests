@@ -7,13 +7,13 @@ fn floor_after_buying_from(seller: Trader) -> Floor {
   floor
 }
 
-test "Lena follows a run of buying, Okoro half believes it, and Mirza ignores it" {
+test "Lena follows a run of buying, Okoro is less sure, and Mirza hardly notices" {
   floor = floor_after_buying_from(:you)
-  expect Rival.all.map(rival => rival.quote(floor).middle) == [206, 202, 200]
+  expect Rival.all.map(rival => rival.quote(floor).middle) == [206, 204, 202]
 }
 
 test "a rival who's short of sacks bids up to get them back" {
-  expect Rival.mirza.quote(floor_after_buying_from(:mirza)).middle == 202
+  expect Rival.mirza.quote(floor_after_buying_from(:mirza)).middle == 204
 }
 
 test "a rival takes a moment to catch up with the news" {
@@ -26,5 +26,5 @@ test "a rival takes a moment to catch up with the news" {
     rival.think(edit stall, edit floor)
   }
 
-  expect stall.quote.middle == 215 and 6 <= floor.tick <= 36
+  expect stall.quote.middle == 215 and floor.tick == rival.reaction
 }

@@ -1,0 +1,167 @@
+// The trading screen. It's given only the floor and your stall, so it has no secret to give away.
+import extra/term_ui as ui
+import extra/tui { Run, Style }
+import ./book { Order }
+import ./day { starting_cash }
+import ./exchange { credit_limit }
+import ./floor { Floor }
+import ./look { line, run }
+import ./news { closing_bell }
+import ./rivals { Rival }
+import ./stall { Stall }
+import ./trading { Side, Trade, Trader }
+
+// How long a new bulletin stays lit.
+const flash_ticks = 16
+
+pub fn show(floor: Floor, yours: Stall) {
+  title_bar(floor)
+  news_line(floor)
+  ui.row(height: :fill, () => {
+    ui.panel("Order book", width: :weighted(25), () => order_book(floor))
+    ui.panel("Trades", width: :weighted(31), () => recent_trades(floor))
+    ui.panel("Your stall", width: :weighted(24), () => stall_panel(floor, yours))
+  })
+
+  flow_gauge(floor)
+}
+
+fn title_bar(floor: Floor) {
+  done = floor.tick * 20 / closing_bell
+  ui.row(padding: (1, 0), style: look.banner, () => {
+    ui.label("THE CARDAMOM EXCHANGE", width: :fill)
+    ui.label(
+      "{look.clock(floor.tick)} {"━".repeat(done)}{"·".repeat(20 - done)} bell at {look.clock(closing_bell)}"
+    )
+  })
+}
+
+fn news_line(floor: Floor) {
+  guide = run(" Guide price {floor.guide()} ", look.notice)
+  bulletin =
+    floor.bulletins.last() else return line([guide, run(" No word from the hills yet", look.muted)])
+  style = if floor.tick < bulletin.tick + flash_ticks {
+    Style { ..look.notice, reverse: true }
+  } else {
+    look.plain
+  }
+
+  line([
+    guide,
+    run(
+      " {look.signed(bulletin.change)} at {look.clock(bulletin.tick)}: {bulletin.headline} ",
+      style,
+    ),
+  ])
+}
+
+// Sellers are above the gap and buyers below it, with each price's queue from left to right.
+fn order_book(floor: Floor) {
+  asks = price_rows(floor.exchange.book.queue(:sell))
+  bids = price_rows(floor.exchange.book.queue(:buy))
+  ui.canvas((edit frame) => {
+    middle = frame.rows / 2
+    for depth, row in asks { frame.put_row(0, middle - 1 - depth, row) }
+    for depth, row in bids { frame.put_row(0, middle + 1 + depth, row) }
+    frame.put(0, middle, " ↑ sellers  ↓ buyers ".pad_end(frame.columns), look.muted)
+  })
+}
+
+fn price_rows(queue: [Order]) -> List<List<Run>> {
+  var rows = List<List<Run>>()
+  for level in queue.chunks_by(order => order.price) {
+    var names = level.map(order => order.trader)
+    names.dedup()
+    price = run(look.column(level[0].price, 4), look.for_side(level[0].side))
+    sacks = run(" ×{level.sum(order => Int(order.sacks))}".pad_end(4))
+    rows.push([price, sacks] + names.flat_map(trader => [run(" "), name(trader)]))
+  }
+
+  rows
+}
+
+fn name(trader: Trader, width: Size = 0) -> Run {
+  style = if trader is :you {
+    look.yours
+  } else if trader.role is :stall {
+    look.muted
+  } else {
+    look.plain
+  }
+
+  run(trader.title.pad_end(width), style)
+}
+
+fn recent_trades(floor: Floor) {
+  ui.canvas((edit frame) => {
+    for row, trade in floor.exchange.ledger.trades.last_items(frame.rows).reversed() {
+      frame.put_row(0, row, trade_row(trade))
+    }
+  })
+}
+
+fn trade_row(trade: Trade) -> List<Run> {
+  verb = if trade.taker_side is :buy { "buys " } else { "sells" }
+  deal = "{verb}{look.column(trade.sacks, 3)} @{trade.price} "
+  [name(trade.taker, 8), run(deal, look.for_side(trade.taker_side)), name(trade.maker)]
+}
+
+fn stall_panel(floor: Floor, yours: Stall) {
+  account = floor.exchange.ledger.account(:you)
+  for side in [Side.sell, Side.buy] {
+    verb = if side is :buy { "Buy " } else { "Sell" }
+    line([
+      run("{verb}{look.column(yours.quote.price(side), 4)} ", look.yours),
+      quote_status(floor, yours, side),
+    ])
+  }
+
+  ui.label("Size{look.column(yours.quote.size, 4)}  Gap {2 * yours.quote.margin}")
+  ui.separator()
+  ui.label("Cash  {look.column(starting_cash + account.coins, 8)}")
+  line([
+    run("Sacks {look.signed(account.sacks).pad_start(8)}"),
+    run(" of ±{credit_limit}", look.muted),
+  ])
+  profit_row("Profit", floor, :you)
+  ui.separator()
+  for rival in Rival.all { profit_row(rival.trader.title, floor, rival.trader) }
+}
+
+// Where one of your orders stands in its queue, or why it isn't there.
+fn quote_status(floor: Floor, yours: Stall, side: Side) -> Run {
+  if yours.out_until is some(tick) {
+    return run("out {"█".repeat((tick - floor.tick).ceil_div(3))}", look.notice)
+  }
+
+  queue = floor.exchange.book.queue(side)
+  place = queue.find_where(order => order.trader is :you) else {
+    return if floor.exchange.credit_left(:you, side) == 0 {
+      run("no credit", look.notice)
+    } else {
+      run("restocking", look.muted)
+    }
+  }
+
+  ahead = queue[..place].sum(order => Int(order.sacks))
+  if ahead == 0 { run("first in line") } else { run("{ahead} ahead", look.muted) }
+}
+
+// Until the bell, sacks are counted at the guide price.
+fn profit_row(title: Str, floor: Floor, trader: Trader) {
+  profit = floor.exchange.ledger.profit(trader, floor.guide())
+  style = if trader is :you { look.for_profit(profit) } else { look.muted }
+  line([run(title.pad_end(6)), run(look.signed(profit).pad_start(8), style)])
+}
+
+// Two bars that grow apart from the middle, by a cell for each two sacks.
+fn flow_gauge(floor: Floor) {
+  ui.canvas(height: :fixed(1), (edit frame) => {
+    middle = frame.columns / 2
+    sold = "sold {floor.flow(:sell)} {"█".repeat(floor.flow(:sell).ceil_div(2))}"
+    bought = "{"█".repeat(floor.flow(:buy).ceil_div(2))} {floor.flow(:buy)} bought"
+    frame.put(1, 0, "Customers lately", look.muted)
+    frame.put(middle - sold.char_count(), 0, sold, look.for_side(:sell))
+    frame.put_row(middle, 0, [run("│"), run(bought, look.for_side(:buy))])
+  })
+}

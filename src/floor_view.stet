@@ -2,6 +2,7 @@
 import extra/term_ui as ui
 import extra/tui { Run, Style }
 import ./book { Order }
+import ./chart
 import ./day { starting_cash }
 import ./exchange { credit_limit }
 import ./floor { Floor }
@@ -23,6 +24,11 @@ pub fn show(floor: Floor, yours: Stall) {
     ui.panel("Your stall", width: :weighted(24), () => stall_panel(floor, yours))
   })
 
+  ui.panel(
+    "Prices today",
+    height: :percent(27),
+    () => ui.canvas((edit frame) => chart.draw(edit frame, chart.market(floor))),
+  )
   flow_gauge(floor)
 }
 

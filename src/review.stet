@@ -1,0 +1,98 @@
+// What you learn after the bell: where each coin of your profit came from, and who picked you off.
+import ./ledger { Ledger }
+import ./news { News }
+import ./trading { Price, Trade, Trader }
+
+// Who was on the other side of one of your trades.
+pub type Company = customer | insider | rival
+
+// One of your trades. Its profit has two parts: the `edge` is what it made by what the other side
+// knew at the time, and the `drift` is what later news did to those sacks.
+pub data Deal { trade: Trade, other: Trader, company: Company, worth: Price, edge: Int, drift: Int }
+
+pub fn Deal.profit(self) -> Int { @edge + @drift }
+
+pub data Review { news: News, deals: List<Deal> }
+
+pub fn Review.new(ledger: Ledger, news: News) -> Review {
+  // **Every coin traces back to a trade.** The review lists all your trades, and they add up.
+  claim result.deals.map(deal => deal.trade)
+    == ledger.trades.filter(trade => trade.taker is :you or trade.maker is :you)
+  claim every deal in result.deals {
+    deal.edge + deal.drift == deal.trade.profit(:you, news.true_value())
+  }
+
+  claim result.deals.sum(deal => deal.edge + deal.drift) == ledger.profit(:you, news.true_value())
+
+  var deals = List<Deal>()
+  for at, trade in ledger.trades {
+    invariant deals.sum(deal => deal.edge + deal.drift)
+      == ledger.trades[..at].sum(each => each.profit(:you, news.true_value()))
+
+    if trade.taker is :you or trade.maker is :you { deals.push(explain(trade, news)) }
+  }
+
+  Review { news, deals }
+}
+
+fn explain(trade: Trade, news: News) -> Deal {
+  other = if trade.taker is :you { trade.maker } else { trade.taker }
+  tip = news.tip(other, trade.tick)
+  worth = tip else news.guide_at(trade.tick)
+  Deal {
+    trade,
+    other,
+    company: if tip is not none {
+      :insider
+    } else if other.role is :stall {
+      :rival
+    } else {
+      :customer
+    },
+    worth,
+    edge: trade.profit(:you, worth),
+    drift: trade.sacks_to(:you) * (Int(news.true_value()) - worth),
+  }
+}
+
+// Your profit, by where it came from.
+pub data Sources { customers: Int = 0, insiders: Int = 0, rivals: Int = 0, drift: Int = 0 }
+
+pub fn Review.sources(self) -> Sources {
+  claim result.customers + result.insiders + result.rivals + result.drift
+    == @deals.sum(deal => deal.edge + deal.drift)
+
+  var sources = Sources {}
+  for deal in @deals {
+    match deal.company {
+      :customer => sources.customers += deal.edge
+      :insider => sources.insiders += deal.edge
+      :rival => sources.rivals += deal.edge
+    }
+
+    sources.drift += deal.drift
+  }
+
+  sources
+}
+
+// Someone took a quote of yours that they knew was wrong: an insider before the news, or a rival
+// who was quicker after it. A customer who happened on a bargain doesn't count.
+pub fn Deal.is_pick_off(self) -> Bool {
+  @company != :customer and @trade.maker is :you and @edge < 0
+}
+
+pub data Culprit { trader: Trader, sacks: Int = 0, loss: Int = 0 }
+
+// Those who picked you off, the costliest first.
+pub fn Review.culprits(self) -> List<Culprit> {
+  var culprits = Map<Trader, Culprit>()
+  for deal in @deals {
+    if not deal.is_pick_off() { continue }
+    edit culprit = culprits.get_or_insert(deal.other, Culprit { trader: deal.other })
+    culprit.sacks += deal.trade.sacks
+    culprit.loss -= deal.edge
+  }
+
+  culprits.values().sorted_by(culprit => -culprit.loss)
+}

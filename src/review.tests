@@ -1,0 +1,62 @@
+import ./day { Day }
+import ./news { Story }
+import ./stall { Command }
+import ./trading { Sacks, Side, Tick }
+
+// The price opens at 200. Hana hears at tick 10 that it's 215, and at the bell it's 210.
+fn sample_review() -> Review {
+  stories: List<Story> = [
+    Story { headline: "Hail", value: 215, leaks_at: 10, breaks_at: 20, insiders: [:hana] },
+    Story { headline: "Rain", value: 210, leaks_at: 30, breaks_at: 40, insiders: [] },
+  ]
+
+  trades: List<(Tick, Trader, Side, Sacks, Price, Trader)> = [
+    (5, :hana, :sell, 4, 197, :you),
+    (12, :hana, :buy, 3, 203, :you),
+    (13, :hana, :buy, 2, 204, :lena),
+    (14, :noor, :buy, 1, 203, :you),
+    (15, :hana, :buy, 1, 205, :you),
+    (21, :lena, :buy, 5, 203, :you),
+    (22, :noor, :buy, 1, 203, :you),
+    (23, :you, :buy, 2, 218, :mirza),
+  ]
+
+  var ledger = Ledger.new()
+  for (tick, taker, taker_side, sacks, price, maker) in trades {
+    ledger.record(Trade { tick, taker, maker, taker_side, price, sacks })
+  }
+
+  Review.new(ledger, News { opening_price: 200, stories })
+}
+
+test "each trade is judged by what the other side knew" {
+  review = sample_review()
+  expect review.deals.map(deal => deal.edge) == [12, -36, 3, -10, -60, -12, -6]
+  expect review.deals.map(deal => deal.profit()) == [52, -21, -7, -5, -35, -7, -16]
+  expect review.sources() == Sources { customers: 3, insiders: -46, rivals: -66, drift: 70 }
+}
+
+test "insiders and quick rivals picked you off, but lucky customers and your own haste didn't" {
+  expect sample_review().culprits() == [
+    Culprit { trader: :lena, sacks: 5, loss: 60 },
+    Culprit { trader: :hana, sacks: 4, loss: 46 },
+  ]
+}
+
+test "over a real day, the insiders who are named took all that insiders took" (
+  seed: u32,
+  commands: List<Command>,
+) {
+  var day = Day.new(seed)
+  while not day.is_over() {
+    if commands.get(day.floor.tick / 8) is some(command) and day.floor.tick % 8 == 0 {
+      day.obey(command)
+    }
+
+    day.advance()
+  }
+
+  review = Review.new(day.floor.exchange.ledger, day.secrets() else panic("the day is over"))
+  named = review.culprits().filter(culprit => culprit.trader.role != :stall)
+  expect named.sum(culprit => culprit.loss) == -review.sources().insiders
+}

@@ -1,11 +1,14 @@
 // Which screen is up, and how one leads to the next.
 import ./day { Day }
+import ./review { Review }
+import ./review_view { Page }
 
-pub type Phase = welcome | trading | paused | closed
+pub type Phase = welcome | trading | paused | closed(Review)
 
 pub type App {
   pub day: Day,
   pub readonly phase: Phase = :welcome,
+  pub page: Page = :result,
   pub readonly tick_length: Duration,
 }
 
@@ -17,7 +20,9 @@ pub fn App.pause(edit self) { @phase = :paused }
 
 pub fn App.advance(edit self) {
   @day.advance()
-  if @day.is_over() { @phase = :closed }
+  if @day.secrets() is some(news) {
+    @phase = :closed(Review.new(@day.floor.exchange.ledger, news))
+  }
 }
 
 pub fn App.next_day(edit self) { self = App.new(@day.seed +% 1, @tick_length) }

@@ -29,9 +29,9 @@ const gluts: List<Text> = [
   "Gentle rains have doubled the second picking",
   "The valley reports its fattest pods in years",
   "The young plantations are bearing early",
-  "A forgotten warehouse is full of last year's crop",
+  "A forgotten warehouse has turned up full",
   "The bees have had a splendid season",
-  "The northern estates have beaten every forecast",
+  "The north has beaten every forecast",
   "The blight has turned out to be dust",
   "Extra pickers have brought in the whole crop",
 ]

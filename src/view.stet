@@ -4,6 +4,8 @@ import extra/tui
 import ./app { App }
 import ./floor_view
 import ./look
+import ./review { Review }
+import ./review_view { Page }
 import ./stall { Command }
 
 const min_columns = 80
@@ -20,7 +22,7 @@ pub fn show(edit app: App) {
       match app.phase {
         :welcome => welcome(edit app)
         :trading | :paused => trading(edit app)
-        :closed => closed(edit app)
+        :closed(review) => closed(review, edit app)
       }
     }
   })
@@ -100,8 +102,18 @@ fn trading_keys() {
   ])
 }
 
-fn closed(edit app: App) {
-  floor_view.show(app.day.floor, app.day.your_stall())
-  look.keys([("n", "next day"), ("q", "quit")])
+// No trading key leaves this screen, since the player may still be pressing one at the bell.
+fn closed(review: Review, edit app: App) {
+  review_view.show(app.page, review, app.day.floor, app.day.seed)
+  look.keys([
+    ("1 2 3", "pages"),
+    ("↑↓ PgUp/PgDn", "scroll your trades"),
+    ("n", "next day"),
+    ("q", "quit"),
+  ])
+  for page in Page.all {
+    if ui.is_pressed(:char(page.key)) { app.page = page }
+  }
+
   if ui.is_pressed(:char('n')) { app.next_day() }
 }

@@ -89,3 +89,65 @@ test "the clock waits while the terminal is too small" {
   game.session.resize((80, 24))
   expect game.press("").contains("09:00") and game.wait(2).contains("09:01")
 }
+
+// Skips the drawing until the last tick, and gives the next of these commands every two seconds.
+fn at_the_bell(seed: u32, commands: [Command]) -> Game {
+  var game = Game { ..Game.new(), app: App.new(seed, tick) }
+  _ = game.press("\r")
+  for now in 0..719 {
+    if now % 8 == 0 and commands.get(now / 8) is some(command) { game.app.day.obey(command) }
+    game.app.advance()
+  }
+
+  _ = game.wait(1)
+  game
+}
+
+// The last word before `end`, on the first row that has `title`.
+fn figure(screen: Str, title: Str, end: Str = "│") -> Text {
+  rest = screen.cut_text(title).1 else panic("there's no {title} in {screen}")
+  rest.cut_text(end).0.words().last() else panic("nothing follows {title}")
+}
+
+test "every page of the review comes to the profit in the ledger" (
+  seed: u32,
+  commands: List<Command>,
+) {
+  set_time_limit(120s)
+  var game = at_the_bell(seed, commands)
+  floor = game.app.day.floor
+  profit = floor.exchange.ledger.profit(:you, floor.guide())
+  screen = game.press("")
+  expect screen.contains("True value {floor.guide()}") and not screen.contains("…")
+  expect figure(screen, "Profit") == look.signed(profit)
+  expect figure(screen, "│ In ") == look.signed(profit)
+  expect figure(screen, "Cash to take home") == (10_000 + profit).with_commas()
+
+  _ = game.press("3")
+  last_row =
+    game.press("\x1b[F").lines().last_where(row => row.contains("bought") or row.contains("sold"))
+
+  // The eleventh word is the running total.
+  expect (last_row?.words().get(10) else "0") == look.signed(profit)
+}
+
+test "the review names who heard early, and who picked you off" {
+  var game = at_the_bell(7, [])
+  :closed(review) = copy game.app.phase else panic("the bell has rung")
+  expect review.culprits().size >= 2
+  for culprit in review.culprits() {
+    expect figure(game.press("1"), "│ {culprit.trader.title} ") == look.signed(-culprit.loss)
+  }
+
+  for story in review.news.stories {
+    row = game.press("2").lines().last_where(row => row.contains(story.headline)) else ""
+    expect not row.is_empty() and story.insiders.all(trader => row.contains(trader.title))
+  }
+}
+
+test "trading keys don't leave the review, and n starts the next day" {
+  var game = at_the_bell(7, [])
+  before = game.press("")
+  expect game.press("\x1b[A\x1b[C +-cp") == before
+  expect game.press("3n").contains("opening bell on day 8") and game.app.page is :result
+}

@@ -1,0 +1,202 @@
+// The three pages of the review.
+import extra/term_ui as ui
+import extra/tui { Style }
+import ./chart { Layer, Point }
+import ./day { starting_cash }
+import ./floor { Floor }
+import ./look { line, run }
+import ./review { Deal, Review }
+import ./trading { Trader }
+
+pub table Page | key: Char | title: Str {
+  result       | '1'       | "Result"
+  story        | '2'       | "Who knew what"
+  trades       | '3'       | "Your trades"
+}
+
+const picked_off = Style { color: :red, bold: true }
+const secret = Style { color: :magenta }
+
+pub fn show(page: Page, review: Review, floor: Floor, seed: u32) {
+  ui.row(padding: (1, 0), style: look.banner, () => {
+    ui.label("THE CLOSING BELL", width: :fill)
+    ui.label("Day {seed}")
+  })
+
+  last_news = floor.bulletins[floor.bulletins.size - 1]
+  line([
+    run(" True value {review.news.true_value()} ", look.notice),
+    run(" {look.signed(last_news.change)}: {last_news.headline}"),
+  ])
+  line(Page.all.flat_map(tab => [
+    run(" "),
+    run(" {tab.key} {tab.title} ", Style { reverse: tab == page }),
+  ]))
+  match page {
+    :result => result_page(review, floor)
+    :story => story_page(review, floor)
+    :trades => trades_page(review)
+  }
+}
+
+fn result_page(review: Review, floor: Floor) {
+  ui.row(() => {
+    ui.panel("Settlement", width: :fill, padding: (1, 0), () => settlement(review, floor))
+    ui.panel("Where it came from", width: :fill, padding: (1, 0), () => sources(review))
+  })
+
+  ui.row(height: :fill, () => {
+    ui.panel("Who picked you off", width: :fill, padding: (1, 0), () => culprits(review))
+    ui.panel("The stalls", width: :fill, padding: (1, 0), () => standings(review, floor))
+  })
+}
+
+fn money_row(title: Str, amount: Str, style: Style = Style {}) {
+  ui.row(() => {
+    ui.label(title, width: :fill)
+    ui.label(amount, style: style)
+  })
+}
+
+fn profit_row(title: Str, coins: Int) {
+  money_row(title, look.signed(coins), look.for_profit(coins))
+}
+
+fn settlement(review: Review, floor: Floor) {
+  value = review.news.true_value()
+  account = floor.exchange.ledger.account(:you)
+  sacks = account.sacks.abs().with_noun("sack", "sacks")
+  profit = floor.exchange.ledger.profit(:you, value)
+  money_row("Cash at the opening", starting_cash.with_commas())
+  money_row("Takings less payments", look.signed(account.coins))
+  money_row(
+    "{sacks} {if account.sacks < 0 { "owed" } else { "held" }}, at {value}",
+    look.signed(account.sacks * value),
+  )
+  money_row("Cash to take home", (starting_cash + profit).with_commas())
+  ui.separator()
+  profit_row("Profit", profit)
+}
+
+fn sources(review: Review) {
+  from = review.sources()
+  profit_row("Ordinary customers", from.customers)
+  profit_row("Insiders", from.insiders)
+  profit_row("Rival stalls", from.rivals)
+  profit_row("Later news, on your sacks", from.drift)
+  ui.separator()
+  profit_row(
+    "In {review.deals.size.with_noun("trade", "trades")}",
+    review.deals.sum(deal => deal.profit()),
+  )
+}
+
+fn culprits(review: Review) {
+  all = review.culprits()
+  if all.is_empty() { ui.label("Nobody did.") }
+  for culprit in all {
+    how = if culprit.trader.role is :stall { "was quicker" } else { "heard early" }
+    money_row(
+      "{culprit.trader.title.pad_end(8)}{how}{" ×{culprit.sacks}".pad_start(5)}",
+      look.signed(-culprit.loss),
+      picked_off,
+    )
+  }
+}
+
+table verdict(rivals_ahead: Int, profit: Int) -> Str {
+  0 | 1.. => "The best stall on the floor. Lena wants to know who your sources are."
+  _ | 1.. => "An honest living, but somebody read the trades better."
+  _ | 0   => "You go home with just what you brought."
+  0 | _   => "A hard day for every stall, and least so for yours."
+  _ | _   => "A costly lesson. When the trades all run one way, move your prices with them."
+}
+
+fn standings(review: Review, floor: Floor) {
+  stalls = Trader.all.filter(trader => trader.role is :stall)
+  profits =
+    stalls.map(stall => (stall, floor.exchange.ledger.profit(stall, review.news.true_value())))
+  for (stall, profit) in profits.sorted_by(((_, profit)) => -profit) {
+    ui.column(
+      style: if stall is :you { look.yours } else { look.plain },
+      () => profit_row(stall.title, profit),
+    )
+  }
+
+  yours = floor.exchange.ledger.profit(:you, review.news.true_value())
+  ui.separator()
+  ui.text(verdict(profits.count(((_, profit)) => profit > yours), yours))
+}
+
+fn story_page(review: Review, floor: Floor) {
+  var known = List<Point>()
+  for story in review.news.stories.filter(story => not story.insiders.is_empty()) {
+    for tick in story.leaks_at..story.breaks_at { known.push(Point { tick, price: story.value }) }
+  }
+
+  hits = review.deals
+    .filter(deal => deal.is_pick_off())
+    .map(deal => Point { tick: deal.trade.tick, price: deal.trade.price })
+  layers = chart.market(floor) + [
+    Layer { points: known, style: secret },
+    Layer { points: hits, style: picked_off, symbol: '×' },
+  ]
+  ui.canvas((edit frame) => chart.draw(edit frame, layers))
+  line([
+    run("    ⠒⠒ guide price", Style { color: :yellow }),
+    run("   ⠢⠊ trades", look.muted),
+    run("   ⠒⠒ what insiders knew", secret),
+    run("   × you were picked off", picked_off),
+  ])
+  ui.separator()
+  for at, story in review.news.stories {
+    names = story.insiders.map(trader => trader.title).join(", ")
+    ui.row(gap: 1, () => {
+      ui.label(
+        "{look.clock(story.breaks_at)} {look.signed(floor.bulletins[at].change).pad_start(3)}",
+        style: look.notice,
+      )
+      ui.label(story.headline, width: :fill)
+      ui.label(if names.is_empty() { "nobody knew" } else { names }, style: secret)
+    })
+  }
+}
+
+fn trades_page(review: Review) {
+  ui.label(
+    " Time  You            With             Worth    Edge  + News  = Profit   Total",
+    style: look.muted,
+  )
+  if review.deals.is_empty() {
+    return ui.column(height: :fill, () => ui.label(" You made no trades."))
+  }
+
+  ui.scroll_list(
+    "trades",
+    review.deals.size,
+    at => deal_row(review.deals[at], review.deals[..at + 1].sum(deal => deal.profit())),
+  )
+}
+
+fn deal_row(deal: Deal, total: Int) {
+  trade = deal.trade
+  verb = if trade.buyer() is :you { "bought" } else { "sold  " }
+  label = match deal.company {
+    :customer => deal.other.role.name
+    :insider => "insider"
+    :rival => "rival"
+  }
+
+  line([
+    run(" {look.clock(trade.tick)} {verb}{look.column(trade.sacks, 3)} @{trade.price} "),
+    run(
+      "{deal.other.title}, {label}".pad_end(18),
+      if deal.is_pick_off() { picked_off } else { look.plain },
+    ),
+    run(look.column(deal.worth, 4)),
+    run(look.signed(deal.edge).pad_start(8)),
+    run(look.signed(deal.drift).pad_start(8)),
+    run(look.signed(deal.profit()).pad_start(10), look.for_profit(deal.profit())),
+    run(look.signed(total).pad_start(8)),
+  ])
+}

@@ -86,6 +86,11 @@ pub fn News.guide_at(self, tick: Tick) -> Price {
   @stories.last_where(story => story.breaks_at <= tick)?.value else @opening_price
 }
 
+// What a sack is worth by all that has happened to the harvest, whether or not anyone has heard.
+pub fn News.worth_at(self, tick: Tick) -> Price {
+  @stories.last_where(story => story.leaks_at <= tick)?.value else @opening_price
+}
+
 // What this trader alone knows a sack to be worth, if they're sitting on a story.
 pub fn News.tip(self, trader: Trader, tick: Tick) -> Price? {
   @stories.first_where(story => story.is_secret_at(tick) and story.insiders.has(trader))?.value

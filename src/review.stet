@@ -8,7 +8,15 @@ pub type Company = customer | insider | rival
 
 // One of your trades. Its profit has two parts: the `edge` is what it made by what the other side
 // knew at the time, and the `drift` is what later news did to those sacks.
-pub data Deal { trade: Trade, other: Trader, company: Company, worth: Price, edge: Int, drift: Int }
+pub data Deal {
+  trade: Trade,
+  other: Trader,
+  company: Company,
+  worth: Price,
+  edge: Int,
+  drift: Int,
+  is_pick_off: Bool,
+}
 
 pub fn Deal.profit(self) -> Int { @edge + @drift }
 
@@ -39,20 +47,25 @@ fn explain(trade: Trade, news: News) -> Deal {
   other = if trade.taker is :you { trade.maker } else { trade.taker }
   tip = news.tip(other, trade.tick)
   worth = tip else news.guide_at(trade.tick)
-  Deal {
-    trade,
-    other,
-    company: if tip is not none {
-      :insider
-    } else if other.role is :stall {
-      :rival
-    } else {
-      :customer
-    },
-    worth,
-    edge: trade.profit(:you, worth),
-    drift: trade.sacks_to(:you) * (Int(news.true_value()) - worth),
+  company: Company = if tip is not none {
+    :insider
+  } else if other.role is :stall {
+    :rival
+  } else {
+    :customer
   }
+
+  edge = trade.profit(:you, worth)
+  drift = trade.sacks_to(:you) * (Int(news.true_value()) - worth)
+
+  // To pick you off, an insider or a rival has to take a quote of yours that they know is wrong.
+  // And it has to be really wrong: if you leaned toward a secret and were right, the joke is on
+  // them.
+  is_pick_off = company != :customer
+    and trade.maker is :you
+    and edge < 0
+    and trade.profit(:you, news.worth_at(trade.tick)) < 0
+  Deal { trade, other, company, worth, edge, drift, is_pick_off }
 }
 
 // Your profit, by where it came from.
@@ -76,19 +89,13 @@ pub fn Review.sources(self) -> Sources {
   sources
 }
 
-// Someone took a quote of yours that they knew was wrong: an insider before the news, or a rival
-// who was quicker after it. A customer who happened on a bargain doesn't count.
-pub fn Deal.is_pick_off(self) -> Bool {
-  @company != :customer and @trade.maker is :you and @edge < 0
-}
-
 pub data Culprit { trader: Trader, sacks: Int = 0, loss: Int = 0 }
 
 // Those who picked you off, the costliest first.
 pub fn Review.culprits(self) -> List<Culprit> {
   var culprits = Map<Trader, Culprit>()
   for deal in @deals {
-    if not deal.is_pick_off() { continue }
+    if not deal.is_pick_off { continue }
     edit culprit = culprits.get_or_insert(deal.other, Culprit { trader: deal.other })
     culprit.sacks += deal.trade.sacks
     culprit.loss -= deal.edge

@@ -43,6 +43,14 @@ test "insiders and quick rivals picked you off, but lucky customers and your own
   ]
 }
 
+test "a rival who sells into your bid while you're rightly leaning up hasn't picked you off" {
+  var ledger = Ledger.new()
+  tick = each(9, 10)
+  ledger.record(Trade { tick, taker: :mirza, maker: :you, taker_side: :sell, price: 205, sacks: 2 })
+  review = Review.new(ledger, sample_review().news)
+  expect review.deals[0].edge == -10 and review.culprits().is_empty() == (tick == 10)
+}
+
 test "over a real day, the insiders who are named took all that insiders took" (
   seed: u32,
   commands: List<Command>,

@@ -135,7 +135,7 @@ fn story_page(review: Review, floor: Floor) {
   }
 
   hits = review.deals
-    .filter(deal => deal.is_pick_off())
+    .filter(deal => deal.is_pick_off)
     .map(deal => Point { tick: deal.trade.tick, price: deal.trade.price })
   layers = chart.market(floor) + [
     Layer { points: known, style: secret },
@@ -191,7 +191,7 @@ fn deal_row(deal: Deal, total: Int) {
     run(" {look.clock(trade.tick)} {verb}{look.column(trade.sacks, 3)} @{trade.price} "),
     run(
       "{deal.other.title}, {label}".pad_end(18),
-      if deal.is_pick_off() { picked_off } else { look.plain },
+      if deal.is_pick_off { picked_off } else { look.plain },
     ),
     run(look.column(deal.worth, 4)),
     run(look.signed(deal.edge).pad_start(8)),

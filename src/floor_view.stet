@@ -160,14 +160,15 @@ fn profit_row(title: Str, floor: Floor, trader: Trader) {
   line([run(title.pad_end(6)), run(look.signed(profit).pad_start(8), style)])
 }
 
-// Two bars that grow apart from the middle, by a cell for each two sacks.
+// Two bars that grow apart from the middle, by a cell for each two sacks, as far as they have room.
 fn flow_gauge(floor: Floor) {
+  (sold, bought) = (floor.flow(:sell), floor.flow(:buy))
+  left = "customers just sold {sold} {flow_bar(sold)}"
+  right = "{flow_bar(bought)} {bought} just bought"
   ui.canvas(height: :fixed(1), (edit frame) => {
-    middle = frame.columns / 2
-    sold = "sold {floor.flow(:sell)} {"█".repeat(floor.flow(:sell).ceil_div(2))}"
-    bought = "{"█".repeat(floor.flow(:buy).ceil_div(2))} {floor.flow(:buy)} bought"
-    frame.put(1, 0, "Customers lately", look.muted)
-    frame.put(middle - sold.char_count(), 0, sold, look.for_side(:sell))
-    frame.put_row(middle, 0, [run("│"), run(bought, look.for_side(:buy))])
+    runs = [run(left, look.for_side(:sell)), run("│"), run(right, look.for_side(:buy))]
+    frame.put_row(frame.columns / 2 - left.char_count(), 0, runs)
   })
 }
+
+fn flow_bar(sacks: Int) -> Text { "█".repeat(min(sacks.ceil_div(2), 16)) }

@@ -151,3 +151,17 @@ test "trading keys don't leave the review, and n starts the next day" {
   expect game.press("\x1b[A\x1b[C +-cp") == before
   expect game.press("3n").contains("opening bell on day 8") and game.app.page is :result
 }
+
+test "nothing on the trading screen is cut short, even in a heavy run" {
+  var game = started(), heaviest = 0
+  while game.app.day.floor.tick < 719 {
+    screen = game.wait(1)
+    floor = game.app.day.floor
+    heaviest = max(heaviest, floor.flow(:sell))
+    expect screen.contains("customers just sold {floor.flow(:sell)} ")
+    expect screen.contains(" {floor.flow(:buy)} just bought") and not screen.contains("…")
+    _ = game.press("c")
+  }
+
+  expect heaviest > 40
+}

@@ -20,3 +20,27 @@
    except through the trades.
 7. **Watching the trades pays.** A player who reads them does better than one who only reads the
    news.
+
+## Other rules that a player would notice
+- Prices are whole coins. The gap is an even number from 2 to 40, and the size is 1 to 15 sacks.
+- A trade is made at the price of the order that was waiting. A quote that's moved across someone
+  else's trades with it at once.
+- Changing a quote's prices or size sends both sides to the back of their queues.
+- Every stall tops its quotes up once a second. The new sacks join the back of the queue, and the
+  old ones keep their place. Stalls draw lots for their turns in each tick, but a key acts at once.
+- A stall may own or owe 30 sacks, counting orders that are waiting, and an order is cut down to
+  fit. Customers have no limit.
+- You start each day with 10,000 coins and no sacks. Cash may be overdrawn, with no interest or
+  fees. Nothing carries over to the next day, and nothing is saved.
+- Until the bell, the profits on the screen count sacks at the guide price.
+- A day has five stories, each of which moves the value by 9 to 20 coins, as likely up as down. The
+  last breaks at the bell. Two or three of the day's four well-connected customers hear 10 to 16
+  seconds early, but any of the middle three stories may surprise everyone.
+- Ordinary customers never pay more than 9 coins over the guide price, or take more than 9 under.
+  Some leave orders in the book, and withdraw them if they get a tip.
+- The gauge counts the sacks that customers took in the last eight seconds, and starts again at
+  each bulletin.
+- Rivals take from 1.25 to 2.25 seconds to answer a bulletin, and can be picked off until then.
+- You were picked off if an insider took your quote, or if a rival took one that was wrong both by
+  the guide price and by any story that hadn't broken yet.
+- Times in seconds are for the usual pace. `--seconds` stretches or shrinks them all alike.

@@ -36,3 +36,16 @@ test "it says so if there's no terminal" {
   Terminal.attached = false
   expect main() == 1 and Log.lines.any(line => line.contains("can't use the terminal"))
 }
+
+test "a day lasts three minutes" {
+  run_as_written()
+  (wait, has_rung) = each((179s, false), (181s, true))
+  Stdin.after(1s, "\r")
+  Stdin.after(1s + wait, "q")
+  expect main() == 0 and Stdout.out.contains("True value") == has_rung
+}
+
+test "a length or a day that's out of range is refused" {
+  Env.arguments = each(["--seconds", "0"], ["--seconds", "3601"], ["--day", "4294967296"])
+  expect main() == 2
+}

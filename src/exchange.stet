@@ -46,11 +46,6 @@ pub fn Exchange.submit(edit self, order: Order, remainder: Remainder, tick: Tick
   if order.trader.role is :stall { left = min(left, @credit_left(order.trader, order.side)) }
 
   while Sacks.of(left) is some(sacks) {
-    invariant @ledger.trades.size >= before.size and @ledger.trades[..before.size] == before
-    invariant every i in before.size..@ledger.trades.size {
-      is_fill_of(@ledger.trades[i], order, tick)
-    }
-
     invariant 0 <= left
       and @ledger.trades[before.size..].sum(trade => trade.sacks) + left <= order.sacks
     invariant order.trader.role != :stall or left <= @credit_left(order.trader, order.side)

@@ -36,8 +36,9 @@
 - A day has five stories, each of which moves the value by 9 to 20 coins, as likely up as down. The
   last breaks at the bell. Two or three of the day's four well-connected customers hear 10 to 16
   seconds early, but any of the middle three stories may surprise everyone.
-- Ordinary customers never pay more than 9 coins over the guide price, or take more than 9 under.
-  Some leave orders in the book, and withdraw them if they get a tip.
+- When an ordinary customer places an order, it never offers more than 9 coins over the guide price,
+  or takes more than 9 under. Some leave orders in the book, and withdraw them if they get a tip. A
+  waiting order stands through a bulletin, so it may trade further from the new guide price.
 - The gauge counts the sacks that customers took in the last eight seconds, and starts again at
   each bulletin.
 - Rivals take from 1.25 to 2.25 seconds to answer a bulletin, and can be picked off until then.

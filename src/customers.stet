@@ -1,6 +1,7 @@
 // The grocers and exporters who simply need to trade. They go by the guide price, and know no more.
 import random { Rng }
 import ./book { Order }
+import ./exchange { Exchange }
 import ./floor { Floor }
 import ./trading { Sacks, Side, Trader }
 
@@ -23,6 +24,16 @@ pub fn Crowd.new() -> Crowd { Crowd {} }
 
 // Plays one tick for these customers, and for nobody else.
 pub fn Crowd.act(edit self, customers: [Trader], edit floor: Floor, edit rng: Rng) {
+  // The limit holds when an order is placed. One that's left waiting stands through a bulletin.
+  claim before Exchange.submit(_, order, _, _) {
+    customers.has(order.trader) and match order.side {
+      :buy => order.price <= (old floor).guide() + 9
+      :sell => order.price >= (old floor).guide() - 9
+    }
+  }
+
+  claim before Exchange.cancel(_, trader) { customers.has(trader) }
+
   for customer in customers {
     if rng.chance(giving_up_chance) { floor.exchange.cancel(customer) }
   }

@@ -65,3 +65,13 @@ test "you and Lena open at the same prices, and each is first about half the tim
 
   expect 170 <= wins <= 230
 }
+
+test "a customer's waiting order stands through a bulletin, however far the guide price moves" {
+  day = play(7, [])
+  trade = day.floor.exchange.ledger.trades.first_where(
+    trade => trade.maker is :kaveh and trade.price == 161
+  ) else panic("Kaveh's order wasn't taken")
+
+  expect trade.buyer() is :kaveh and trade.seller() is :lena and trade.sacks == 1
+  expect day.news.guide_at(trade.tick) == 143 and day.news.guide_at(trade.tick - 8) == 163
+}

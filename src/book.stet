@@ -1,5 +1,7 @@
 // The orders that are waiting, and whose turn is next. A book holds a few dozen orders at most, so
 // it's one list in order of arrival.
+part proofs/book
+
 import ./trading { Price, Sacks, Side, Trader }
 
 // An offer to buy or sell up to so many sacks, at this price or a better one.
@@ -28,6 +30,21 @@ spec fn is_ahead(first: Entry, second: Entry) -> Bool {
     :buy => first.order.price > second.order.price
     :sell => first.order.price < second.order.price
   }
+}
+
+// Lines up one side's orders as they came. Each stands behind all that are ahead of it.
+spec fn line_up(entries: [Entry], side: Side) -> [Entry] {
+  last = entries.last() else return []
+  line = line_up(entries[..entries.size - 1], side)
+  if last.order.side != side { return line }
+  line.filter(entry => is_ahead(entry, last))
+    + [last]
+    + line.filter(entry => not is_ahead(entry, last))
+}
+
+// One side's orders, by best price and then by who came first. It never looks at whose they are.
+pub spec fn Book.in_turn(self, side: Side) -> [Order] {
+  line_up(@entries, side).map(entry => entry.order)
 }
 
 // Whether an order that has just come in could trade with one that's waiting.
@@ -126,8 +143,12 @@ pub fn Book.cancel(edit self, trader: Trader) {
 
 // One side's orders, in the order that they would trade.
 pub fn Book.queue(self, side: Side) -> List<Order> {
-  orders = @entries.map(entry => entry.order).filter(order => order.side == side)
-  orders.sorted_by(order => -side.sign * order.price)
+  claim result == @in_turn(side)
+
+  entries = @entries.filter(entry => entry.order.side == side)
+  line = entries.sorted_by(entry => -side.sign * entry.order.price)
+  proof only_one_line(line, @entries, side)
+  line.map(entry => entry.order)
 }
 
 // How many sacks a trader has waiting on one side.

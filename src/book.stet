@@ -26,9 +26,13 @@ pub type Book { pub readonly entries: List<Entry> = [], next_ticket: Size = 0 }
 // Of two orders on one side, whether the first has the right to trade before the second.
 spec fn is_ahead(first: Entry, second: Entry) -> Bool {
   if first.order.price == second.order.price { return first.ticket < second.ticket }
-  match first.order.side {
-    :buy => first.order.price > second.order.price
-    :sell => first.order.price < second.order.price
+  has_better_price(first.order, second.order)
+}
+
+spec fn has_better_price(first: Order, second: Order) -> Bool {
+  match first.side {
+    :buy => first.price > second.price
+    :sell => first.price < second.price
   }
 }
 
@@ -99,6 +103,17 @@ pub fn Book.take_next(edit self, incoming: Order) -> Order? {
     }
   }
 
+  // The same, in terms of the queues.
+  spec queue = (old self).in_turn(incoming.side.opposite())
+  claim (result is none) == (queue.is_empty() or not can_trade(incoming, queue[0]))
+  claim if result is some(taken) {
+    queue.size > 0
+      and taken == Order { ..queue[0], sacks: min(queue[0].sacks, incoming.sacks) }
+      and @in_turn(incoming.side.opposite()) == after_serving(queue, taken.sacks)
+  }
+
+  claim @in_turn(incoming.side) == (old self).in_turn(incoming.side)
+
   claim if result is some(taken) {
     every trader: Trader {
       every side: Side {
@@ -107,8 +122,11 @@ pub fn Book.take_next(edit self, incoming: Order) -> Order? {
     }
   }
 
+  proof line_up_is_a_line(@entries, incoming.side.opposite())
   at = try @front(incoming.side.opposite())
   waiting = @entries[at].order
+  proof front_is_first(@entries, at)
+  proof taking_the_front(@entries, at, min(waiting.sacks, incoming.sacks))
   if not incoming.side.accepts(waiting.price, incoming.price) { return none }
 
   if waiting.sacks <= incoming.sacks {
@@ -126,18 +144,40 @@ spec fn after_taking(entries: [Entry], at: Int, sacks: Int) -> [Entry] {
   entries.with_item_at(at, Entry { ..entry, order: Order { ..entry.order, sacks: left } })
 }
 
+// What's left of a queue once its first order has traded so many sacks.
+pub spec fn after_serving(queue: [Order], sacks: Int) -> [Order] {
+  first = queue.first() else return queue
+  left = Sacks.of(first.sacks - sacks) else return queue[1..]
+  [Order { ..first, sacks: left }] + queue[1..]
+}
+
+// A queue once a newcomer stands behind every order whose price is as good, and ahead of the rest.
+pub spec fn after_joining(queue: [Order], newcomer: Order) -> [Order] {
+  queue.filter(order => not has_better_price(newcomer, order))
+    + [newcomer]
+    + queue.filter(order => has_better_price(newcomer, order))
+}
+
 // Puts an order at the back of the queue for its price.
 pub fn Book.add(edit self, order: Order) {
   proved require every entry in @entries { not can_trade(order, entry.order) }
   claim @entries == old @entries + [Entry { ticket: old @next_ticket, order }]
+  claim @in_turn(order.side) == after_joining((old self).in_turn(order.side), order)
+  claim @in_turn(order.side.opposite()) == (old self).in_turn(order.side.opposite())
 
+  proof joining_the_line(@entries, Entry { ticket: @next_ticket, order })
   @entries.push(Entry { ticket: @next_ticket, order })
   @next_ticket += 1
 }
 
 pub fn Book.cancel(edit self, trader: Trader) {
   claim @entries == (old @entries).filter(entry => entry.order.trader != trader)
+  claim every side: Side {
+    @in_turn(side) == (old self).in_turn(side).filter(order => order.trader != trader)
+  }
 
+  proof leaving_the_line(@entries, trader, :buy)
+  proof leaving_the_line(@entries, trader, :sell)
   @entries.retain(entry => entry.order.trader != trader)
 }
 

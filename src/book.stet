@@ -89,7 +89,7 @@ fn Book.front(self, side: Side) -> Size? {
 // was taken. Returns none if no waiting order's price will do.
 pub fn Book.take_next(edit self, incoming: Order) -> Order? {
   claim (result is none) == every entry in old @entries { not can_trade(incoming, entry.order) }
-  claim if result is none { @entries == old @entries }
+  claim if result is none { identical(self, old self) }
 
   // **Nobody jumps the queue.** What's left of the order keeps its place, as all the others do.
   claim if result is some(taken) {

@@ -1,5 +1,5 @@
 // The one way in for every order, whoever sends it: check the credit, match it, record the trades.
-import ./book { Book, Order, can_trade }
+import ./book { Book, Order, after_joining, after_serving, can_trade }
 import ./ledger { Ledger }
 import ./trading { Sacks, Side, Tick, Trade, Trader }
 
@@ -29,12 +29,33 @@ pub fn Exchange.credit_left(self, stall: Trader, side: Side) -> Int {
 // Trades as much of an order as can be traded now. A stall's order is first cut down to its credit.
 pub fn Exchange.submit(edit self, order: Order, remainder: Remainder, tick: Tick) {
   spec before = old @ledger.trades
+  spec queue = (old @book).in_turn(order.side.opposite())
+  spec own_queue = (old @book).in_turn(order.side)
+  spec allowed = (old self).allowed(order)
 
   claim @ledger.trades.size >= before.size and @ledger.trades[..before.size] == before
 
   // **Nobody gets a worse price than they asked for,** or more sacks.
   claim every i in before.size..@ledger.trades.size { is_fill_of(@ledger.trades[i], order, tick) }
   claim @ledger.trades[before.size..].sum(trade => trade.sacks) <= order.sacks
+
+  // **Nobody jumps the queue,** and those who are still in it keep their places.
+  claim are_in_turn(@ledger.trades[before.size..], queue)
+  claim @book.in_turn(order.side.opposite()) == after_trades(queue, @ledger.trades[before.size..])
+
+  // Whoever sent it, an order trades all that it's allowed to, unless no waiting price will do.
+  claim sacks_in(@ledger.trades[before.size..]) <= allowed
+  claim sacks_in(@ledger.trades[before.size..]) == allowed
+    or every entry in @book.entries { not can_trade(order, entry.order) }
+
+  // The rest of it joins the back of the queue for its price, or leaves no trace.
+  claim @book.in_turn(order.side)
+    == match Sacks.of(allowed - sacks_in(@ledger.trades[before.size..])) {
+      some(rest) if remainder is :waits => after_joining(own_queue, Order { ..order, sacks: rest })
+      else => own_queue
+    }
+
+  claim if remainder is :lapses and @ledger.trades.size == before.size { identical(self, old self) }
 
   // A customer who could trade does.
   claim if order.trader.role != :stall {
@@ -48,6 +69,13 @@ pub fn Exchange.submit(edit self, order: Order, remainder: Remainder, tick: Tick
   while Sacks.of(left) is some(sacks) {
     invariant 0 <= left
       and @ledger.trades[before.size..].sum(trade => trade.sacks) + left <= order.sacks
+    invariant sacks_in(@ledger.trades[before.size..]) + left == allowed
+    invariant are_in_turn(@ledger.trades[before.size..], queue)
+    invariant @book.in_turn(order.side.opposite())
+      == after_trades(queue, @ledger.trades[before.size..])
+    invariant left == 0 or are_whole(@ledger.trades[before.size..], queue)
+    invariant @book.in_turn(order.side) == own_queue
+    invariant if @ledger.trades.size == before.size { identical(self, old self) }
     invariant order.trader.role != :stall or left <= @credit_left(order.trader, order.side)
     invariant if order.trader.role != :stall {
       if @ledger.trades.size == before.size {
@@ -77,14 +105,43 @@ pub spec fn is_fill_of(trade: Trade, order: Order, tick: Tick) -> Bool {
     }
 }
 
+// How much of an order may trade or wait. With its other orders, a stall may own or owe 30 sacks.
+pub spec fn Exchange.allowed(self, order: Order) -> Int {
+  if order.trader.role != :stall { return order.sacks }
+  owned = @ledger.account(order.trader).sacks
+  waiting = @book.waiting(order.trader, order.side)
+  min(order.sacks, 30 - waiting - if order.side is :buy { owned } else { -owned })
+}
+
+pub spec fn sacks_in(trades: [Trade]) -> Int { trades.sum(trade => trade.sacks) }
+
+// Whether these trades are with the first orders of a queue, one each, in turn and at their prices.
+// Only the last order may have been partly filled.
+pub spec fn are_in_turn(trades: [Trade], queue: [Order]) -> Bool {
+  trades.size <= queue.size and every i in 0..trades.size {
+    trades[i].maker == queue[i].trader
+      and trades[i].price == queue[i].price
+      and trades[i].sacks <= queue[i].sacks
+      and (trades[i].sacks == queue[i].sacks or i == trades.size - 1)
+  }
+}
+
+spec fn are_whole(trades: [Trade], queue: [Order]) -> Bool {
+  trades.size <= queue.size and every i in 0..trades.size { trades[i].sacks == queue[i].sacks }
+}
+
+// What's left of a queue after trades that were in turn.
+pub spec fn after_trades(queue: [Order], trades: [Trade]) -> [Order] {
+  last = trades.last() else return queue
+  after_serving(queue[min(trades.size - 1, queue.size)..], last.sacks)
+}
+
 // Makes one trade, with the order whose turn it is and at that order's price.
 fn Exchange.trade_once(edit self, order: Order, tick: Tick) -> Trade? {
   proved require order.trader.role != :stall
     or order.sacks <= @credit_left(order.trader, order.side)
   claim (result is none) == every entry in old @book.entries { not can_trade(order, entry.order) }
-  claim if result is none {
-    @book.entries == old @book.entries and identical(@ledger, old @ledger)
-  }
+  claim if result is none { identical(self, old self) }
 
   claim if result is some(trade) {
     @ledger.trades == old @ledger.trades + [trade]
@@ -104,6 +161,17 @@ fn Exchange.trade_once(edit self, order: Order, tick: Tick) -> Trade? {
     }
   }
 
+  spec queue = (old @book).in_turn(order.side.opposite())
+  claim if result is some(trade) {
+    queue.size > 0
+      and trade.maker == queue[0].trader
+      and trade.price == queue[0].price
+      and trade.sacks == min(queue[0].sacks, order.sacks)
+      and @book.in_turn(order.side.opposite()) == after_serving(queue, trade.sacks)
+  }
+
+  claim @book.in_turn(order.side) == (old @book).in_turn(order.side)
+
   taken = try @book.take_next(order)
   trade = Trade {
     tick,
@@ -121,6 +189,9 @@ fn Exchange.trade_once(edit self, order: Order, tick: Tick) -> Trade? {
 // Withdraws all of a trader's orders.
 pub fn Exchange.cancel(edit self, trader: Trader) {
   claim @ledger.trades == old @ledger.trades
+  claim every side: Side {
+    @book.in_turn(side) == (old @book).in_turn(side).filter(order => order.trader != trader)
+  }
 
   @book.cancel(trader)
 }

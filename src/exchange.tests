@@ -1,3 +1,4 @@
+import ./ledger { Account }
 import ./trading { Price }
 
 fn Exchange.post(edit self, trader: Trader, side: Side, price: Price, sacks: Sacks) {
@@ -39,7 +40,7 @@ type Slip { trader: Trader, side: Side, price: Int }
 type Model { slips: List<Slip> = [], sales: List<(Trader, Trader, Int)> = [] }
 
 fn Model.allowed(self, trader: Trader, side: Side, sacks: Int) -> Int {
-  if trader is :noor { return sacks }
+  if trader is not (:you | :lena | :okoro | :mirza) { return sacks }
   owned = @sales.count(sale => sale.0 == trader) - @sales.count(sale => sale.1 == trader)
   offered = @slips.count(slip => slip.trader == trader and slip.side == side)
   min(sacks, 30 - offered - if side is :buy { owned } else { -owned })
@@ -62,29 +63,84 @@ fn Model.send(edit self, slip: Slip, waits: Bool) {
   if waits { @slips.push(slip) }
 }
 
-type Player = Trader where it is :you | :lena | :noor
+// The slips on one side, from the best price to the worst, and as they came at each price.
+fn Model.queue(self, side: Side) -> List<Slip> {
+  prices = if side is :buy { [201, 200, 199] } else { [199, 200, 201] }
+  prices.flat_map(price => @slips.filter(slip => slip.side == side and slip.price == price))
+}
+
+fn Model.account(self, trader: Trader) -> Account {
+  bought = @sales.filter(sale => sale.0 == trader)
+  sold = @sales.filter(sale => sale.1 == trader)
+  Account {
+    coins: sold.sum(sale => sale.2) - bought.sum(sale => sale.2),
+    sacks: bought.size - sold.size,
+  }
+}
+
 type Near = Price where 199 <= it <= 201
 type Lot = Sacks where it <= 20
-type Step = send(Player, Side, Near, Lot, Remainder) | cancel(Player)
+type Step = send(Side, Near, Lot, Remainder) | cancel
 
-test "the exchange agrees with a model that trades one sack at a time" (steps: List<Step>) {
+fn expect_agreement(steps: [(Trader, Step)]) {
   var exchange = Exchange.new(), model = Model {}
-  for step in steps {
+  for (trader, step) in steps {
     match step {
-      :send(trader, side, price, sacks, remainder) => {
+      :send(side, price, sacks, remainder) => {
         exchange.submit(Order { trader, side, price, sacks }, remainder, 0)
         for _ in 0..model.allowed(trader, side, sacks) {
           model.send(Slip { trader, side, price }, remainder is :waits)
         }
       }
-      :cancel(trader) => {
+      :cancel => {
         exchange.cancel(trader)
         model.slips.retain(slip => slip.trader != trader)
       }
+    }
+
+    for side in Side.all {
+      expect model.queue(side)
+        == exchange.book.queue(side).flat_map(order => List.filled(order.sacks, Slip {
+          trader: order.trader,
+          side,
+          price: order.price,
+        }))
     }
   }
 
   expect model.sales == exchange.ledger.trades.flat_map(
     trade => List.filled(trade.sacks, (trade.buyer(), trade.seller(), Int(trade.price)))
   )
+  for trader in Trader.all {
+    expect exchange.ledger.account(trader) == model.account(trader)
+  }
+}
+
+test "the exchange agrees with a model that trades one sack at a time" (
+  steps: List<(Trader, Step)>,
+) {
+  expect_agreement(steps)
+}
+
+// With so few traders, the stalls often reach their limits.
+type Regular = Trader where it is :you | :lena | :okoro | :mirza | :noor
+
+test "it agrees with the model when a few traders do all the business" (
+  steps: List<(Regular, Step)>,
+) {
+  var anyones = List<(Trader, Step)>()
+  for (trader, step) in steps { anyones.push((trader, step)) }
+  expect_agreement(anyones)
+}
+
+test "it agrees with the model for every two traders, when the credit runs out in mid-sweep" {
+  (first, second, side) = (each(Trader.all), each(Trader.all), each(Side.all))
+  expect_agreement([
+    (first, :send(side, 200, 20, :waits)),
+    (second, :send(side, 200, 20, :waits)),
+    (first, :send(side, 200, 20, :waits)),
+    (:mirza, :send(side.opposite(), 200, 15, :lapses)),
+    (:mirza, :send(side.opposite(), 200, 20, :waits)),
+    (second, :cancel),
+  ])
 }

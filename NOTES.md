@@ -1,11 +1,7 @@
 # Notes
 
 ## Open questions about the spec
-- Is an informed trader a kind of person, or a state? Here it's a state. A grocer or an exporter
-  who has been tipped off does nothing but trade on the tip until the news breaks, and is an
-  ordinary customer again afterward. Otherwise one piece of news would unmask them for the day.
-- What does an informed trader know? Here, the next piece of news and no more. So a trade that was
-  worth making at the time can still lose by the bell, if later news goes the other way.
+None.
 
 ## Rules that must always hold
 1. **Nobody jumps the queue.** The best price trades first, and at one price, whoever came first.
@@ -36,6 +32,9 @@
 - A day has five stories, each of which moves the value by 9 to 20 coins, as likely up as down. The
   last breaks at the bell. Two or three of the day's four well-connected customers hear 10 to 16
   seconds early, but any of the middle three stories may surprise everyone.
+- Being informed lasts from a leak until the news breaks. In that time a grocer or an exporter does
+  nothing but trade on the tip, and afterward they're an ordinary customer again.
+- An insider knows only the next story, so a trade that was worth making can still lose by the bell.
 - When an ordinary customer places an order, it never offers more than 9 coins over the guide price,
   or takes more than 9 under. Some leave orders in the book, and withdraw them if they get a tip. A
   waiting order stands through a bulletin, so it may trade further from the new guide price.

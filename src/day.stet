@@ -2,6 +2,7 @@
 // of it.
 import random { Rng }
 import ./customers { Crowd }
+import ./exchange { Exchange }
 import ./floor { Floor }
 import ./insider
 import ./news { News, closing_bell }
@@ -29,6 +30,10 @@ pub type Day {
 pub fn Day.new(seed: u32) -> Day {
   var rng = random.new(seed)
   news = News.new(edit rng)
+  Day.open(seed, news, rng)
+}
+
+fn Day.open(seed: u32, take news: News, take rng: Rng) -> Day {
   floor = Floor { opening_price: news.opening_price }
   yours = Stall.new(:you, Quote { middle: floor.guide(), margin: 3, size: 5 })
   var keepers = Rival.all.map(rival => Keeper { stall: rival.open_stall(floor), rival })
@@ -56,6 +61,15 @@ pub fn Day.obey(edit self, command: Command) {
 
 // Plays one tick.
 pub fn Day.advance(edit self) {
+  spec now = old @floor.tick + 1
+
+  // **A customer with a tip sends no order but one that the tip makes worthwhile.**
+  claim before Exchange.submit(_, order, remainder, _) {
+    if order.trader.role != :stall and (old @news).tip(order.trader, now) is some(worth) {
+      remainder is :lapses and insider.gain(order.side, order.price, worth) >= 2
+    }
+  }
+
   if @is_over() { return }
   @floor.tick += 1
   for story in @news.stories {

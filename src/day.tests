@@ -1,4 +1,6 @@
-import ./trading { Side }
+import ./book { Order }
+import ./news { Story }
+import ./trading { Price, Side }
 
 // Plays a whole day, giving the next of these commands in each tick, round and round.
 fn play(seed: u32, commands: [Command]) -> Day {
@@ -18,7 +20,9 @@ fn expect_fair_trades(day: Day) {
     for trader in [trade.taker, trade.maker] {
       sacks.get_or_insert(trader, 0) += trade.sacks_to(trader)
       if trader.role is :stall { expect sacks[trader].abs() <= 30 }
-      if day.news.tip(trader, trade.tick) is some(worth) { expect trade.profit(trader, worth) > 0 }
+      if day.news.tip(trader, trade.tick) is some(worth) {
+        expect trader == trade.taker and trade.profit(trader, worth) >= 2 * trade.sacks
+      }
     }
   }
 }
@@ -74,4 +78,35 @@ test "a customer's waiting order stands through a bulletin, however far the guid
 
   expect trade.buyer() is :kaveh and trade.seller() is :lena and trade.sacks == 1
   expect day.news.guide_at(trade.tick) == 143 and day.news.guide_at(trade.tick - 8) == 163
+}
+
+// Hana hears at tick 10 that a sack is worth `value`, and nobody hears of the glut that follows.
+fn day_with_one_tip(seed: u32, value: Price) -> Day {
+  stories: List<Story> = [
+    Story { headline: "Hail", value, leaks_at: 10, breaks_at: 70, insiders: [:hana] },
+    Story { headline: "Rain", value: 100, leaks_at: 660, breaks_at: closing_bell, insiders: [] },
+  ]
+
+  Day.open(seed, News { opening_price: 200, stories }, random.new(seed))
+}
+
+test "an insider trades on the next story alone, and is an ordinary customer once it breaks" {
+  (value, side) = each((220, Side.buy), (180, Side.sell))
+  var day = day_with_one_tip(1, value)
+  while not day.is_over() { day.advance() }
+
+  hers = day.floor.exchange.ledger.trades.filter(trade => trade.taker is :hana)
+  informed = hers.filter(trade => 10 <= trade.tick < 70)
+  expect informed.size >= 4 and informed.all(trade => trade.taker_side == side)
+  later = hers.filter(trade => trade.tick >= 70)
+  expect later.any(trade => trade.profit(:hana, value) < 0)
+}
+
+test "a customer's waiting order is withdrawn in the tick that the tip comes" {
+  var day = day_with_one_tip(u32(each(0..10)), 220)
+  while day.floor.tick < 9 { day.advance() }
+  day.floor.exchange.submit(Order { trader: :hana, side: :sell, price: 300, sacks: 2 }, :waits, 9)
+  expect day.floor.exchange.book.waiting(:hana, :sell) >= 2
+  day.advance()
+  expect day.floor.exchange.book.entries.all(entry => entry.order.trader != :hana)
 }

@@ -7,7 +7,7 @@ import ./trading { Price, Sacks, Side, Tick, Trader }
 const edge = 2
 
 // What each sack gains for someone who trades on this side at `price`, and knows what it's worth.
-spec fn gain(side: Side, price: Int, worth: Int) -> Int {
+pub spec fn gain(side: Side, price: Int, worth: Int) -> Int {
   match side {
     :buy => worth - price
     :sell => price - worth
@@ -25,6 +25,10 @@ pub fn pick_off(edit exchange: Exchange, insider: Trader, worth: Price, sacks: S
     trade = exchange.ledger.trades[i]
     trade.taker == insider and gain(trade.taker_side, trade.price, worth) >= 2
   }
+
+  // They leave no order behind, so a look that finds nothing can't be seen.
+  claim before Exchange.submit(_, _, remainder, _) { remainder is :lapses }
+  claim if exchange.ledger.trades.size == before.size { identical(exchange, old exchange) }
 
   // And they don't pass one up.
   claim (exchange.ledger.trades.size > before.size) == any entry in old exchange.book.entries {

@@ -93,6 +93,19 @@ pub fn News.worth_at(self, tick: Tick) -> Price {
 
 // What this trader alone knows a sack to be worth, if they're sitting on a story.
 pub fn News.tip(self, trader: Trader, tick: Tick) -> Price? {
+  // Being informed lasts from a leak until the news breaks, and the tip is that story's price.
+  claim (result is none) == every story in @stories {
+    tick < story.leaks_at or tick >= story.breaks_at or not story.insiders.has(trader)
+  }
+
+  claim if result is some(worth) {
+    any story in @stories {
+      story.leaks_at <= tick < story.breaks_at
+        and story.insiders.has(trader)
+        and worth == story.value
+    }
+  }
+
   @stories.first_where(story => story.is_secret_at(tick) and story.insiders.has(trader))?.value
 }
 

@@ -30,14 +30,16 @@ pub fn Quote.centered_on(self, price: Int) -> Quote {
 // What the keys can do.
 pub type Command = move(i8) | widen | narrow | larger | smaller | center | pull_out
 
+pub type Owner = Trader where it.role is :stall
+
 pub type Stall {
-  pub readonly owner: Trader,
+  pub readonly owner: Owner,
   pub readonly quote: Quote,
   // When the stall comes back, if it has pulled out.
   pub readonly out_until: Tick? = none,
 }
 
-pub fn Stall.new(owner: Trader, quote: Quote) -> Stall { Stall { owner, quote } }
+pub fn Stall.new(owner: Owner, quote: Quote) -> Stall { Stall { owner, quote } }
 
 pub fn Stall.obey(edit self, command: Command, edit floor: Floor) {
   quote = @quote

@@ -1,5 +1,7 @@
 // One day's trading, from the opening bell to the closing one. A seed and your commands decide all
 // of it.
+part proofs/secret
+
 import random { Rng }
 import ./customers { Crowd }
 import ./exchange { Exchange }
@@ -8,7 +10,7 @@ import ./insider
 import ./news { News, closing_bell }
 import ./rivals { Rival }
 import ./stall { Command, Quote, Stall }
-import ./trading { Trader }
+import ./trading { Price, Sacks, Tick, Trader }
 
 pub const starting_cash = 10_000
 
@@ -40,7 +42,7 @@ fn Day.open(seed: u32, take news: News, take rng: Rng) -> Day {
   keepers.insert(0, Keeper { stall: yours, rival: none })
 
   var day = Day { seed, floor, news, keepers, crowd: Crowd.new(), rng }
-  day.tend_stalls()
+  tend_stalls(edit day.keepers, edit day.floor, edit day.rng)
   day
 }
 
@@ -70,49 +72,81 @@ pub fn Day.advance(edit self) {
     }
   }
 
+  // **The secret stays a secret,** except through an insider's trades.
+  claim if now <= closing_bell and not has_insider_traded(@floor, @news) {
+    identical(
+      @market(),
+      blind_tick((old self).market(), (old @news).breaking_at(now), (old @news).insiders_at(now)),
+    )
+  }
+
   if @is_over() { return }
   @floor.tick += 1
-  for story in @news.stories {
-    if story.breaks_at == @floor.tick { @floor.announce(story.headline, story.value) }
-  }
-
+  insiders = @news.insiders_at(@floor.tick)
+  start_tick(@news.breaking_at(@floor.tick), insiders, edit @keepers, edit @floor, edit @rng)
   if @is_over() { return }
 
-  // An order that was left before the tip came might now be a bad one.
-  for customer in Trader.all {
-    if @news.tip(customer, @floor.tick) is not none { @floor.exchange.cancel(customer) }
-  }
-
-  @tend_stalls()
-  uninformed = @let_insiders_act()
-  @crowd.act(uninformed, edit @floor, edit @rng)
+  looks = draw_looks(insiders, edit @rng)
+  let_insiders_act(looks, @news, edit @floor)
+  @crowd.act(customers_except(insiders), edit @floor, edit @rng)
 }
 
-// Returns the customers who aren't insiders just now.
-fn Day.let_insiders_act(edit self) -> List<Trader> {
-  var uninformed = List<Trader>()
-  for customer in Trader.all.filter(trader => trader.role != :stall) {
-    worth = @news.tip(customer, @floor.tick) else {
-      uninformed.push(customer)
-      continue
-    }
+// All that happens before the customers come. Don't hand it the news, which the rivals mustn't see.
+fn start_tick(
+  breaking: [(Text, Price)],
+  insiders: [Trader],
+  edit keepers: [Keeper],
+  edit floor: Floor,
+  edit rng: Rng,
+) {
+  claim floor.tick == old floor.tick
+  claim before Exchange.submit(_, order, _, _) { order.trader.role is :stall }
 
-    if @rng.chance(insider_chance) {
-      sacks = customers.need(customer, edit @rng)
-      insider.pick_off(edit @floor.exchange, customer, worth, sacks, @floor.tick)
-    }
-  }
+  for (headline, price) in breaking { floor.announce(headline, price) }
+  if floor.tick >= closing_bell { return }
 
-  uninformed
+  // An order that was left before the tip came might now be a bad one.
+  for trader in insiders { floor.exchange.cancel(trader) }
+  tend_stalls(edit keepers, edit floor, edit rng)
 }
 
 // The stalls draw lots for their turns, so that none is always first into a queue.
-fn Day.tend_stalls(edit self) {
-  var turns = List.filled_by(@keepers.size, at => at)
-  @rng.shuffle(edit turns)
+fn tend_stalls(edit keepers: [Keeper], edit floor: Floor, edit rng: Rng) {
+  var turns = List.filled_by(keepers.size, at => at)
+  rng.shuffle(edit turns)
   for turn in turns {
-    edit keeper = @keepers[turn]
-    if keeper.rival is some(rival) { rival.think(edit keeper.stall, edit @floor) }
-    keeper.stall.tend(edit @floor)
+    edit keeper = keepers[turn]
+    if keeper.rival is some(rival) { rival.think(edit keeper.stall, edit floor) }
+    keeper.stall.tend(edit floor)
   }
+}
+
+// The insiders who look at the quotes in this tick, and how many sacks each would take.
+fn draw_looks(insiders: [Trader], edit rng: Rng) -> List<(Trader, Sacks)> {
+  var looks = List<(Trader, Sacks)>()
+  for trader in insiders {
+    if rng.chance(insider_chance) { looks.push((trader, customers.need(trader, edit rng))) }
+  }
+
+  looks
+}
+
+fn let_insiders_act(looks: [(Trader, Sacks)], news: News, edit floor: Floor) {
+  claim identical(floor, old floor) or has_insider_traded(floor, news)
+  claim before Exchange.submit(_, order, remainder, _) {
+    news.tip(order.trader, (old floor).tick) is some(worth)
+      and remainder is :lapses
+      and insider.gain(order.side, order.price, worth) >= 2
+  }
+
+  for (trader, sacks) in looks {
+    invariant identical(floor, old floor) or has_insider_traded(floor, news)
+
+    worth = news.tip(trader, floor.tick) else panic("only an insider looks")
+    insider.pick_off(edit floor.exchange, trader, worth, sacks, floor.tick)
+  }
+}
+
+fn customers_except(insiders: [Trader]) -> List<Trader> {
+  Trader.all.filter(trader => trader.role != :stall and not insiders.has(trader))
 }

@@ -20,14 +20,21 @@ pub fn pick_off(edit exchange: Exchange, insider: Trader, worth: Price, sacks: S
 
   spec before = old exchange.ledger.trades
 
+  claim (old exchange.ledger.trades).is_prefix_of(exchange.ledger.trades)
+
   // **An informed trader takes only a quote that their knowledge makes worth taking.**
   claim every i in before.size..exchange.ledger.trades.size {
     trade = exchange.ledger.trades[i]
-    trade.taker == insider and gain(trade.taker_side, trade.price, worth) >= 2
+    trade.taker == insider
+      and trade.tick == tick
+      and gain(trade.taker_side, trade.price, worth) >= 2
   }
 
   // They leave no order behind, so a look that finds nothing can't be seen.
-  claim before Exchange.submit(_, _, remainder, _) { remainder is :lapses }
+  claim before Exchange.submit(_, order, remainder, _) {
+    order.trader == insider and remainder is :lapses and gain(order.side, order.price, worth) >= 2
+  }
+
   claim if exchange.ledger.trades.size == before.size { identical(exchange, old exchange) }
 
   // And they don't pass one up.

@@ -109,4 +109,28 @@ pub fn News.tip(self, trader: Trader, tick: Tick) -> Price? {
   @stories.first_where(story => story.is_secret_at(tick) and story.insiders.has(trader))?.value
 }
 
+// The customers who are sitting on a story.
+pub fn News.insiders_at(self, tick: Tick) -> List<Trader> {
+  claim result == Trader.all.filter(
+    trader => trader.role != :stall
+      and @stories.any(
+        story => story.leaks_at <= tick < story.breaks_at and story.insiders.has(trader)
+      )
+  )
+
+  Trader.all.filter(trader => trader.role != :stall and @tip(trader, tick) is not none)
+}
+
+// The headline and the price of each story that breaks at this time.
+pub fn News.breaking_at(self, tick: Tick) -> List<(Text, Price)> {
+  claim result.size == @stories.count(story => story.breaks_at == tick)
+  claim every told in result {
+    any story in @stories {
+      story.breaks_at == tick and told == (story.headline, story.value)
+    }
+  }
+
+  @stories.filter(story => story.breaks_at == tick).map(story => (story.headline, story.value))
+}
+
 pub fn Story.is_secret_at(self, tick: Tick) -> Bool { @leaks_at <= tick < @breaks_at }

@@ -1,6 +1,10 @@
+import extra/term_ui as ui
+import extra/tui
+import ./app { App, Phase }
 import ./book { Order }
 import ./news { Story }
-import ./trading { Price, Side }
+import ./trading { Side, Trade }
+import ./view
 
 // Plays a whole day, giving the next of these commands in each tick, round and round.
 fn play(seed: u32, commands: [Command]) -> Day {
@@ -109,4 +113,115 @@ test "a customer's waiting order is withdrawn in the tick that the tip comes" {
   expect day.floor.exchange.book.waiting(:hana, :sell) >= 2
   day.advance()
   expect day.floor.exchange.book.entries.all(entry => entry.order.trader != :hana)
+}
+
+// The same news, but every story that hasn't broken by `tick` says something else. Those that
+// haven't leaked by then also come at other times, and to other people.
+fn retold(news: News, tick: Tick, change: Int) -> News {
+  var other = copy news
+  for edit story in other.stories {
+    if story.breaks_at <= tick { continue }
+    story.headline = "Locusts"
+    story.value += change
+    story.breaks_at += 3
+    if story.leaks_at > tick or story.insiders.is_empty() {
+      story.leaks_at = tick + 1
+      story.insiders = if story.insiders.is_empty() { [:tariq] } else { [] }
+    }
+  }
+
+  other
+}
+
+// The trades from `start` up to an insider's first, and whether there was one.
+fn trades_before_insiders(day: Day, start: Size) -> (List<Trade>, Bool) {
+  trades = day.floor.exchange.ledger.trades[start..]
+  first = trades.find_where(trade => day.news.tip(trade.taker, trade.tick) is not none)
+  (copy trades[..first else trades.size], first is not none)
+}
+
+// Returns how many of the ticks had a story waiting to break, and no trade by an insider.
+fn expect_secrets_kept(seed: u32, commands: [Command], change: Int) -> Int {
+  var day = Day.new(seed), quiet_ticks = 0
+  while day.floor.tick < closing_bell - 1 {
+    start = day.floor.exchange.ledger.trades.size
+    var other = Day { ..day, news: retold(day.news, day.floor.tick + 1, change) }
+    if not commands.is_empty() {
+      day.obey(commands[day.floor.tick % commands.size])
+      other.obey(commands[other.floor.tick % commands.size])
+    }
+
+    day.advance()
+    other.advance()
+    expect day.secrets() is none and day.keepers == other.keepers
+    expect day.floor.bulletins == other.floor.bulletins
+
+    (trades, has_traded) = trades_before_insiders(day, start)
+    (other_trades, has_other_traded) = trades_before_insiders(other, start)
+    if has_traded or has_other_traded {
+      if has_traded and has_other_traded { expect trades == other_trades }
+    } else {
+      expect day.floor == other.floor and day.crowd == other.crowd
+      if day.news.stories.any(story => story.is_secret_at(day.floor.tick)) { quiet_ticks += 1 }
+    }
+  }
+
+  quiet_ticks
+}
+
+test "in every tick of a day, only an insider's trade depends on news that hasn't broken" {
+  seed = u32(each(0..4))
+  expect expect_secrets_kept(seed, [], each(40, -40)) > 100
+}
+
+test "no keys can bring a secret out" (seed: u32, commands: List<Command>, is_up: Bool) {
+  set_time_limit(120s)
+  _ = expect_secrets_kept(seed, commands, if is_up { 40 } else { -40 })
+}
+
+test "a story that nobody hears of leaves no mark on the day until it breaks" {
+  (seed, at) = (u32(each(0..3)), each(0..5))
+  var rng = random.new(seed)
+  var news = News.new(edit rng)
+  news.stories[at].insiders = []
+  var other_news = copy news
+  other_news.stories[at].value += 40
+  other_news.stories[at].headline = "Locusts"
+
+  var day = Day.open(seed, news, rng), other = Day.open(seed, other_news, rng)
+  while day.floor.tick < news.stories[at].breaks_at {
+    expect day.floor == other.floor
+    day.advance()
+    other.advance()
+  }
+
+  expect other.floor.guide() == day.floor.guide() + 40
+}
+
+// Every cell of the screen, with its colors.
+fn screen_of(take day: Day, phase: Phase) -> List<List<tui.Run>> {
+  var app = App.new(0, 250ms), session = ui.Session.new((80, 24))
+  app.day = day
+  if phase is :trading { app.resume() }
+  if phase is :paused { app.pause() }
+  session.render((edit provider) => with ui.View = edit provider { view.show(edit app) }).runs()
+}
+
+test "until the bell, the screen is the same whatever the unbroken stories say" {
+  set_time_limit(120s)
+  var day = Day.new(7)
+  change = each(40, -40)
+  while not day.is_over() {
+    other = Day { ..day, news: retold(day.news, day.floor.tick, change) }
+    phase: Phase = if day.floor.tick == 0 {
+      :welcome
+    } else if day.floor.tick % 10 == 0 {
+      :paused
+    } else {
+      :trading
+    }
+
+    expect screen_of(day, phase) == screen_of(other, phase)
+    day.advance()
+  }
 }

@@ -3,6 +3,7 @@ import extra/tui
 import ./app { App, Phase }
 import ./book { Order }
 import ./news { Story }
+import ./stall { break_ticks }
 import ./trading { Side, Trade }
 import ./view
 
@@ -224,4 +225,89 @@ test "until the bell, the screen is the same whatever the unbroken stories say" 
     expect screen_of(day, phase) == screen_of(other, phase)
     day.advance()
   }
+}
+
+const stalls: List<Trader> = [:you, :lena, :okoro, :mirza]
+
+// The stalls that have orders in the book, in the order that they came.
+fn arrivals(floor: Floor) -> List<Trader> {
+  var arrived = List<Trader>()
+  for entry in floor.exchange.book.entries {
+    if stalls.has(entry.order.trader) { arrived.push_unique(entry.order.trader) }
+  }
+
+  arrived
+}
+
+// The turns that the stalls take in the day's next tick. To show them, every stall comes back from
+// a break in that tick, to an empty book. Returns none if customers clear a stall out at once.
+fn next_turns(take day: Day) -> List<Trader>? {
+  day.floor.exchange = Exchange.new()
+  for edit keeper in day.keepers {
+    var elsewhere = Floor { opening_price: 200 }
+    keeper.stall =
+      Stall.new(keeper.stall.owner, Quote { middle: day.floor.guide(), margin: 20, size: 15 })
+    elsewhere.tick = max(day.floor.tick + 1 - break_ticks, 0)
+    keeper.stall.obey(:pull_out, edit elsewhere)
+  }
+
+  day.advance()
+  turns = arrivals(day.floor)
+  missing = stalls.first_where(stall => not turns.has(stall)) else return turns
+  for side in Side.all {
+    expect day.floor.exchange.ledger.trades.any(
+      trade => trade.maker == missing and trade.taker_side == side
+    )
+  }
+
+  none
+}
+
+// Each of the 24 orders of four stalls should come up equally often, give or take four deviations.
+fn expect_fair_lots(lots: [List<Trader>]) {
+  var counts = Map<List<Trader>, Int>()
+  for turns in lots { counts.increment(turns) }
+  expect counts.size == 24 and counts.all((turns, _) => turns.size == 4)
+  share = lots.size / 24
+  for _, count in counts { expect (count - share).abs() <= 4 * share.isqrt() }
+}
+
+test "at the opening bell, every order of the four stalls is as likely as any other" {
+  expect_fair_lots(List.filled_by(4800, seed => arrivals(Day.new(u32(seed)).floor)))
+}
+
+test "the stalls draw fair lots afresh in every tick, whatever the time and the news" {
+  set_time_limit(120s)
+  var by_beat = Map<Int, List<List<Trader>>>(), firsts = Set<(Tick, Trader)>(), repeats = 0
+  for seed in 0..48 {
+    var day = Day.new(u32(seed)), last_turns = List<Trader>()
+    while day.floor.tick < closing_bell - 1 {
+      tick = day.floor.tick + 1
+      if tick >= break_ticks and next_turns(day) is some(turns) {
+        by_beat.get_or_insert(tick % 8, []).push(turns)
+        firsts.add((tick, turns[0]))
+        if turns == last_turns { repeats += 1 }
+        last_turns = turns
+      }
+
+      day.advance()
+    }
+  }
+
+  for _, lots in by_beat { expect_fair_lots(lots) }
+
+  // No tick belongs to one stall, and one tick's lots are the last one's about one time in 24.
+  expect firsts.size == 4 * (closing_bell - break_ticks)
+  expect 1250 <= repeats <= 1550
+}
+
+test "in the first seconds too, each stall is as often first to top up its quotes" {
+  tick = each(4, 8, 12, 16)
+  expect_fair_lots(List.filled_by(1200, seed => {
+    var day = Day.new(u32(seed))
+    day.floor.tick = tick - 1
+    day.floor.exchange = Exchange.new()
+    day.advance()
+    arrivals(day.floor)
+  }))
 }

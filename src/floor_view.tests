@@ -72,3 +72,54 @@ test "the book on the screen, and your place in it, are the order in which it re
 
   expect_true_queue(floor, side)
 }
+
+fn Floor.trade(edit self, taker: Trader, side: Side, sacks: Sacks, price: Price, maker: Trader) {
+  @exchange.submit(Order { trader: maker, side: side.opposite(), price, sacks }, :waits, @tick)
+  @exchange.submit(Order { trader: taker, side, price, sacks }, :lapses, @tick)
+}
+
+// The words of each row of each panel.
+fn panel_rows(floor: Floor) -> List<Text> {
+  screen_of(floor).replace("│", "\n").lines().map(row => row.words().list().join(" "))
+}
+
+test "your cash and sacks follow from your trades, and profits count sacks at the guide price" {
+  var floor = Floor { opening_price: 200 }
+  floor.trade(:hana, :sell, 5, 197, :you)
+  floor.trade(:lena, :buy, 2, 203, :you)
+  floor.trade(:noor, :buy, 4, 204, :okoro)
+  floor.announce("Hail", 215)
+
+  rows = panel_rows(floor)
+  for row in ["Cash 9,421", "Sacks +3 of ±30", "Profit +66", "Lena +24", "Okoro -44", "Mirza 0"] {
+    expect rows.has(row)
+  }
+}
+
+test "only the side that's at its limit says that it has no credit" {
+  (side, bid, ask) =
+    each((Side.buy, "no credit", "restocking"), (Side.sell, "restocking", "no credit"))
+
+  var floor = Floor { opening_price: 200 }
+  floor.trade(:you, side, 30, 200, :noor)
+  expect panel_rows(floor).has("Buy 197 {bid}") and panel_rows(floor).has("Sell 203 {ask}")
+}
+
+test "the latest trades are shown newest first, with who took whose order and which way" {
+  var floor = Floor { opening_price: 200 }
+  for _ in 0..each(1, 50) { floor.trade(:jomo, :buy, 1, 200, :noor) }
+  floor.trade(:hana, :sell, 5, 197, :you)
+  floor.trade(:you, :buy, 12, 203, :lena)
+
+  trades = panel_rows(floor).filter(row => row.contains("@"))
+  expect trades[0] == "You buys 12 @203 Lena"
+  expect trades[1] == "Hana sells 5 @197 You"
+  expect trades[2] == "Jomo buys 1 @200 Noor"
+}
+
+test "the gauge's longer bar is on the side of the run" {
+  var floor = Floor { opening_price: 200 }
+  floor.trade(:hana, :sell, 3, 197, :you)
+  floor.trade(:noor, :buy, 10, 203, :you)
+  expect screen_of(floor).contains("customers just sold 3 ██│█████ 10 just bought")
+}

@@ -1,4 +1,5 @@
 // What you learn after the bell: where each coin of your profit came from, and who picked you off.
+import ./insider { gain }
 import ./ledger { Ledger }
 import ./news { News }
 import ./trading { Price, Trade, Trader }
@@ -32,6 +33,11 @@ pub fn Review.new(ledger: Ledger, news: News) -> Review {
 
   claim result.deals.sum(deal => deal.edge + deal.drift) == ledger.profit(:you, news.true_value())
 
+  claim every deal in result.deals {
+    deal.is_pick_off == was_pick_off(deal.trade, news)
+      and (not deal.is_pick_off or (deal.other == deal.trade.taker and deal.edge < 0))
+  }
+
   var deals = List<Deal>()
   for at, trade in ledger.trades {
     invariant deals.sum(deal => deal.edge + deal.drift)
@@ -41,6 +47,19 @@ pub fn Review.new(ledger: Ledger, news: News) -> Review {
   }
 
   Review { news, deals }
+}
+
+// Whether an insider took a quote of yours that was wrong by their tip, or a rival took one that
+// was wrong by the guide price. Either way, it also has to be wrong by the latest story to have
+// leaked.
+pub spec fn was_pick_off(trade: Trade, news: News) -> Bool {
+  if trade.maker != :you or trade.taker is :you { return false }
+  if gain(trade.taker_side, trade.price, news.worth_at(trade.tick)) <= 0 { return false }
+  match news.tip(trade.taker, trade.tick) {
+    some(worth) => gain(trade.taker_side, trade.price, worth) > 0
+    none => trade.taker.role is :stall
+      and gain(trade.taker_side, trade.price, news.guide_at(trade.tick)) > 0
+  }
 }
 
 fn explain(trade: Trade, news: News) -> Deal {
@@ -91,10 +110,42 @@ pub fn Review.sources(self) -> Sources {
 
 pub data Culprit { trader: Trader, sacks: Int = 0, loss: Int = 0 }
 
+pub spec fn sacks_lost_to(trader: Trader, deals: [Deal]) -> Int {
+  deals.sum(deal => if deal.is_pick_off and deal.other == trader {
+    Int(deal.trade.sacks)
+  } else {
+    0
+  })
+}
+
+pub spec fn coins_lost_to(trader: Trader, deals: [Deal]) -> Int {
+  deals.sum(deal => if deal.is_pick_off and deal.other == trader { -deal.edge } else { 0 })
+}
+
 // Those who picked you off, the costliest first.
 pub fn Review.culprits(self) -> List<Culprit> {
+  claim every deal in @deals {
+    not deal.is_pick_off or result.any(culprit => culprit.trader == deal.other)
+  }
+
+  // Nobody else is named, and nobody is blamed for more or less than they took.
+  claim every culprit in result {
+    culprit.sacks > 0
+      and culprit.sacks == sacks_lost_to(culprit.trader, @deals)
+      and culprit.loss == coins_lost_to(culprit.trader, @deals)
+  }
+
   var culprits = Map<Trader, Culprit>()
-  for deal in @deals {
+  for at, deal in @deals {
+    invariant every done in @deals[..at] { not done.is_pick_off or culprits.has(done.other) }
+    invariant every trader: Trader {
+      named = culprits.get(trader) else Culprit { trader }
+      named.trader == trader
+        and (named.sacks > 0) == culprits.has(trader)
+        and named.sacks == sacks_lost_to(trader, @deals[..at])
+        and named.loss == coins_lost_to(trader, @deals[..at])
+    }
+
     if not deal.is_pick_off { continue }
     edit culprit = culprits.get_or_insert(deal.other, Culprit { trader: deal.other })
     culprit.sacks += deal.trade.sacks

@@ -68,3 +68,17 @@ test "over a real day, the insiders who are named took all that insiders took" (
   named = review.culprits().filter(culprit => culprit.trader.role != :stall)
   expect named.sum(culprit => culprit.loss) == -review.sources().insiders
 }
+
+// At tick 12, the guide price is 200 and the story that hasn't broken says 215.
+test "a rival has picked you off only if your quote was wrong by both prices, if just by a coin" {
+  (taker_side, price, is_blamed) = each(
+    (Side.buy, 199, true),
+    (Side.buy, 200, false),
+    (Side.sell, 215, false),
+    (Side.sell, 216, true),
+  )
+
+  var ledger = Ledger.new()
+  ledger.record(Trade { tick: 12, taker: :okoro, maker: :you, taker_side, price, sacks: 1 })
+  expect Review.new(ledger, sample_review().news).deals[0].is_pick_off == is_blamed
+}

@@ -1,0 +1,76 @@
+import ./book { Order }
+import ./news { News, Story }
+import ./trading { Price, Sacks, Side, Tick }
+
+// The price opens at 200. Hana hears at tick 10 that it's 215, and at the bell it's 210.
+fn sample_day() -> (Review, Floor) {
+  stories: List<Story> = [
+    Story { headline: "Hail", value: 215, leaks_at: 10, breaks_at: 20, insiders: [:hana] },
+    Story { headline: "Rain", value: 210, leaks_at: 30, breaks_at: 40, insiders: [] },
+  ]
+
+  trades: List<(Tick, Trader, Side, Sacks, Price, Trader)> = [
+    (4, :noor, :sell, 4, 197, :you),
+    (12, :hana, :buy, 3, 203, :you),
+    (14, :hana, :buy, 2, 204, :okoro),
+    (22, :lena, :buy, 5, 203, :you),
+    (24, :you, :buy, 2, 218, :mirza),
+  ]
+
+  var floor = Floor { opening_price: 200 }
+  for (tick, taker, side, sacks, price, maker) in trades {
+    floor.exchange.submit(
+      Order { trader: maker, side: side.opposite(), price, sacks },
+      :waits,
+      tick,
+    )
+    floor.exchange.submit(Order { trader: taker, side, price, sacks }, :lapses, tick)
+  }
+
+  for story in stories {
+    floor.tick = story.breaks_at
+    floor.announce(story.headline, story.value)
+  }
+
+  (Review.new(floor.exchange.ledger, News { opening_price: 200, stories }), floor)
+}
+
+// The words of each row of each panel.
+fn panel_rows(page: Page) -> List<Text> {
+  (review, floor) = sample_day()
+  var session = ui.Session.new((80, 24))
+  frame =
+    session.render((edit provider) => with ui.View = edit provider { show(page, review, floor, 1) })
+  frame.text().replace("│", "\n").lines().map(row => row.words().list().join(" "))
+}
+
+test "the settlement buys back what you owe at the true value" {
+  rows = panel_rows(:result)
+  expect rows.has("Cash at the opening 10,000") and rows.has("Takings less payments +400")
+  expect rows.has("2 sacks owed, at 210 -420")
+  expect rows.has("Cash to take home 9,980") and rows.has("Profit -20")
+}
+
+test "each source of profit, and each culprit, is shown with its own amount" {
+  rows = panel_rows(:result)
+  expect rows.has("Ordinary customers +12") and rows.has("Later news, on your sacks +70")
+  expect rows.has("Insiders -36") and rows.has("Rival stalls -66") and rows.has("In 4 trades -20")
+  expect rows.filter(row => row.contains("×"))
+    == ["Lena was quicker ×5 -60", "Hana heard early ×3 -36"]
+}
+
+test "every stall is settled at the true value, and the best comes first" {
+  standings =
+    panel_rows(:result).filter(row => row.words().list() is ["You" | "Lena" | "Okoro" | "Mirza", _])
+
+  expect standings == ["Lena +35", "Mirza +16", "Okoro -12", "You -20"]
+}
+
+test "each of your trades is listed with what it made, and why" {
+  expect panel_rows(:trades).filter(row => row.contains("@")) == [
+    "09:02 bought 4 @197 Noor, exporter 200 +12 +40 +52 +52",
+    "09:06 sold 3 @203 Hana, insider 215 -36 +15 -21 +31",
+    "09:11 sold 5 @203 Lena, rival 215 -60 +25 -35 -4",
+    "09:12 bought 2 @218 Mirza, rival 215 -6 -10 -16 -20",
+  ]
+}

@@ -311,3 +311,45 @@ test "in the first seconds too, each stall is as often first to top up its quote
     arrivals(day.floor)
   }))
 }
+
+// The ticket of each sack that a trader has waiting on one side.
+fn tickets(floor: Floor, trader: Trader, side: Side) -> List<Size> {
+  floor.exchange.book.entries.flat_map(
+    entry => List.filled(entry.order.sacks_for(trader, side), entry.ticket)
+  )
+}
+
+// Between two moments, a stall that has changed its quote loses every place that it had. Any other
+// keeps the place of each sack that hasn't traded.
+fn expect_places_kept(before: Day, after: Day) {
+  trades = after.floor.exchange.ledger.trades[before.floor.exchange.ledger.trades.size..]
+  for at, keeper in before.keepers {
+    owner = keeper.stall.owner
+    for side in Side.all {
+      had = tickets(before.floor, owner, side)
+      kept = tickets(after.floor, owner, side).filter(ticket => had.has(ticket))
+      if after.keepers[at].stall == keeper.stall {
+        taken = trades.filter(trade => trade.maker == owner and trade.taker_side != side)
+        expect kept == had[min(taken.sum(trade => Int(trade.sacks)), had.size)..]
+      } else {
+        expect kept.is_empty()
+      }
+    }
+  }
+}
+
+test "all day, a stall loses its place only by trading, changing its quote or pulling out" {
+  commands = [Command.larger, :move(4), :widen, :pull_out, :smaller, :center, :narrow, :move(-4)]
+  var day = Day.new(u32(each(0..6)))
+  while not day.is_over() {
+    if day.floor.tick % 7 == 0 {
+      before_key = copy day
+      day.obey(commands[day.floor.tick / 7 % commands.size])
+      expect_places_kept(before_key, day)
+    }
+
+    before_tick = copy day
+    day.advance()
+    expect_places_kept(before_tick, day)
+  }
+}

@@ -82,3 +82,48 @@ test "a key that's held down stops at the end of its range" {
   stall.obey(command, edit floor)
   expect stall.quote == last and last.price(:buy) < last.price(:sell)
 }
+
+type Step = press(Command) | wait | customer(Side, QuoteSize)
+
+// After each step, the orders of a stall that has the floor to itself, and the sacks that it owns.
+// An order that has lost its place has a new ticket.
+fn history(owner: Owner, steps: [Step]) -> List<Text> {
+  var floor = Floor { opening_price: 200 }, seen = List<Text>()
+  var stall = Stall.new(owner, Quote { middle: 200, margin: 3, size: 5 })
+  stall.tend(edit floor)
+  for step in steps {
+    match step {
+      :press(command) => stall.obey(command, edit floor)
+      :wait => {
+        floor.tick += 1
+        stall.tend(edit floor)
+      }
+      :customer(side, sacks) => {
+        order = Order { trader: :noor, side, price: stall.quote.price(side.opposite()), sacks }
+        floor.exchange.submit(order, :lapses, floor.tick)
+      }
+    }
+
+    orders = floor.exchange.book.entries.map(
+      entry => (entry.ticket, entry.order.side, entry.order.price, entry.order.sacks)
+    )
+    seen.push("{orders} {floor.exchange.ledger.account(owner).sacks}")
+  }
+
+  seen
+}
+
+test "a rival's stall loses its place, tops up and comes back just as yours does" (
+  steps: List<Step>,
+) {
+  for rival in [Trader.lena, :okoro, :mirza] {
+    expect history(rival, steps) == history(:you, steps)
+  }
+}
+
+test "that holds for each command, after a sale and through a whole break" {
+  command = each(Command.move(1), :widen, :narrow, :larger, :smaller, :center, :pull_out)
+  var steps: List<Step> = [:customer(:buy, 2), :press(command)]
+  steps.grow_by(break_ticks + 1, :wait)
+  expect history(each(Trader.lena, :okoro, :mirza), steps) == history(:you, steps)
+}

@@ -33,7 +33,7 @@ pub fn Crowd.act(edit self, customers: [Trader], edit floor: Floor, edit rng: Rn
   }
 
   claim before Exchange.cancel(_, trader) { customers.has(trader) }
-  claim (old floor).exchange.ledger.trades.is_prefix_of(floor.exchange.ledger.trades)
+  claim floor.keeps_trades_of(old floor)
 
   for customer in customers {
     if rng.chance(giving_up_chance) { floor.exchange.cancel(customer) }

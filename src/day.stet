@@ -58,12 +58,17 @@ pub fn Day.secrets(self) -> News? {
 }
 
 pub fn Day.obey(edit self, command: Command) {
+  claim @floor.keeps_trades_of(old @floor)
+
   if not @is_over() { @keepers[0].stall.obey(command, edit @floor) }
 }
 
 // Plays one tick.
 pub fn Day.advance(edit self) {
   spec now = old @floor.tick + 1
+
+  // **Every coin traces back to a trade,** so no trade may be undone or changed afterward.
+  claim @floor.keeps_trades_of(old @floor)
 
   // **A customer with a tip sends no order but one that the tip makes worthwhile.**
   claim before Exchange.submit(_, order, remainder, _) {
@@ -99,7 +104,7 @@ fn start_tick(
   edit floor: Floor,
   edit rng: Rng,
 ) {
-  claim floor.tick == old floor.tick
+  claim floor.tick == old floor.tick and floor.keeps_trades_of(old floor)
   claim before Exchange.submit(_, order, _, _) { order.trader.role is :stall }
 
   for (headline, price) in breaking { floor.announce(headline, price) }
@@ -132,6 +137,7 @@ fn draw_looks(insiders: [Trader], edit rng: Rng) -> List<(Trader, Sacks)> {
 }
 
 fn let_insiders_act(looks: [(Trader, Sacks)], news: News, edit floor: Floor) {
+  claim floor.keeps_trades_of(old floor)
   claim identical(floor, old floor) or has_insider_traded(floor, news)
   claim before Exchange.submit(_, order, remainder, _) {
     news.tip(order.trader, (old floor).tick) is some(worth)

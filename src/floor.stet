@@ -13,6 +13,11 @@ pub data Floor {
   bulletins: List<Bulletin> = [],
 }
 
+// Whether every trade that had been made earlier is still on record, just as it was.
+pub spec fn Floor.keeps_trades_of(self, earlier: Floor) -> Bool {
+  earlier.exchange.ledger.trades.is_prefix_of(@exchange.ledger.trades)
+}
+
 // How far back a run of buying or selling is measured.
 pub const flow_ticks = 32
 

@@ -353,3 +353,13 @@ test "all day, a stall loses its place only by trading, changing its quote or pu
     expect_places_kept(before_tick, day)
   }
 }
+
+test "each story reaches the floor on time, so the review goes by the guide price that you saw" (
+  seed: u32,
+) {
+  var day = Day.new(seed)
+  while not day.is_over() {
+    day.advance()
+    expect day.floor.guide() == day.news.guide_at(day.floor.tick)
+  }
+}

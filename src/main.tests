@@ -49,3 +49,12 @@ test "a length or a day that's out of range is refused" {
   Env.arguments = each(["--seconds", "0"], ["--seconds", "3601"], ["--day", "4294967296"])
   expect main() == 2
 }
+
+test "--seconds shortens or lengthens the day" {
+  run_as_written()
+  (seconds, has_rung) = (each(90, 360), each(false, true))
+  Env.arguments = if seconds == 90 { ["--seconds", "90"] } else { ["--seconds", "360"] }
+  Stdin.after(1s, "\r")
+  Stdin.after(Duration.from_seconds(seconds + if has_rung { 2 } else { 0 }), "q")
+  expect main() == 0 and Stdout.out.contains("True value") == has_rung
+}

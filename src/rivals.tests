@@ -27,4 +27,5 @@ test "a rival takes a moment to catch up with the news" {
   }
 
   expect stall.quote.middle == 215 and floor.tick == rival.reaction
+  expect 1.25s <= 250ms * floor.tick <= 2.25s
 }

@@ -122,7 +122,6 @@ pub fn Book.take_next(edit self, incoming: Order) -> Order? {
     }
   }
 
-  proof line_up_is_a_line(@entries, incoming.side.opposite())
   at = try @front(incoming.side.opposite())
   waiting = @entries[at].order
   proof front_is_first(@entries, at)

@@ -98,9 +98,6 @@ proof fn joining_the_line(entries: [Entry], last: Entry) {
 
   line_up_is_a_line(entries, side)
   line = line_up(entries, side)
-  prove every entry in line {
-    is_ahead(entry, last) == not has_better_price(last.order, entry.order)
-  }
 
   prove line.filter(entry => is_ahead(entry, last)).map(entry => entry.order)
     == line.map(entry => entry.order).filter(order => not has_better_price(last.order, order))

@@ -28,25 +28,55 @@ exporter alone may just be loading a ship. Names that were right once tend to be
 news breaks, press c before Lena gets to you.
 
 ## What's proved
-- The book gives an incoming order the best price that's waiting, and at that price the earliest
-  order, whoever owns it. All other orders keep their places. (src/book.stet)
+**The queue** (src/book.stet, src/exchange.stet)
+- Every order trades with the best price that's waiting, and at that price with the earliest order,
+  whoever owns it. It trades at the waiting order's price, and never at a worse one than it asked
+  for, or for more sacks.
+- An order trades all that it can, which for a stall is all that its credit allows. The rest lapses,
+  or joins the back of the queue for its price. All other orders keep their places, as they do when
+  someone withdraws.
 - A buyer and a seller who agree on a price are never both waiting in the book.
-- No order trades at a worse price than it asked for, or for more sacks. (src/exchange.stet)
-- No stall ever owns or owes more than its credit limit.
+- The queue that the book lists for the screen is the one that trades. Drawing it is only tested,
+  and so is when each stall sends or withdraws its orders.
+- No stall ever owns or owes more than 30 sacks.
+
+**The money** (src/ledger.stet, src/day.stet, src/review.stet)
 - Everyone's gain or loss of coins and sacks is exactly the sum of their trades, and so is their
-  profit. (src/ledger.stet)
+  profit. No tick or trading key undoes or changes a trade.
 - The review has every one of your trades, and they add up to your profit, as do the four sources
-  that it's split into. (src/review.stet)
+  that it's split into. Which source gets each coin is only tested.
+- The review blames just those insiders and rivals who took a quote of yours that was wrong both by
+  what they knew and by the latest story, and for just the sacks and coins that they took. Looking
+  up the guide price and the latest story for a trade's time is only tested.
+
+**The customers** (src/insider.stet, src/news.stet, src/day.stet, src/customers.stet)
 - When an insider looks at the book, they trade if some quote is wrong by two coins or more against
-  the price that they've been told, and they take no other quote. (src/insider.stet)
+  the price that they've been told, and they take no other quote.
+- From a leak until the news breaks, they send no other order, and none that waits. Withdrawing an
+  order that they left before the tip is only tested.
+- When an ordinary customer places an order, it offers at most 9 coins over the guide price, or
+  takes at most 9 under. A waiting order may trade further from the guide price after a bulletin.
+
+**The secret** (src/proofs/secret.stet)
+- The opening, each trading key, and each tick in which no insider trades leave the same floor,
+  whatever the unbroken stories say. Even in a tick in which one does, every stall's quote is the
+  same.
+- That's for two days with the same random draws and the same insiders at that moment. So it doesn't
+  hide that someone has a tip, which can show when they withdraw an order or stop their errands.
+- The proof stops at the floor. The screen is only tested, and so is how the stories are drawn. The
+  day's number decides them all, so a day that you replay has no secrets.
 
 ## What's only tested
-- That the exchange as a whole fills orders in turn, against a model that trades one sack at a time.
-- That a customer with a tip does nothing but act on it, over whole days with random keys.
+- The exchange's sales, queues and accounts for all twenty traders, against a model that trades one
+  sack at a time.
+- That the book on the screen, "first in line" and the sacks ahead of you match the real trades.
+- That the stalls draw fair lots, at the opening bell and all day, and that all four keep and lose
+  their places by the same rules.
+- That in every tick until the bell, the screen is the same whatever the unbroken stories say, and
+  that one story's direction is no guide to the next.
 - That watching the trades pays. Over 100 days, a robot that follows them makes a profit, and beats
   one that only reads the news by more than 400 coins a day.
-- That the floor shows nothing of a story before it leaks, and the screen no headline before it
-  breaks. The rivals and the trading screen are never handed the news.
-- The stalls' fair turns, the rivals, whom the review blames, and all the screens and keys.
+- The figures on the trading screen and in the review, against examples worked out by hand.
+- The rivals' prices, the timing of the news, the pace and the keys.
 
-Overflow and ranges that aren't proved are checked at run time.
+Overflow and ranges that aren't proved are checked at run time. The proofs don't rule out a panic.

@@ -1,9 +1,9 @@
 import ./stall { Quote }
 import ./trading { Price, Sacks }
 
-// The screen is wide enough for every name in a queue.
-fn screen_of(floor: Floor) -> Text {
-  var session = ui.Session.new((400, 30))
+// Unless it's given a size, the screen is wide enough for every name in a queue.
+fn screen_of(floor: Floor, size: (Int, Int) = (400, 30)) -> Text {
+  var session = ui.Session.new(size)
   yours = Stall.new(:you, Quote { middle: 200, margin: 3, size: 5 })
   session.render((edit provider) => with ui.View = edit provider { show(floor, yours) }).text()
 }
@@ -71,6 +71,24 @@ test "the book on the screen, and your place in it, are the order in which it re
   }
 
   expect_true_queue(floor, side)
+}
+
+test "a queue that's too long for its row still shows you, and counts the names that don't fit" {
+  (ahead, behind, row) = each(
+    ("lena okoro", "", "238 ×9 Lena Okoro You"),
+    ("mirza lena okoro", "", "238 ×12 Mirza +2 You"),
+    ("mirza okoro", "", "238 ×9 Mirza +1 You"),
+    ("emeka okoro", "mirza", "238 ×12 +2 You +1"),
+    ("", "lena okoro mirza", "238 ×12 You Lena +2"),
+  )
+
+  var floor = Floor { opening_price: 200 }
+  for word in "{ahead} you {behind}".words() {
+    trader = Trader.from_name(word) else panic("there's no {word}")
+    floor.exchange.submit(Order { trader, side: :sell, price: 238, sacks: 3 }, :waits, 0)
+  }
+
+  expect book_rows(screen_of(floor, (80, 24))) == ["{row}"]
 }
 
 fn Floor.trade(edit self, taker: Trader, side: Side, sacks: Sacks, price: Price, maker: Trader) {

@@ -91,6 +91,60 @@ test "a queue that's too long for its row still shows you, and counts the names 
   expect book_rows(screen_of(floor, (80, 24))) == ["{row}"]
 }
 
+// Each word is the next name in the queue, or counts the names that it stands for. Your first place
+// is never among those.
+fn expect_whole_line(words: [Str], names: [Trader]) {
+  var place = 0
+  for word in words {
+    if word.strip_prefix("+")?.to_int() is some(count) {
+      expect count > 0
+      if names.find(:you) is some(yours) { expect not (place <= yours < place + count) }
+      place += count
+    } else {
+      expect word == names[place].title
+      place += 1
+    }
+  }
+
+  expect place == names.size
+}
+
+type Columns = Int where 80 <= it <= 200
+type Rows = Int where 24 <= it <= 40
+
+// The queue at one price: some traders, then perhaps you, and then some more.
+type Few = List<Trader> where it.size <= 5
+type Level { ahead: Few, has_you: Bool, behind: Few }
+type Levels = List<Level> where it.size <= 8
+
+test "at any size, the book shows the best prices that fit, and accounts for every name at each" (
+  side: Side,
+  levels: Levels,
+  columns: Columns,
+  rows: Rows,
+) {
+  var floor = Floor { opening_price: 200 }
+  for depth, level in levels {
+    you: List<Trader> = if level.has_you { [:you] } else { [] }
+    price = 100 - side.sign * depth
+    for trader in level.ahead + you + level.behind {
+      floor.exchange.submit(Order { trader, side, price, sacks: 1 }, :waits, 0)
+    }
+  }
+
+  screen = screen_of(floor, each((80, 24), (Int(columns), Int(rows))))
+  shown = if side is :buy { book_rows(screen) } else { book_rows(screen).reversed() }
+  trades = sweep(floor, side)
+  real = trades.chunks_by(trade => trade.price).list()
+  expect min(real.size, 5) <= shown.size <= real.size
+  for depth, row in shown {
+    var names = real[depth].map(trade => trade.maker)
+    names.dedup()
+    expect row.starts_with("{real[depth][0].price} ×{real[depth].size} ")
+    expect_whole_line(row.words().list()[2..], names)
+  }
+}
+
 fn Floor.trade(edit self, taker: Trader, side: Side, sacks: Sacks, price: Price, maker: Trader) {
   @exchange.submit(Order { trader: maker, side: side.opposite(), price, sacks }, :waits, @tick)
   @exchange.submit(Order { trader: taker, side, price, sacks }, :lapses, @tick)

@@ -24,6 +24,8 @@ None.
 - Changing a quote's prices or size sends both sides to the back of their queues.
 - Every stall tops its quotes up once a second. The new sacks join the back of the queue, and the
   old ones keep their place. Stalls draw lots for their turns in each tick, but a key acts at once.
+- The book shows the best prices that fit, at least five on each side. Where a queue is too long for
+  its row, "+2" stands for two names, but never for your first place in it.
 - A stall may own or owe 30 sacks, counting orders that are waiting, and an order is cut down to
   fit. Customers have no limit.
 - You start each day with 10,000 coins and no sacks. Cash may be overdrawn, with no interest or

@@ -63,9 +63,9 @@ fn news_line(floor: Floor) {
 
 // Sellers are above the gap and buyers below it, with each price's queue from left to right.
 fn order_book(floor: Floor) {
-  asks = price_rows(floor.exchange.book.queue(:sell))
-  bids = price_rows(floor.exchange.book.queue(:buy))
   ui.canvas((edit frame) => {
+    asks = price_rows(floor.exchange.book.queue(:sell), frame.columns)
+    bids = price_rows(floor.exchange.book.queue(:buy), frame.columns)
     middle = frame.rows / 2
     for depth, row in asks { frame.put_row(0, middle - 1 - depth, row) }
     for depth, row in bids { frame.put_row(0, middle + 1 + depth, row) }
@@ -73,17 +73,40 @@ fn order_book(floor: Floor) {
   })
 }
 
-fn price_rows(queue: [Order]) -> List<List<Run>> {
+fn price_rows(queue: [Order], columns: Int) -> List<List<Run>> {
   var rows = List<List<Run>>()
   for level in queue.chunks_by(order => order.price) {
     var names = level.map(order => order.trader)
     names.dedup()
     price = run(look.column(level[0].price, 4), look.for_side(level[0].side))
     sacks = run(" ×{level.sum(order => Int(order.sacks))}".pad_end(4))
-    rows.push([price, sacks] + names.flat_map(trader => [run(" "), name(trader)]))
+    rows.push([price, sacks] + fit_names(names, columns - width_of([price, sacks])))
   }
 
   rows
+}
+
+fn width_of(runs: [Run]) -> Int { runs.sum(piece => piece.text.char_count()) }
+
+// Spells out as much of the front of a queue as there's room for.
+fn fit_names(names: [Trader], columns: Int) -> List<Run> {
+  var front = names.size
+  while front > 0 and width_of(shorten(names, front)) > columns { front -= 1 }
+  shorten(names, front)
+}
+
+// Names the first few and you, and counts the others, as in "Lena +2 You +1".
+fn shorten(names: [Trader], front: Size) -> List<Run> {
+  named = names[..front].flat_map(trader => [run(" "), name(trader)])
+  if names.find(:you) is some(yours) and yours >= front {
+    named + [others(yours - front), run(" "), name(:you), others(names.size - yours - 1)]
+  } else {
+    named + [others(names.size - front)]
+  }
+}
+
+fn others(count: Int) -> Run {
+  run(if count == 0 { "" } else { " +{count}" }, look.muted)
 }
 
 fn name(trader: Trader, width: Size = 0) -> Run {

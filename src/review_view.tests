@@ -74,3 +74,24 @@ test "each of your trades is listed with what it made, and why" {
     "09:12 bought 2 @218 Mirza, rival 215 -6 -10 -16 -20",
   ]
 }
+
+// All that the last panel says, on a day when you, Lena, Okoro and Mirza make these profits.
+fn standings_for(profits: [Int]) -> Text {
+  (review, _) = sample_day()
+  var floor = Floor { opening_price: 200 }
+  for at, trader in [Trader.you, :lena, :okoro, :mirza] {
+    price = 210 + profits[at]
+    floor.exchange.submit(Order { trader, side: :sell, price, sacks: 1 }, :waits, 0)
+    floor.exchange.submit(Order { trader: :noor, side: :buy, price, sacks: 1 }, :lapses, 0)
+  }
+
+  var session = ui.Session.new((100, 8))
+  session
+    .render((edit provider) => with ui.View = edit provider { standings(review, floor) })
+    .text()
+}
+
+test "a tie for first place isn't called a win" {
+  text = standings_for(each([38, 38, -40, -44], [-39, -39, -67, -110]))
+  expect not text.contains("The best stall") and not text.contains("least so for yours")
+}

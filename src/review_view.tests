@@ -95,3 +95,17 @@ test "a tie for first place isn't called a win" {
   text = standings_for(each([38, 38, -40, -44], [-39, -39, -67, -110]))
   expect not text.contains("The best stall") and not text.contains("least so for yours")
 }
+
+test "whatever the four stalls made, the verdict is the one that's true of them" {
+  (yours, rivals) = (each(-2..=2), [each(-2..=2), each(-2..=2), each(-2..=2)])
+  text = standings_for([yours, rivals[0], rivals[1], rivals[2]])
+  has_won = rivals.all(profit => profit < yours)
+  was_beaten = rivals.any(profit => profit > yours)
+
+  expect text.contains("The best stall on the floor") == (has_won and yours > 0)
+  expect text.contains("least so for yours") == (has_won and yours < 0)
+  expect text.contains("somebody read the trades better") == (was_beaten and yours > 0)
+  expect text.contains("A costly lesson") == (was_beaten and yours < 0)
+  expect text.contains("A dead heat") == (not has_won and not was_beaten and yours != 0)
+  expect text.contains("just what you brought") == (yours == 0)
+}

@@ -104,12 +104,14 @@ fn culprits(review: Review) {
   }
 }
 
-table verdict(rivals_ahead: Int, profit: Int) -> Str {
-  0 | 1.. => "The best stall on the floor. Lena wants to know who your sources are."
-  _ | 1.. => "An honest living, but somebody read the trades better."
-  _ | 0   => "You go home with just what you brought."
-  0 | _   => "A hard day for every stall, and least so for yours."
-  _ | _   => "A costly lesson. When the trades all run one way, move your prices with them."
+// `lead` is your profit less the best rival's.
+table verdict(lead: Int, profit: Int) -> Str {
+  _   | 0   => "You go home with just what you brought."
+  0   | _   => "A dead heat for first place. One more coin would have done it."
+  1.. | 1.. => "The best stall on the floor. Lena wants to know who your sources are."
+  1.. | _   => "A hard day for every stall, and least so for yours."
+  _   | 1.. => "An honest living, but somebody read the trades better."
+  _   | _   => "A costly lesson. When the trades all run one way, move your prices with them."
 }
 
 fn standings(review: Review, floor: Floor) {
@@ -124,8 +126,10 @@ fn standings(review: Review, floor: Floor) {
   }
 
   yours = floor.exchange.ledger.profit(:you, review.news.true_value())
+  rivals = profits.filter(((stall, _)) => stall != :you).map(((_, profit)) => profit)
+  best_rival = rivals.max() else panic("you have rivals")
   ui.separator()
-  ui.text(verdict(profits.count(((_, profit)) => profit > yours), yours))
+  ui.text(verdict(yours - best_rival, yours))
 }
 
 fn story_page(review: Review, floor: Floor) {

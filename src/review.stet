@@ -38,6 +38,11 @@ pub fn Review.new(ledger: Ledger, news: News) -> Review {
       and (not deal.is_pick_off or (deal.other == deal.trade.taker and deal.edge < 0))
   }
 
+  // What a pick-off cost you is what it gained them, by their tip or else by the guide price.
+  claim every deal in result.deals {
+    not deal.is_pick_off or -deal.edge == takers_gain(deal.trade, news)
+  }
+
   var deals = List<Deal>()
   for at, trade in ledger.trades {
     invariant deals.sum(deal => deal.edge + deal.drift)
@@ -60,6 +65,11 @@ pub spec fn was_pick_off(trade: Trade, news: News) -> Bool {
     none => trade.taker.role is :stall
       and gain(trade.taker_side, trade.price, news.guide_at(trade.tick)) > 0
   }
+}
+
+pub spec fn takers_gain(trade: Trade, news: News) -> Int {
+  worth = news.tip(trade.taker, trade.tick) else news.guide_at(trade.tick)
+  Int(trade.sacks) * gain(trade.taker_side, trade.price, worth)
 }
 
 fn explain(trade: Trade, news: News) -> Deal {

@@ -145,11 +145,22 @@ fn let_insiders_act(looks: [(Trader, Sacks)], news: News, edit floor: Floor) {
       and insider.gain(order.side, order.price, worth) >= 2
   }
 
-  for (trader, sacks) in looks {
-    invariant identical(floor, old floor) or has_insider_traded(floor, news)
+  // If nobody trades, none of those who looked had anything worth taking.
+  claim has_insider_traded(floor, news) or find_nothing(looks, news, old floor)
+
+  for at, (trader, sacks) in looks {
+    invariant has_insider_traded(floor, news)
+      or (identical(floor, old floor) and find_nothing(looks[..at], news, old floor))
 
     worth = news.tip(trader, floor.tick) else panic("only an insider looks")
     insider.pick_off(edit floor.exchange, trader, worth, sacks, floor.tick)
+  }
+}
+
+spec fn find_nothing(looks: [(Trader, Sacks)], news: News, floor: Floor) -> Bool {
+  every look in looks {
+    news.tip(look.0, floor.tick) is some(worth)
+      and not insider.has_bargain(floor.exchange.book, worth)
   }
 }
 

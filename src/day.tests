@@ -107,6 +107,22 @@ test "an insider trades on the next story alone, and is an ordinary customer onc
   expect later.any(trade => trade.profit(:hana, value) < 0)
 }
 
+test "every customer acts on a tip, whenever it comes and whichever way it points" {
+  (trader, breaks_at) = (each(Trader.all), 144 * each(1..=5))
+  (value, side) = each((220, Side.buy), (180, Side.sell))
+  if trader.role is :stall { return }
+
+  leaks_at = breaks_at - 60
+  story = Story { headline: "Hail", value, leaks_at, breaks_at, insiders: [trader] }
+  var day = Day.open(1, News { opening_price: 200, stories: [story] }, random.new(1))
+  while day.floor.tick < breaks_at { day.advance() }
+
+  informed = day.floor.exchange.ledger.trades.filter(
+    trade => trade.taker == trader and leaks_at <= trade.tick < breaks_at
+  )
+  expect informed.size >= 2 and informed.all(trade => trade.taker_side == side)
+}
+
 test "a customer's waiting order is withdrawn in the tick that the tip comes" {
   var day = day_with_one_tip(u32(each(0..10)), 220)
   while day.floor.tick < 9 { day.advance() }

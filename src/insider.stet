@@ -1,5 +1,5 @@
 // What a customer does who has heard the news early.
-import ./book { Order }
+import ./book { Book, Order }
 import ./exchange { Exchange }
 import ./trading { Price, Sacks, Side, Tick, Trader }
 
@@ -11,6 +11,12 @@ pub spec fn gain(side: Side, price: Int, worth: Int) -> Int {
   match side {
     :buy => worth - price
     :sell => price - worth
+  }
+}
+
+pub spec fn has_bargain(book: Book, worth: Price) -> Bool {
+  any entry in book.entries {
+    gain(entry.order.side.opposite(), entry.order.price, worth) >= 2
   }
 }
 
@@ -38,9 +44,7 @@ pub fn pick_off(edit exchange: Exchange, insider: Trader, worth: Price, sacks: S
   claim if exchange.ledger.trades.size == before.size { identical(exchange, old exchange) }
 
   // And they don't pass one up.
-  claim (exchange.ledger.trades.size > before.size) == any entry in old exchange.book.entries {
-    gain(entry.order.side.opposite(), entry.order.price, worth) >= 2
-  }
+  claim (exchange.ledger.trades.size > before.size) == has_bargain(old exchange.book, worth)
 
   is_cheap = exchange.book.entries.any(
     entry => entry.order.side is :sell and entry.order.price <= worth - edge

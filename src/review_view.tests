@@ -1,6 +1,7 @@
 import ./book { Order }
+import ./ledger { Ledger }
 import ./news { News, Story }
-import ./trading { Price, Sacks, Side, Tick }
+import ./trading { Price, Sacks, Side, Tick, Trade }
 
 // The price opens at 200. Hana hears at tick 10 that it's 215, and at the bell it's 210.
 fn sample_day() -> (Review, Floor) {
@@ -108,4 +109,25 @@ test "whatever the four stalls made, the verdict is the one that's true of them"
   expect text.contains("A costly lesson") == (was_beaten and yours < 0)
   expect text.contains("A dead heat") == (not has_won and not was_beaten and yours != 0)
   expect text.contains("just what you brought") == (yours == 0)
+}
+
+// The row of your one trade, on the third page.
+fn listed(trade: Trade) -> Text {
+  (sample, floor) = sample_day()
+  var ledger = Ledger.new(), session = ui.Session.new((80, 24))
+  ledger.record(trade)
+  review = Review.new(ledger, sample.news)
+  frame = session.render((edit provider) => with ui.View = edit provider {
+    show(:trades, review, floor, 1)
+  })
+
+  text = frame.text()
+  row = text.lines().first_where(row => row.contains("@")) else panic("the trade isn't listed")
+  row.trim_end()
+}
+
+test "a trade at under 100 coins keeps its figures under their headings" {
+  trade = Trade { tick: 0, taker: :lena, maker: :you, taker_side: :buy, price: 99, sacks: 1 }
+  expect listed(trade)
+    == " 09:00 sold    1 @99  Lena, rival        200    -101     -10      -111    -111"
 }

@@ -189,6 +189,13 @@ test "the latest trades are shown newest first, with who took whose order and wh
   expect trades[2] == "Jomo buys 1 @200 Noor"
 }
 
+test "whatever a trade's price and size, its maker's name starts in the same column" (
+  trade: Trade,
+) {
+  row = trade_row(trade).map(piece => piece.text).join("")
+  expect row[22..] == trade.maker.title
+}
+
 test "the gauge's longer bar is on the side of the run" {
   var floor = Floor { opening_price: 200 }
   floor.trade(:hana, :sell, 3, 197, :you)

@@ -131,3 +131,16 @@ test "a trade at under 100 coins keeps its figures under their headings" {
   expect listed(trade)
     == " 09:00 sold    1 @99  Lena, rival        200    -101     -10      -111    -111"
 }
+
+test "at any price and size, your trades' columns line up" (price: Price, taker_side: Side) {
+  row = listed(Trade {
+    tick: 0,
+    taker: :sunniva,
+    maker: :you,
+    taker_side,
+    price,
+    sacks: each(1, 15),
+  })
+
+  expect row.find_bytes("Sunniva") == 22 and row.size == 78
+}

@@ -131,7 +131,7 @@ fn recent_trades(floor: Floor) {
 
 fn trade_row(trade: Trade) -> List<Run> {
   verb = if trade.taker_side is :buy { "buys " } else { "sells" }
-  deal = "{verb}{look.column(trade.sacks, 3)} @{trade.price} "
+  deal = "{verb}{look.terms(trade)} "
   [name(trade.taker, 8), run(deal, look.for_side(trade.taker_side)), name(trade.maker)]
 }
 

@@ -44,5 +44,7 @@ None.
   each bulletin.
 - Rivals take from 1.25 to 2.25 seconds to answer a bulletin, and can be picked off until then.
 - You were picked off if an insider took your quote, or if a rival took one that was wrong both by
-  the guide price and by any story that hadn't broken yet.
+  the guide price and by the latest story to have happened. A story happens 10 to 16 seconds before
+  it breaks, even if nobody hears of it.
+- A tie with the best rival is a dead heat, and not a win.
 - Times in seconds are for the usual pace. `--seconds` stretches or shrinks them all alike.

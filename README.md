@@ -45,13 +45,15 @@ news breaks, press c before Lena gets to you.
   profit. No tick or trading key undoes or changes a trade.
 - The review has every one of your trades, and they add up to your profit, as do the four sources
   that it's split into. Which source gets each coin is only tested.
-- The review blames just those insiders and rivals who took a quote of yours that was wrong both by
-  what they knew and by the latest story, and for just the sacks and coins that they took. Looking
-  up the guide price and the latest story for a trade's time is only tested.
+- The review blames just the insiders who took a quote of yours that was wrong by their tip, and the
+  rivals who took one that was wrong by the guide price. Either way, it must also be wrong by the
+  latest story to have happened. Each is blamed for just the sacks and coins that they took.
+- Looking up the true value, and the guide price and latest story for a trade's time, is only tested.
 
 **The customers** (src/insider.stet, src/news.stet, src/day.stet, src/customers.stet)
 - When an insider looks at the book, they trade if some quote is wrong by two coins or more against
-  the price that they've been told, and they take no other quote.
+  the price that they've been told, and they take no other quote. That each gets a turn to look is
+  only tested.
 - From a leak until the news breaks, they send no other order, and none that waits. Withdrawing an
   order that they left before the tip is only tested.
 - When an ordinary customer places an order, it offers at most 9 coins over the guide price, or
@@ -69,7 +71,8 @@ news breaks, press c before Lena gets to you.
 ## What's only tested
 - The exchange's sales, queues and accounts for all twenty traders, against a model that trades one
   sack at a time.
-- That the book on the screen, "first in line" and the sacks ahead of you match the real trades.
+- That the book on the screen, "first in line" and the sacks ahead of you match the real trades, and
+  that a row too short for its queue counts the names that it leaves out.
 - That the stalls draw fair lots, at the opening bell and all day, and that all four keep and lose
   their places by the same rules.
 - That in every tick until the bell, the screen is the same whatever the unbroken stories say, and
@@ -77,6 +80,6 @@ news breaks, press c before Lena gets to you.
 - That watching the trades pays. Over 100 days, a robot that follows them makes a profit, and beats
   one that only reads the news by more than 400 coins a day.
 - The figures on the trading screen and in the review, against examples worked out by hand.
-- The rivals' prices, the timing of the news, the pace and the keys.
+- The rivals' prices, the timing of the news, the pace, the keys and the closing verdict.
 
 Overflow and ranges that aren't proved are checked at run time. The proofs don't rule out a panic.

@@ -1,7 +1,16 @@
 # Notes
 
 ## Open questions about the spec
-None.
+1. **Is pausing a favor to you?** The floor stays visible in a pause, and each pause starts the tick's
+   quarter second again. So by pausing between keys you can answer any bulletin first, and trade
+   while the clock stands still. It's allowed. A pause could instead hide the floor, or cost a tick.
+2. **May a tip show without a trade?** A customer who gets a tip withdraws any waiting order and runs
+   no errands, which bends rule 6, though it doesn't show what the story says. About 3 in 100
+   withdrawals are for a tip. The order could stand instead, but an insider might then knowingly lose
+   on it.
+3. **Should the review say that a rival "was quicker" when no news was involved?** It does, even if
+   you moved your own quote too far. It never names an ordinary customer who took a stale quote after
+   a bulletin. It could instead name everyone who took a stale quote, and list your slips apart.
 
 ## Rules that must always hold
 1. **Nobody jumps the queue.** The best price trades first, and at one price, whoever came first.

@@ -1,5 +1,6 @@
 // A Session runs the view with no terminal.
 import ./stall { Quote }
+import ./trading { Trader }
 
 const tick = 250ms
 
@@ -25,8 +26,8 @@ fn Game.wait(edit self, ticks: Int) -> Text {
   @press("")
 }
 
-fn started() -> Game {
-  var game = Game.new()
+fn started(seed: u32 = 7) -> Game {
+  var game = Game { ..Game.new(), app: App.new(seed, tick) }
   _ = game.press("\r")
   game
 }
@@ -40,6 +41,15 @@ test "the clock waits for the opening bell, and stops for a pause" {
   expect game.press("p+").contains("Paused") and game.wait(10).contains("09:05")
   expect game.app.day.your_stall().quote == quote
   expect not game.press("p").contains("Paused") and game.wait(10).contains("09:10")
+}
+
+test "a pause shows the clock, and no price, name or figure" {
+  var game = started(12)
+  screen = game.press("p")
+  expect screen.contains("09:00") and screen.contains("Paused")
+  expect not screen.replace("09:00", "").replace("15:00", "").bytes.any(byte => byte.is_digit())
+  expect not Trader.all.any(trader => screen.contains(trader.title))
+  expect game.wait(240) == screen and game.press("\x1b[5~") == screen
 }
 
 test "each key changes your quote" {
@@ -92,8 +102,7 @@ test "the clock waits while the terminal is too small" {
 
 // Skips the drawing until the last tick, and gives the next of these commands every two seconds.
 fn at_the_bell(seed: u32, commands: [Command]) -> Game {
-  var game = Game { ..Game.new(), app: App.new(seed, tick) }
-  _ = game.press("\r")
+  var game = started(seed)
   for now in 0..719 {
     if now % 8 == 0 and commands.get(now / 8) is some(command) { game.app.day.obey(command) }
     game.app.advance()

@@ -1,6 +1,6 @@
 // A Session runs the view with no terminal.
 import ./stall { Quote }
-import ./trading { Trader }
+import ./trading { Tick, Trader }
 
 const tick = 250ms
 
@@ -10,11 +10,15 @@ fn Game.new(size: (Int, Int) = (80, 24)) -> Game {
   Game { app: App.new(7, tick), session: ui.Session.new(size) }
 }
 
+fn Game.frame(edit self) -> tui.Frame {
+  edit app = @app
+  @session.render((edit provider) => with ui.View = edit provider { show(edit app) })
+}
+
 // Types these keys, and returns the text on the screen.
 fn Game.press(edit self, keys: Str) -> Text {
   @session.send_keys(keys)
-  edit app = @app
-  @session.render((edit provider) => with ui.View = edit provider { show(edit app) }).text()
+  @frame().text()
 }
 
 fn Game.wait(edit self, ticks: Int) -> Text {
@@ -24,6 +28,14 @@ fn Game.wait(edit self, ticks: Int) -> Text {
   }
 
   @press("")
+}
+
+// Plays up to this tick with no drawing, and gives the next of these commands every two seconds.
+fn Game.skip_to(edit self, end: Tick, commands: [Command] = []) {
+  for now in @app.day.floor.tick..end {
+    if now % 8 == 0 and commands.get(now / 8) is some(command) { @app.day.obey(command) }
+    @app.advance()
+  }
 }
 
 fn started(seed: u32 = 7) -> Game {
@@ -50,6 +62,29 @@ test "a pause shows the clock, and no price, name or figure" {
   expect not screen.replace("09:00", "").replace("15:00", "").bytes.any(byte => byte.is_digit())
   expect not Trader.all.any(trader => screen.contains(trader.title))
   expect game.wait(240) == screen and game.press("\x1b[5~") == screen
+}
+
+// Every cell of the screen, with its colors, in a pause that comes after these commands.
+fn paused_screen(
+  seed: u32,
+  commands: [Command],
+  now: Tick,
+  size: (Int, Int),
+) -> List<List<tui.Run>> {
+  var game = started(seed)
+  game.skip_to(now, commands)
+  game.session.resize(size)
+  _ = game.press("p")
+  game.frame().runs()
+}
+
+test "a pause looks the same on every day, whatever has been traded" (
+  seed: u32,
+  commands: List<Command>,
+  time: u16,
+) {
+  (now, size) = (time % 720, each((80, 24), (200, 60)))
+  expect paused_screen(seed, commands, now, size) == paused_screen(12, [], now, size)
 }
 
 test "each key changes your quote" {
@@ -100,14 +135,9 @@ test "the clock waits while the terminal is too small" {
   expect game.press("").contains("09:00") and game.wait(2).contains("09:01")
 }
 
-// Skips the drawing until the last tick, and gives the next of these commands every two seconds.
 fn at_the_bell(seed: u32, commands: [Command]) -> Game {
   var game = started(seed)
-  for now in 0..719 {
-    if now % 8 == 0 and commands.get(now / 8) is some(command) { game.app.day.obey(command) }
-    game.app.advance()
-  }
-
+  game.skip_to(719, commands)
   _ = game.wait(1)
   game
 }

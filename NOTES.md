@@ -1,9 +1,8 @@
 # Notes
 
 ## Open questions about the spec
-1. **Is pausing a favor to you?** The floor stays visible in a pause, and each pause starts the tick's
-   quarter second again. So by pausing between keys you can answer any bulletin first, and trade
-   while the clock stands still. It's allowed. A pause could instead hide the floor, or cost a tick.
+1. **Is pausing a favor to you?** Each pause starts the tick's quarter second again. So by pausing
+   between keys you can answer any bulletin first, and trade while the clock stands still.
 2. **May a tip show without a trade?** A customer who gets a tip withdraws any waiting order and runs
    no errands, which bends rule 6, though it doesn't show what the story says. About 3 in 100
    withdrawals are for a tip. The order could stand instead, but an insider might then knowingly lose
@@ -55,5 +54,7 @@
 - You were picked off if an insider took your quote, or if a rival took one that was wrong both by
   the guide price and by the latest story to have happened. A story happens 10 to 16 seconds before
   it breaks, even if nobody hears of it.
+- A pause hides the whole floor. It shows only the title bar with the clock, and how to go on or
+  quit. Trading keys do nothing in it.
 - A tie with the best rival is a dead heat, and not a win.
 - Times in seconds are for the usual pace. `--seconds` stretches or shrinks them all alike.

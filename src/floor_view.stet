@@ -10,13 +10,13 @@ import ./look { line, run }
 import ./news { closing_bell }
 import ./rivals { Rival }
 import ./stall { Stall }
-import ./trading { Side, Trade, Trader }
+import ./trading { Side, Tick, Trade, Trader }
 
 // How long a new bulletin stays lit.
 const flash_ticks = 16
 
 pub fn show(floor: Floor, yours: Stall) {
-  title_bar(floor)
+  title_bar(floor.tick)
   news_line(floor)
   ui.row(height: :fill, () => {
     ui.panel("Order book", width: :weighted(25), () => order_book(floor))
@@ -32,12 +32,12 @@ pub fn show(floor: Floor, yours: Stall) {
   flow_gauge(floor)
 }
 
-fn title_bar(floor: Floor) {
-  done = floor.tick * 20 / closing_bell
+pub fn title_bar(tick: Tick) {
+  done = tick * 20 / closing_bell
   ui.row(padding: (1, 0), style: look.banner, () => {
     ui.label("THE CARDAMOM EXCHANGE", width: :fill)
     ui.label(
-      "{look.clock(floor.tick)} {"━".repeat(done)}{"·".repeat(20 - done)} bell at {look.clock(closing_bell)}"
+      "{look.clock(tick)} {"━".repeat(done)}{"·".repeat(20 - done)} bell at {look.clock(closing_bell)}"
     )
   })
 }

@@ -22,7 +22,8 @@ pub fn show(edit app: App) {
     } else {
       match app.phase {
         :welcome => welcome(edit app)
-        :trading | :paused => trading(edit app)
+        :trading => trading(edit app)
+        :paused => paused(edit app)
         :closed(review) => closed(review, edit app)
       }
     }
@@ -55,15 +56,6 @@ fn welcome(edit app: App) {
 fn trading(edit app: App) {
   floor_view.show(app.day.floor, app.day.your_stall())
   trading_keys()
-  if app.phase is :paused {
-    ui.overlay(
-      :center,
-      () => ui.panel("Paused", padding: (2, 0), () => ui.label("Press p to go on.")),
-    )
-    if ui.is_pressed(:char('p')) { app.resume() }
-    return
-  }
-
   if ui.is_pressed(:char('p')) { app.pause() }
   ui.on_event(event => {
     :key(key, :plain) = event else return false
@@ -72,6 +64,16 @@ fn trading(edit app: App) {
   })
 
   if ui.every("tick", app.tick_length) { app.advance() }
+}
+
+// A pause is for stepping away, so it shows nothing of the floor but the time.
+fn paused(edit app: App) {
+  floor_view.title_bar(app.day.floor.tick)
+  ui.overlay(
+    :center,
+    () => ui.panel("Paused", padding: (2, 0), () => ui.label("Press p to go on, or q to quit.")),
+  )
+  if ui.is_pressed(:char('p')) { app.resume() }
 }
 
 table command_for(key: tui.Key) -> Command? {

@@ -59,6 +59,7 @@ test "a pause shows the clock, and no price, name or figure" {
   var game = started(12)
   screen = game.press("p")
   expect screen.contains("09:00") and screen.contains("Paused")
+  expect screen.contains("p to go on") and screen.contains("q to quit")
   expect not screen.replace("09:00", "").replace("15:00", "").bytes.any(byte => byte.is_digit())
   expect not Trader.all.any(trader => screen.contains(trader.title))
   expect game.wait(240) == screen and game.press("\x1b[5~") == screen

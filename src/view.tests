@@ -88,6 +88,51 @@ test "a pause looks the same on every day, whatever has been traded" (
   expect paused_screen(seed, commands, now, size) == paused_screen(12, [], now, size)
 }
 
+test "short spells between pauses don't hold the clock still" {
+  var game = started(12)
+  _ = game.press("p")
+  for _ in 0..50 {
+    _ = game.press("p")
+    game.session.advance(200ms)
+    _ = game.press("p")
+  }
+
+  expect game.press("").contains("09:25")
+}
+
+test "going on plays one tick, however quickly you pause again" {
+  var game = started(12)
+  screen = game.press("p" + "pp".repeat(50))
+  expect screen.contains("Paused") and screen.contains("09:25")
+  var unpaused = started(12)
+  expect game.press("p") == unpaused.wait(51)
+}
+
+test "going on plays a tick before any later key, and the next comes a full tick later" {
+  var game = started(12), unpaused = started(12)
+  expect game.wait(135).contains("10:07") and game.press("p").contains("Paused")
+  _ = unpaused.wait(136)
+
+  keys = each("", "\x1b[A")
+  screen = game.press("p{keys}")
+  expect screen.contains("10:08") and screen.contains("Guide price 222")
+  expect screen == unpaused.press(keys) and game.app.day.floor == unpaused.app.day.floor
+
+  game.session.advance(249ms)
+  _ = game.press("")
+  expect game.app.day.floor.tick == 136
+  game.session.advance(1ms)
+  _ = game.press("")
+  expect game.app.day.floor.tick == 137
+}
+
+test "going on from the last tick rings the closing bell" {
+  var game = started(12)
+  game.skip_to(719)
+  expect game.press("p").contains("Paused")
+  expect game.press(each("p", "pp")).contains("THE CLOSING BELL")
+}
+
 test "each key changes your quote" {
   (keys, move, margin, size) = each(
     ("\x1b[A", 1, 3, 5),
@@ -125,6 +170,17 @@ test "news shows only once it has broken" {
   bulletin = game.app.day.floor.bulletins[0]
   expect game.press("").contains("Guide price {bulletin.price}")
   expect game.press("").contains(bulletin.headline)
+}
+
+test "a window that's too small pauses the game, until you press p in one that fits" {
+  var game = started(12)
+  _ = game.wait(10)
+  game.session.resize(each((79, 24), (80, 23), (1, 1)))
+  _ = game.press("p")
+  _ = game.wait(10)
+  game.session.resize((80, 24))
+  expect game.press("").contains("Paused") and game.wait(10).contains("09:05")
+  expect game.press("p").contains("Order book") and game.app.day.floor.tick == 11
 }
 
 test "the clock waits while the terminal is too small" {

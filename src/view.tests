@@ -1,4 +1,6 @@
 // A Session runs the view with no terminal.
+import ./day { Day }
+import ./floor { Floor }
 import ./stall { Quote }
 import ./trading { Tick, Trader }
 
@@ -190,6 +192,108 @@ test "the clock waits while the terminal is too small" {
   _ = game.wait(10)
   game.session.resize((80, 24))
   expect game.press("").contains("09:00") and game.wait(2).contains("09:01")
+}
+
+// The tests of pausing count time in fifths of a tick.
+const beats_per_tick = 5
+
+type Beats = Int where 1 <= it <= 2 * beats_per_tick
+type Press = pause | raise | lower | pull_out
+type Window = usual | large | narrow | short
+
+// The keys of one step are typed together, with no frame between them.
+type Step = wait(Beats) | press(List<Press>) | resize(Window)
+
+table Press.text(self) -> Str {
+  :pause    => "p"
+  :raise    => "\x1b[5~"
+  :lower    => "\x1b[6~"
+  :pull_out => " "
+}
+
+table Window.size(self) -> (Int, Int) {
+  :usual  => (80, 24)
+  :large  => (100, 30)
+  :narrow => (79, 24)
+  :short  => (80, 23)
+}
+
+// Takes a step, and hands `watch` the screen after it, or after each beat of a wait.
+fn Game.take_step(edit self, step: Step, watch: fn(Str, Floor)) {
+  match step {
+    :wait(beats) => for _ in 0..beats {
+      @session.advance(tick / beats_per_tick)
+      watch(@press(""), @app.day.floor)
+    }
+    :press(keys) => watch(@press(keys.map(key => key.text()).join("")), @app.day.floor)
+    :resize(window) => {
+      @session.resize(window.size())
+      watch(@press(""), @app.day.floor)
+    }
+  }
+}
+
+test "however you pause or resize, you get at most a tick's time on the floor between two ticks" (
+  steps: List<Step>,
+) {
+  set_time_limit(120s)
+  var game = started(), last_tick = 0, beats_on_floor = 0, is_on_floor = true
+  for step in steps {
+    game.take_step(step, (screen, floor) => {
+      if step is :wait(_) and is_on_floor { beats_on_floor += 1 }
+      expect beats_on_floor <= beats_per_tick
+      if floor.tick > last_tick { (last_tick, beats_on_floor) = (floor.tick, 0) }
+      is_on_floor = screen.contains("Order book")
+    })
+  }
+}
+
+// The rules of a pause, with no screen or timer. Its day hears only of ticks and trading keys.
+type Model { day: Day, is_paused: Bool = false, fits: Bool = true, beats: Int = 0 }
+
+fn Model.take_step(edit self, step: Step) {
+  match step {
+    :wait(beats) => if not @is_paused {
+      @beats += beats
+      for _ in 0..@beats / beats_per_tick { @day.advance() }
+      @beats %= beats_per_tick
+    }
+    :press(keys) => for key in keys { @press(key) }
+    :resize(window) => {
+      @fits = window is :usual | :large
+      if not @fits { @is_paused = true }
+    }
+  }
+}
+
+fn Model.press(edit self, key: Press) {
+  if not @fits or (@is_paused and key != :pause) { return }
+  match key {
+    :pause => {
+      if @is_paused { @day.advance() }
+      (@is_paused, @beats) = (not @is_paused, 0)
+    }
+    :raise => @day.obey(:move(5))
+    :lower => @day.obey(:move(-5))
+    :pull_out => @day.obey(:pull_out)
+  }
+}
+
+test "a day is decided by its number and the tick of each trading key, however you pause" (
+  seed: u32,
+  steps: List<Step>,
+) {
+  set_time_limit(120s)
+  var game = started(seed)
+  game.skip_to(each(0, 130, 715))
+  var model = Model { day: game.app.day }
+  for step in steps {
+    game.take_step(step, (_, _) => {})
+    model.take_step(step)
+    expect game.app.day.floor == model.day.floor
+    expect game.app.day.your_stall() == model.day.your_stall()
+    expect game.press("").contains("Order book") == not (model.is_paused or model.day.is_over())
+  }
 }
 
 fn at_the_bell(seed: u32, commands: [Command]) -> Game {

@@ -1,13 +1,11 @@
 # Notes
 
 ## Open questions about the spec
-1. **Is pausing a favor to you?** Each pause starts the tick's quarter second again. So by pausing
-   between keys you can answer any bulletin first, and trade while the clock stands still.
-2. **May a tip show without a trade?** A customer who gets a tip withdraws any waiting order and runs
+1. **May a tip show without a trade?** A customer who gets a tip withdraws any waiting order and runs
    no errands, which bends rule 6, though it doesn't show what the story says. About 3 in 100
    withdrawals are for a tip. The order could stand instead, but an insider might then knowingly lose
    on it.
-3. **Should the review say that a rival "was quicker" when no news was involved?** It does, even if
+2. **Should the review say that a rival "was quicker" when no news was involved?** It does, even if
    you moved your own quote too far. It never names an ordinary customer who took a stale quote after
    a bulletin. It could instead name everyone who took a stale quote, and list your slips apart.
 
@@ -24,6 +22,10 @@
    except through the trades.
 7. **Watching the trades pays.** A player who reads them does better than one who only reads the
    news.
+8. **A pause never gains me time.** However I pause or resize, I never get more than one tick's time
+   on the floor between two ticks of the market.
+9. **Pausing changes no trade.** A day is decided by its number and by the tick in which each
+   trading key is pressed.
 
 ## Other rules that a player would notice
 - Prices are whole coins. The gap is an even number from 2 to 40, and the size is 1 to 15 sacks.
@@ -56,5 +58,9 @@
   it breaks, even if nobody hears of it.
 - A pause hides the whole floor. It shows only the title bar with the clock, and how to go on or
   quit. Trading keys do nothing in it.
+- Going on plays the next tick at once, before any later key, and the one after comes a full tick
+  later. Ringing the opening bell plays no tick.
+- A window that becomes too small during trading pauses the game. While it's too small p does
+  nothing, and once it has grown the game stays paused until p.
 - A tie with the best rival is a dead heat, and not a win.
 - Times in seconds are for the usual pace. `--seconds` stretches or shrinks them all alike.

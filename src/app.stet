@@ -14,11 +14,18 @@ pub type App {
 
 pub fn App.new(seed: u32, tick_length: Duration) -> App { App { day: Day.new(seed), tick_length } }
 
+pub fn App.ring_opening_bell(edit self) {
+  require @phase is :welcome
+
+  @phase = :trading
+}
+
 pub fn App.resume(edit self) {
   // **A pause never gains you time.** You're back on the floor only once the next tick is played.
   claim if @phase is :trading { @day.floor.tick == old @day.floor.tick + 1 }
 
   @phase = :trading
+  @advance()
 }
 
 pub fn App.pause(edit self) { @phase = :paused }

@@ -219,7 +219,7 @@ test "a story that nobody hears of leaves no mark on the day until it breaks" {
 fn screen_of(take day: Day, phase: Phase) -> List<List<tui.Run>> {
   var app = App.new(0, 250ms), session = ui.Session.new((80, 24))
   app.day = day
-  if phase is :trading { app.resume() }
+  if phase is not :welcome { app.ring_opening_bell() }
   if phase is :paused { app.pause() }
   session.render((edit provider) => with ui.View = edit provider { view.show(edit app) }).runs()
 }

@@ -45,6 +45,19 @@ test "a day lasts three minutes" {
   expect main() == 0 and Stdout.out.contains("True value") == has_rung
 }
 
+// Between pauses the floor is on show for a fifth of a second, which is less than a tick.
+test "in the real event loop too, going on plays a tick, and the next comes a full tick later" {
+  run_as_written()
+  (pauses, last_wait, has_rung) = each((719, 240ms, false), (719, 260ms, true), (720, 1ms, true))
+  Stdin.after(1s, "\rp")
+  for at in 0..pauses {
+    Stdin.after(2s + 200ms * at, if at == 0 { "p" } else { "pp" })
+  }
+
+  Stdin.after(2s + 200ms * (pauses - 1) + last_wait, "q")
+  expect main() == 0 and Stdout.out.contains("True value") == has_rung
+}
+
 test "a length or a day that's out of range is refused" {
   Env.arguments = each(["--seconds", "0"], ["--seconds", "3601"], ["--day", "4294967296"])
   expect main() == 2

@@ -12,13 +12,12 @@ import ./stall { Command }
 const min_columns = 80
 const min_rows = 24
 
-// This runs again after every key or timer, so the state changes only inside a handler.
+// This runs again after every key, timer or resize, so the state changes only inside a handler, or
+// in a way that's safe to repeat.
 pub fn show(edit app: App) {
   ui.with_size((columns, rows) => {
     if columns < min_columns or rows < min_rows {
-      ui.text(
-        "The exchange needs {min_columns} columns and {min_rows} rows. The clock waits until it has them, and q quits."
-      )
+      too_small(edit app)
     } else {
       match app.phase {
         :welcome => welcome(edit app)
@@ -30,6 +29,13 @@ pub fn show(edit app: App) {
   })
 
   if ui.is_pressed(:char('q')) { ui.quit() }
+}
+
+fn too_small(edit app: App) {
+  if app.phase is :trading { app.pause() }
+  ui.text(
+    "The exchange needs {min_columns} columns and {min_rows} rows. The game waits until it has them, and q quits."
+  )
 }
 
 const briefing = """
@@ -50,7 +56,7 @@ fn welcome(edit app: App) {
   })
 
   trading_keys()
-  if ui.is_pressed(:enter) { app.resume() }
+  if ui.is_pressed(:enter) { app.ring_opening_bell() }
 }
 
 fn trading(edit app: App) {
@@ -63,6 +69,7 @@ fn trading(edit app: App) {
     true
   })
 
+  // The timer is dropped while another screen is up, so it starts afresh after a pause.
   if ui.every("tick", app.tick_length) { app.advance() }
 }
 

@@ -185,15 +185,6 @@ test "a window that's too small pauses the game, until you press p in one that f
   expect game.press("p").contains("Order book") and game.app.day.floor.tick == 11
 }
 
-test "the clock waits while the terminal is too small" {
-  var game = started()
-  game.session.resize(each((79, 24), (80, 23), (1, 1)))
-  _ = game.press("")
-  _ = game.wait(10)
-  game.session.resize((80, 24))
-  expect game.press("").contains("09:00") and game.wait(2).contains("09:01")
-}
-
 // The tests of pausing count time in fifths of a tick.
 const beats_per_tick = 5
 

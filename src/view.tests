@@ -343,6 +343,18 @@ test "trading keys don't leave the review, and n starts the next day" {
   expect game.press("3n").contains("opening bell on day 8") and game.app.page is :result
 }
 
+test "shrinking and growing the window keeps your place in your trades" {
+  var game = at_the_bell(7, [])
+  top = game.press("3")
+  scrolled = game.press("\x1b[6~")
+  expect scrolled != top
+
+  game.session.resize((79, 24))
+  _ = game.press("")
+  game.session.resize((80, 24))
+  expect game.press("") == scrolled
+}
+
 test "nothing on the trading screen is cut short, even in a heavy run" {
   var game = started(), heaviest = 0
   while game.app.day.floor.tick < 719 {

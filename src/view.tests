@@ -355,6 +355,59 @@ test "shrinking and growing the window keeps your place in your trades" {
   expect game.press("") == scrolled
 }
 
+// A key that the welcome screen or the review listens for.
+table MenuKey | text: Str {
+  enter       | "\r"
+  next_day    | "n"
+  pause       | "p"
+  result      | "1"
+  story       | "2"
+  trades      | "3"
+  up          | "\x1b[A"
+  down        | "\x1b[B"
+  page_down   | "\x1b[6~"
+  end         | "\x1b[F"
+}
+
+// Makes the window too small, types these keys, and restores it.
+fn Game.expect_same_after_shrinking(edit self, size: (Int, Int), keys: [MenuKey]) {
+  before = @frame().runs()
+  @session.resize(size)
+  expect not @press(keys.map(key => key.text).join("")).contains("CLOSING BELL")
+  @session.resize((80, 24))
+  expect @frame().runs() == before
+}
+
+test "outside trading, a small window takes no keys, and growing it brings back the same screen" (
+  earlier: List<MenuKey>,
+  meanwhile: List<MenuKey>,
+) {
+  set_time_limit(120s)
+  size = each((79, 24), (80, 23), (79, 60), (1, 1))
+  var welcomed = Game.new(), game = at_the_bell(7, [])
+  welcomed.expect_same_after_shrinking(size, meanwhile)
+
+  _ = game.press("3")
+  for key in earlier {
+    _ = game.press(key.text)
+    if game.app.phase is :trading { return }
+    game.expect_same_after_shrinking(size, meanwhile)
+  }
+}
+
+test "q quits from a pause, and from a window that's too small" {
+  var game = match each(0..3) {
+    0 => Game.new()
+    1 => started()
+    else => at_the_bell(7, [])
+  }
+
+  _ = game.press("3p")
+  game.session.resize(each((80, 24), (79, 24)))
+  _ = game.press("q")
+  expect game.session.has_quit()
+}
+
 test "nothing on the trading screen is cut short, even in a heavy run" {
   var game = started(), heaviest = 0
   while game.app.day.floor.tick < 719 {

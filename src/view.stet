@@ -36,6 +36,16 @@ fn too_small(edit app: App) {
   ui.text(
     "The exchange needs {min_columns} columns and {min_rows} rows. The game waits until it has them, and q quits."
   )
+
+  // A list that isn't drawn forgets how far it was scrolled. So the review is still drawn, in no
+  // room, and keys are kept from it.
+  if app.phase is :closed(review) {
+    ui.intercept_keys(event => event is :key(key, :plain) and key != :char('q'))
+    ui.column(
+      height: :fixed(0),
+      () => review_view.show(app.page, review, app.day.floor, app.day.seed),
+    )
+  }
 }
 
 const briefing = """

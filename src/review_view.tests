@@ -60,6 +60,47 @@ test "each source of profit, and each culprit, is shown with its own amount" {
     == ["Lena was quicker ×5 -60", "Hana heard early ×3 -36"]
 }
 
+// The words of each row of "Who picked you off", on a day with these trades.
+fn blame_for(trades: [Trade], news: News) -> List<Text> {
+  var ledger = Ledger.new(), session = ui.Session.new((40, 30))
+  for trade in trades { ledger.record(trade) }
+  review = Review.new(ledger, news)
+  frame = session.render((edit provider) => with ui.View = edit provider { culprits(review) })
+  rows = frame.text().lines().map(row => row.words().list().join(" "))
+  rows.filter(row => row.contains("×"))
+}
+
+// A bulletin at tick 100 moves the guide price from 200 to `value`.
+fn one_bulletin(value: Price) -> News {
+  stories: List<Story> = [
+    Story { headline: "News", value, leaks_at: 50, breaks_at: 100, insiders: [] },
+    Story { headline: "More", value: 230, leaks_at: 660, breaks_at: 720, insiders: [] },
+  ]
+
+  News { opening_price: 200, stories }
+}
+
+test "a rival was quicker only for five seconds, and only at a price that had been right" {
+  (tick, price, row) = each(
+    (100, 203, "Lena was quicker ×3 -36"),
+    (119, 203, "Lena was quicker ×3 -36"),
+    (120, 203, "Lena your slip ×3 -36"),
+    (105, 200, "Lena was quicker ×3 -45"),
+    (105, 199, "Lena your slip ×3 -48"),
+  )
+
+  trade = Trade { tick, taker: :lena, maker: :you, taker_side: :buy, price, sacks: 3 }
+  expect blame_for([trade], one_bulletin(215)) == [row]
+}
+
+test "the same goes for a fall in the price, and an ordinary customer is never named" {
+  sale = Trade { tick: 105, taker: :lena, maker: :you, taker_side: :sell, price: 197, sacks: 3 }
+  news = one_bulletin(185)
+  expect blame_for([sale], news) == ["Lena was quicker ×3 -36"]
+  expect blame_for([Trade { ..sale, price: 201 }], news) == ["Lena your slip ×3 -48"]
+  expect blame_for([Trade { ..sale, taker: :amara }], news).is_empty()
+}
+
 test "every stall is settled at the true value, and the best comes first" {
   standings =
     panel_rows(:result).filter(row => row.words().list() is ["You" | "Lena" | "Okoro" | "Mirza", _])

@@ -336,6 +336,33 @@ test "the review names who heard early, and who picked you off" {
   }
 }
 
+// The rows of "Who picked you off", as they're drawn.
+fn culprit_rows(screen: Str) -> List<Text> {
+  cells =
+    screen.lines().filter_map(row => row.strip_prefix("│")).map(row => Text(row.cut_text("│").0))
+  cells.filter(cell => cell.contains("×"))
+}
+
+fn squeezed(row: Str) -> Text { row.words().list().join(" ") }
+
+test "leaning too far before any news is your slip, and not a rival's speed" {
+  var game = started(12)
+  _ = game.press("\x1b[5~\x1b[5~")
+  game.skip_to(719)
+  screen = game.wait(1)
+  expect figure(screen, "Profit") == "+961"
+  expect culprit_rows(screen).map(row => squeezed(row)) == [
+    "Sunniva heard early ×19 -149",
+    "Rafael heard early ×19 -116",
+    "Emeka heard early ×13 -104",
+    "Okoro was quicker ×10 -50",
+    "Lena was quicker ×5 -40",
+    "Okoro your slip ×2 -14",
+    "Mirza was quicker ×1 -8",
+    "Tariq heard early ×1 -4",
+  ]
+}
+
 test "trading keys don't leave the review, and n starts the next day" {
   var game = at_the_bell(7, [])
   before = game.press("")

@@ -1,6 +1,8 @@
 import ./book { Order }
+import ./day { Day }
 import ./ledger { Ledger }
 import ./news { News, Story }
+import ./stall { Command }
 import ./trading { Price, Sacks, Side, Tick, Trade }
 
 // The price opens at 200. Hana hears at tick 10 that it's 215, and at the bell it's 210.
@@ -99,6 +101,72 @@ test "the same goes for a fall in the price, and an ordinary customer is never n
   expect blame_for([sale], news) == ["Lena was quicker ×3 -36"]
   expect blame_for([Trade { ..sale, price: 201 }], news) == ["Lena your slip ×3 -48"]
   expect blame_for([Trade { ..sale, taker: :amara }], news).is_empty()
+}
+
+// Why you lost on a trade, going by the bulletins that you saw and not by the day's news.
+fn reason_seen(trade: Trade, floor: Floor) -> Str {
+  if trade.taker.role != :stall { return "heard early" }
+  latest =
+    floor.bulletins.last_where(bulletin => bulletin.tick <= trade.tick) else return "your slip"
+
+  was_wrong = trade.profit(:you, latest.price - latest.change) < 0
+  if trade.tick <= latest.tick + 19 and not was_wrong { "was quicker" } else { "your slip" }
+}
+
+fn expect_fair_blame(trades: [Trade], day: Day) {
+  news = day.secrets() else panic("the day is over")
+  var ledger = Ledger.new(), totals = Map<Text, (Int, Int)>()
+  for trade in trades { ledger.record(trade) }
+  for deal in Review.new(ledger, news).deals.filter(deal => deal.is_pick_off) {
+    edit total =
+      totals.get_or_insert("{deal.other.title} {reason_seen(deal.trade, day.floor)}", (0, 0))
+    total = (total.0 + deal.trade.sacks, total.1 + deal.edge)
+  }
+
+  costliest_first = totals.entry_list().sorted_by(row => row.value.1)
+  expect blame_for(trades, news)
+    == costliest_first.map(row => "{row.key} ×{row.value.0} {look.signed(row.value.1)}")
+}
+
+// Plays a whole day, giving the next of these commands every two seconds, round and round.
+fn play(seed: u32, commands: [Command]) -> Day {
+  var day = Day.new(seed)
+  while not day.is_over() {
+    if day.floor.tick % 8 == 0 and not commands.is_empty() {
+      day.obey(commands[day.floor.tick / 8 % commands.size])
+    }
+
+    day.advance()
+  }
+
+  day
+}
+
+test "whatever you press, each pick-off is in one row, with the reason that's true of it" (
+  seed: u32,
+  commands: List<Command>,
+) {
+  set_time_limit(120s)
+  day = play(seed, commands)
+  expect_fair_blame(day.floor.exchange.ledger.trades, day)
+}
+
+test "around each bulletin, the reason is right to the tick and to the coin" (seed: u32) {
+  set_time_limit(120s)
+  day = play(seed, [])
+  var trades = List<Trade>()
+  for bulletin in day.floor.bulletins {
+    for delay in [-1, 0, 19, 20] {
+      for offset in -1..=1 {
+        (tick, price) = (bulletin.tick + delay, bulletin.price - bulletin.change + offset)
+        for taker_side in Side.all {
+          trades.push(Trade { tick, taker: :okoro, maker: :you, taker_side, price, sacks: 1 })
+        }
+      }
+    }
+  }
+
+  expect_fair_blame(trades, day)
 }
 
 test "every stall is settled at the true value, and the best comes first" {

@@ -1,8 +1,10 @@
 // A Session runs the view with no terminal.
 import ./day { Day }
 import ./floor { Floor }
+import ./ledger { Ledger }
+import ./news { News, Story }
 import ./stall { Quote }
-import ./trading { Tick, Trader }
+import ./trading { Tick, Trade, Trader }
 
 const tick = 250ms
 
@@ -361,6 +363,40 @@ test "leaning too far before any news is your slip, and not a rival's speed" {
     "Mirza was quicker ×1 -8",
     "Tariq heard early ×1 -4",
   ]
+}
+
+test "all ten rows of those who picked you off fit and line up, however much they took" {
+  insiders: List<Trader> = [:hana, :noor, :chandra, :sunniva]
+  story = Story { headline: "Hail", value: 215, leaks_at: 50, breaks_at: 100, insiders }
+  var ledger = Ledger.new(), game = at_the_bell(7, [])
+  trade = Trade { tick: 60, taker: :hana, maker: :you, taker_side: :buy, price: 203, sacks: 6 }
+  for taker in insiders { ledger.record(Trade { ..trade, taker }) }
+  for at, taker in [Trader.lena, :okoro, :mirza] {
+    for _ in 0..[2, 20, 180][at] {
+      ledger.record(Trade { ..trade, taker, tick: 100 })
+      ledger.record(Trade { ..trade, taker, tick: 200, price: 22 })
+    }
+  }
+
+  review = Review.new(ledger, News { opening_price: 200, stories: [story] })
+  edit app = game.app
+  frame = game.session.render((edit provider) => with ui.View = edit provider {
+    closed(review, edit app)
+  })
+
+  expect not frame.text().contains("…")
+    and culprit_rows(frame.text()) == [
+      " Mirza   your slip   ×1080   -208,440 ",
+      " Okoro   your slip    ×120    -23,160 ",
+      " Mirza   was quicker ×1080    -12,960 ",
+      " Lena    your slip     ×12     -2,316 ",
+      " Okoro   was quicker  ×120     -1,440 ",
+      " Lena    was quicker   ×12       -144 ",
+      " Hana    heard early    ×6        -72 ",
+      " Noor    heard early    ×6        -72 ",
+      " Chandra heard early    ×6        -72 ",
+      " Sunniva heard early    ×6        -72 ",
+    ]
 }
 
 test "trading keys don't leave the review, and n starts the next day" {

@@ -5,9 +5,6 @@
    no errands, which bends rule 6, though it doesn't show what the story says. About 3 in 100
    withdrawals are for a tip. The order could stand instead, but an insider might then knowingly lose
    on it.
-2. **Should the review say that a rival "was quicker" when no news was involved?** It does, even if
-   you moved your own quote too far. It never names an ordinary customer who took a stale quote after
-   a bulletin. It could instead name everyone who took a stale quote, and list your slips apart.
 
 ## Rules that must always hold
 1. **Nobody jumps the queue.** The best price trades first, and at one price, whoever came first.
@@ -26,6 +23,8 @@
    on the floor between two ticks of the market.
 9. **Pausing changes no trade.** A day is decided by its number and by the tick in which each
    trading key is pressed.
+10. **The review blames fairly.** Each pick-off is in exactly one row, and nobody "was quicker"
+    unless a bulletin had just made my quote wrong.
 
 ## Other rules that a player would notice
 - Prices are whole coins. The gap is an even number from 2 to 40, and the size is 1 to 15 sacks.
@@ -55,12 +54,19 @@
 - Rivals take from 1.25 to 2.25 seconds to answer a bulletin, and can be picked off until then.
 - You were picked off if an insider took your quote, or if a rival took one that was wrong both by
   the guide price and by the latest story to have happened. A story happens 10 to 16 seconds before
-  it breaks, even if nobody hears of it.
+  it breaks, even if nobody hears of it. An ordinary customer is never named, even for taking a
+  stale quote.
+- A rival who picked you off "was quicker" if the trade came less than five seconds after the latest
+  bulletin (in its tick or the next 19), at a price that wasn't already wrong by the guide price
+  before it. A price equal to that one wasn't wrong. Any other rival's pick-off is "your slip".
+- "Who picked you off" has a row for each trader and reason, the costliest first. All of them, which
+  may be ten, fit and line up at 80 by 24.
 - A pause hides the whole floor. It shows only the title bar with the clock, and how to go on or
   quit. Trading keys do nothing in it.
 - Going on plays the next tick at once, before any later key, and the one after comes a full tick
   later. Ringing the opening bell plays no tick.
 - A window that becomes too small during trading pauses the game. While it's too small p does
-  nothing, and once it has grown the game stays paused until p.
+  nothing, and once it has grown the game stays paused until p. The welcome screen and the review
+  come back just as they were.
 - A tie with the best rival is a dead heat, and not a win.
 - Times in seconds are for the usual pace. `--seconds` stretches or shrinks them all alike.

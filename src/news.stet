@@ -81,9 +81,17 @@ pub fn News.new(edit rng: Rng) -> News {
 
 pub fn News.true_value(self) -> Price { @stories[@stories.size - 1].value }
 
+// The last story that had broken by this time.
+pub fn News.latest_at(self, tick: Tick) -> read Story? {
+  @stories.last_where(story => story.breaks_at <= tick)
+}
+
 // The last price that had been announced by this time.
-pub fn News.guide_at(self, tick: Tick) -> Price {
-  @stories.last_where(story => story.breaks_at <= tick)?.value else @opening_price
+pub fn News.guide_at(self, tick: Tick) -> Price { @latest_at(tick)?.value else @opening_price }
+
+// The guide price that this story's bulletin replaced.
+pub fn News.guide_before(self, story: Story) -> Price {
+  @stories.last_where(earlier => earlier.breaks_at < story.breaks_at)?.value else @opening_price
 }
 
 // What a sack is worth by all that has happened to the harvest, whether or not anyone has heard.

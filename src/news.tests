@@ -7,7 +7,7 @@ test "stories come one at a time, move the price, and end at the bell" (seed: u3
     expect 9 <= (story.value - last_value).abs() <= 20
     expect shortages.has(story.headline) == (story.value > last_value)
     expect news.guide_at(story.breaks_at - 1) == last_value
-    expect news.guide_at(story.breaks_at) == story.value
+    expect news.guide_at(story.breaks_at) == story.value and news.guide_before(story) == last_value
     (last_break, last_value) = (story.breaks_at, story.value)
   }
 

@@ -7,6 +7,12 @@ import ./trading { Price, Trade, Trader }
 // Who was on the other side of one of your trades.
 pub type Company = customer | insider | rival
 
+// Why someone could pick you off.
+pub type Reason = heard_early | was_quicker | your_slip
+
+// How long the race to answer a bulletin lasts.
+const race_ticks = 20
+
 // One of your trades. Its profit has two parts: the `edge` is what it made by what the other side
 // knew at the time, and the `drift` is what later news did to those sacks.
 pub data Deal {
@@ -16,8 +22,10 @@ pub data Deal {
   worth: Price,
   edge: Int,
   drift: Int,
-  is_pick_off: Bool,
+  pick_off: Reason?,
 }
+
+pub fn Deal.is_pick_off(self) -> Bool { @pick_off is not none }
 
 pub fn Deal.profit(self) -> Int { @edge + @drift }
 
@@ -34,13 +42,22 @@ pub fn Review.new(ledger: Ledger, news: News) -> Review {
   claim result.deals.sum(deal => deal.edge + deal.drift) == ledger.profit(:you, news.true_value())
 
   claim every deal in result.deals {
-    deal.is_pick_off == was_pick_off(deal.trade, news)
-      and (not deal.is_pick_off or (deal.other == deal.trade.taker and deal.edge < 0))
+    deal.is_pick_off() == was_pick_off(deal.trade, news)
+      and (not deal.is_pick_off() or (deal.other == deal.trade.taker and deal.edge < 0))
   }
 
   // What a pick-off cost you is what it gained them, by their tip or else by the guide price.
   claim every deal in result.deals {
-    not deal.is_pick_off or -deal.edge == takers_gain(deal.trade, news)
+    not deal.is_pick_off() or -deal.edge == takers_gain(deal.trade, news)
+  }
+
+  claim every deal in result.deals {
+    if deal.pick_off is some(reason) { is_reason_for(reason, deal.trade, news) }
+  }
+
+  // **Nobody "was quicker" unless a bulletin had just made your quote wrong.**
+  claim every deal in result.deals {
+    if deal.pick_off is some(:was_quicker) { was_just_made_wrong(deal.trade, news) }
   }
 
   var deals = List<Deal>()
@@ -72,6 +89,29 @@ pub spec fn takers_gain(trade: Trade, news: News) -> Int {
   Int(trade.sacks) * gain(trade.taker_side, trade.price, worth)
 }
 
+// An insider heard early. A rival was quicker in the latest bulletin's tick or the next 19, unless
+// the price was already wrong before it. Anything else is your slip.
+pub spec fn is_reason_for(reason: Reason, trade: Trade, news: News) -> Bool {
+  has_tip = news.tip(trade.taker, trade.tick) is not none
+  was_race = news.latest_at(trade.tick) is some(story)
+    and trade.tick <= story.breaks_at + 19
+    and gain(trade.taker_side, trade.price, news.guide_before(story)) <= 0
+  match reason {
+    :heard_early => has_tip
+    :was_quicker => not has_tip and was_race
+    :your_slip => not has_tip and not was_race
+  }
+}
+
+// Whether a bulletin less than five seconds earlier turned your price from right to wrong.
+pub spec fn was_just_made_wrong(trade: Trade, news: News) -> Bool {
+  any story in news.stories {
+    0 <= trade.tick - story.breaks_at < 20
+      and gain(trade.taker_side, trade.price, news.guide_before(story)) <= 0
+      and gain(trade.taker_side, trade.price, story.value) > 0
+  }
+}
+
 fn explain(trade: Trade, news: News) -> Deal {
   other = if trade.taker is :you { trade.maker } else { trade.taker }
   tip = news.tip(other, trade.tick)
@@ -94,7 +134,18 @@ fn explain(trade: Trade, news: News) -> Deal {
     and trade.maker is :you
     and edge < 0
     and trade.profit(:you, news.worth_at(trade.tick)) < 0
-  Deal { trade, other, company, worth, edge, drift, is_pick_off }
+  pick_off: Reason? = if is_pick_off { reason_for(trade, company, news) } else { none }
+  Deal { trade, other, company, worth, edge, drift, pick_off }
+}
+
+// Hurrying would have saved you only if the latest bulletin was fresh, and your price had been
+// right until then.
+fn reason_for(trade: Trade, company: Company, news: News) -> Reason {
+  if company is :insider { return :heard_early }
+  story = news.latest_at(trade.tick) else return :your_slip
+  is_fresh = trade.tick - story.breaks_at < race_ticks
+  was_right = trade.profit(:you, news.guide_before(story)) >= 0
+  if is_fresh and was_right { :was_quicker } else { :your_slip }
 }
 
 // Your profit, by where it came from.
@@ -118,48 +169,75 @@ pub fn Review.sources(self) -> Sources {
   sources
 }
 
-pub data Culprit { trader: Trader, sacks: Int = 0, loss: Int = 0 }
+// All that one trader took from you for one reason.
+pub data Culprit { trader: Trader, reason: Reason, sacks: Int = 0, loss: Int = 0 }
 
-pub spec fn sacks_lost_to(trader: Trader, deals: [Deal]) -> Int {
-  deals.sum(deal => if deal.is_pick_off and deal.other == trader {
+pub spec fn sacks_lost_to(trader: Trader, reason: Reason, deals: [Deal]) -> Int {
+  deals.sum(deal => if deal.pick_off == reason and deal.other == trader {
     Int(deal.trade.sacks)
   } else {
     0
   })
 }
 
-pub spec fn coins_lost_to(trader: Trader, deals: [Deal]) -> Int {
-  deals.sum(deal => if deal.is_pick_off and deal.other == trader { -deal.edge } else { 0 })
+pub spec fn coins_lost_to(trader: Trader, reason: Reason, deals: [Deal]) -> Int {
+  deals.sum(deal => if deal.pick_off == reason and deal.other == trader { -deal.edge } else { 0 })
 }
 
-// Those who picked you off, the costliest first.
+// Those who picked you off, once for each reason, and the costliest first.
 pub fn Review.culprits(self) -> List<Culprit> {
+  // **Each pick-off is in exactly one row.**
   claim every deal in @deals {
-    not deal.is_pick_off or result.any(culprit => culprit.trader == deal.other)
+    if deal.pick_off is some(reason) {
+      result.count(culprit => culprit.trader == deal.other and culprit.reason == reason) == 1
+    }
   }
 
   // Nobody else is named, and nobody is blamed for more or less than they took.
   claim every culprit in result {
     culprit.sacks > 0
-      and culprit.sacks == sacks_lost_to(culprit.trader, @deals)
-      and culprit.loss == coins_lost_to(culprit.trader, @deals)
+      and culprit.sacks == sacks_lost_to(culprit.trader, culprit.reason, @deals)
+      and culprit.loss == coins_lost_to(culprit.trader, culprit.reason, @deals)
   }
 
-  var culprits = Map<Trader, Culprit>()
+  claim every at in 1..result.size { result[at - 1].loss >= result[at].loss }
+
+  var culprits = Map<(Trader, Reason), Culprit>()
   for at, deal in @deals {
-    invariant every done in @deals[..at] { not done.is_pick_off or culprits.has(done.other) }
-    invariant every trader: Trader {
-      named = culprits.get(trader) else Culprit { trader }
-      named.trader == trader
-        and (named.sacks > 0) == culprits.has(trader)
-        and named.sacks == sacks_lost_to(trader, @deals[..at])
-        and named.loss == coins_lost_to(trader, @deals[..at])
+    invariant every done in @deals[..at] {
+      if done.pick_off is some(reason) { culprits.has((done.other, reason)) }
     }
 
-    if not deal.is_pick_off { continue }
-    edit culprit = culprits.get_or_insert(deal.other, Culprit { trader: deal.other })
+    invariant every trader: Trader {
+      every reason: Reason {
+        named = culprits.get((trader, reason)) else Culprit { trader, reason }
+        named.trader == trader
+          and named.reason == reason
+          and (named.sacks > 0) == culprits.has((trader, reason))
+          and named.sacks == sacks_lost_to(trader, reason, @deals[..at])
+          and named.loss == coins_lost_to(trader, reason, @deals[..at])
+      }
+    }
+
+    reason = deal.pick_off else continue
+    edit culprit =
+      culprits.get_or_insert((deal.other, reason), Culprit { trader: deal.other, reason })
     culprit.sacks += deal.trade.sacks
     culprit.loss -= deal.edge
+  }
+
+  prove every key, culprit in culprits {
+    key == (culprit.trader, culprit.reason)
+      and culprit.sacks > 0
+      and culprit.sacks == sacks_lost_to(key.0, key.1, @deals)
+      and culprit.loss == coins_lost_to(key.0, key.1, @deals)
+  }
+
+  prove every key, _ in culprits {
+    culprits.values().count(row => row.trader == key.0 and row.reason == key.1) == 1
+  } by {
+    prove culprits.keys().count(each => each == key) == 1
+    prove culprits.keys() == culprits.values().map(row => (row.trader, row.reason))
   }
 
   culprits.values().sorted_by(culprit => -culprit.loss)

@@ -38,8 +38,8 @@ test "each trade is judged by what the other side knew" {
 
 test "insiders and quick rivals picked you off, but lucky customers and your own haste didn't" {
   expect sample_review().culprits() == [
-    Culprit { trader: :lena, sacks: 5, loss: 60 },
-    Culprit { trader: :hana, sacks: 4, loss: 46 },
+    Culprit { trader: :lena, reason: :was_quicker, sacks: 5, loss: 60 },
+    Culprit { trader: :hana, reason: :heard_early, sacks: 4, loss: 46 },
   ]
 }
 
@@ -80,5 +80,5 @@ test "a rival has picked you off only if your quote was wrong by both prices, if
 
   var ledger = Ledger.new()
   ledger.record(Trade { tick: 12, taker: :okoro, maker: :you, taker_side, price, sacks: 1 })
-  expect Review.new(ledger, sample_review().news).deals[0].is_pick_off == is_blamed
+  expect Review.new(ledger, sample_review().news).deals[0].is_pick_off() == is_blamed
 }

@@ -5,7 +5,7 @@ import ./chart { Layer, Point }
 import ./day { starting_cash }
 import ./floor { Floor }
 import ./look { line, run }
-import ./review { Deal, Review }
+import ./review { Deal, Reason, Review }
 import ./trading { Trader }
 
 pub table Page | key: Char | title: Str {
@@ -91,13 +91,19 @@ fn sources(review: Review) {
   )
 }
 
+table wording(reason: Reason) -> Str {
+  :heard_early => "heard early"
+  :was_quicker => "was quicker"
+  :your_slip   => "your slip"
+}
+
 fn culprits(review: Review) {
   all = review.culprits()
   if all.is_empty() { ui.label("Nobody did.") }
   for culprit in all {
-    how = if culprit.trader.role is :stall { "was quicker" } else { "heard early" }
+    sacks = " ×{culprit.sacks}".pad_start(6)
     money_row(
-      "{culprit.trader.title.pad_end(8)}{how}{" ×{culprit.sacks}".pad_start(5)}",
+      "{culprit.trader.title.pad_end(8)}{wording(culprit.reason).pad_end(11)}{sacks}",
       look.signed(-culprit.loss),
       picked_off,
     )
@@ -139,7 +145,7 @@ fn story_page(review: Review, floor: Floor) {
   }
 
   hits = review.deals
-    .filter(deal => deal.is_pick_off)
+    .filter(deal => deal.is_pick_off())
     .map(deal => Point { tick: deal.trade.tick, price: deal.trade.price })
   layers = chart.market(floor) + [
     Layer { points: known, style: secret },
@@ -195,7 +201,7 @@ fn deal_row(deal: Deal, total: Int) {
     run(" {look.clock(trade.tick)} {verb}{look.terms(trade)} "),
     run(
       "{deal.other.title}, {label}".pad_end(18),
-      if deal.is_pick_off { picked_off } else { look.plain },
+      if deal.is_pick_off() { picked_off } else { look.plain },
     ),
     run(look.column(deal.worth, 4)),
     run(look.signed(deal.edge).pad_start(8)),

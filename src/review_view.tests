@@ -117,7 +117,7 @@ fn expect_fair_blame(trades: [Trade], day: Day) {
   news = day.secrets() else panic("the day is over")
   var ledger = Ledger.new(), totals = Map<Text, (Int, Int)>()
   for trade in trades { ledger.record(trade) }
-  for deal in Review.new(ledger, news).deals.filter(deal => deal.is_pick_off) {
+  for deal in Review.new(ledger, news).deals.filter(deal => deal.is_pick_off()) {
     edit total =
       totals.get_or_insert("{deal.other.title} {reason_seen(deal.trade, day.floor)}", (0, 0))
     total = (total.0 + deal.trade.sacks, total.1 + deal.edge)

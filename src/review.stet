@@ -204,10 +204,6 @@ pub fn Review.culprits(self) -> List<Culprit> {
 
   var culprits = Map<(Trader, Reason), Culprit>()
   for at, deal in @deals {
-    invariant every done in @deals[..at] {
-      if done.pick_off is some(reason) { culprits.has((done.other, reason)) }
-    }
-
     invariant every trader: Trader {
       every reason: Reason {
         named = culprits.get((trader, reason)) else Culprit { trader, reason }

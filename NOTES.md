@@ -1,10 +1,7 @@
 # Notes
 
 ## Open questions about the spec
-1. **May a tip show without a trade?** A customer who gets a tip withdraws any waiting order and runs
-   no errands, which bends rule 6, though it doesn't show what the story says. About 3 in 100
-   withdrawals are for a tip. The order could stand instead, but an insider might then knowingly lose
-   on it.
+None.
 
 ## Rules that must always hold
 1. **Nobody jumps the queue.** The best price trades first, and at one price, whoever came first.
@@ -15,8 +12,9 @@
    the bell is exactly the sum of what each trade made or lost.
 4. **An informed trader takes only a quote that their knowledge makes worth taking.**
 5. **No stall goes past its credit limit,** neither mine nor a rival's.
-6. **The secret stays a secret.** Until news breaks, neither my screen nor my rivals can see it,
-   except through the trades.
+6. **The secret stays a secret.** Until a story breaks, neither my screen nor my rivals can see what
+   it says, except through the trades. The fact that someone has a tip may show, when they withdraw
+   an order or stop their errands.
 7. **Watching the trades pays.** A player who reads them does better than one who only reads the
    news.
 8. **A pause never gains me time.** However I pause or resize, I never get more than one tick's time

@@ -10,7 +10,8 @@ value, and a review shows who picked you off.
     tmp/main --day 12         # the same news and insiders each time
     tmp/main --seconds 360    # half the pace
 
-It needs a terminal of at least 80 columns and 24 rows.
+It needs a terminal of at least 80 columns and 24 rows. Making it smaller than that during trading
+pauses the game, until you press p in a window that fits.
 
 | Key | What it does |
 |-|-|
@@ -20,12 +21,17 @@ It needs a terminal of at least 80 columns and 24 rows.
 | ← → | Narrow or widen the gap |
 | + - | Change how many sacks you offer |
 | Space | Pull out for five seconds, or come back early |
-| p, q | Pause, quit |
+| p, q | Pause or go on, quit |
 | 1 2 3, n | After the bell: the pages of the review, and the next day |
 
 Watch the gauge under the chart. Several names all trading one way usually means news, while one
 exporter alone may just be loading a ship. Names that were right once tend to be right again. When
 news breaks, press c before Lena gets to you.
+
+A pause is for stepping away. It hides the floor, and going on plays the market's next tick at once.
+
+The review gives a reason for each pick-off. An insider "heard early". A rival "was quicker" if a
+bulletin had made your price wrong less than five seconds before. Any other is "your slip".
 
 ## What's proved
 **The queue** (src/book.stet, src/exchange.stet)
@@ -47,8 +53,18 @@ news breaks, press c before Lena gets to you.
   that it's split into. Which source gets each coin is only tested.
 - The review blames just the insiders who took a quote of yours that was wrong by their tip, and the
   rivals who took one that was wrong by the guide price. Either way, it must also be wrong by the
-  latest story to have happened. Each is blamed for just the sacks and coins that they took.
-- Looking up the true value, and the guide price and latest story for a trade's time, is only tested.
+  latest story to have happened.
+- Each pick-off is in exactly one row, the one for its trader and reason. A row has just the sacks
+  and coins of its pick-offs, and the costliest is first. Drawing the rows is only tested.
+- A rival who picked you off "was quicker" exactly when the trade came in the latest bulletin's tick
+  or the next 19, and that bulletin had turned your price from right to wrong. Otherwise it's "your
+  slip".
+- Looking up the true value is only tested. So is finding, for a trade's time, the latest story, the
+  latest bulletin, and the guide prices before and after it.
+
+**The pause** (src/app.stet)
+- Going on from a pause plays exactly one tick before you're back on the floor. The keys, the timer
+  and the window's size are only tested.
 
 **The customers** (src/insider.stet, src/news.stet, src/day.stet, src/customers.stet)
 - When an insider looks at the book, they trade if some quote is wrong by two coins or more against
@@ -77,6 +93,9 @@ news breaks, press c before Lena gets to you.
   their places by the same rules.
 - That in every tick until the bell, the screen is the same whatever the unbroken stories say, and
   that one story's direction is no guide to the next.
+- That however you pause or resize, you get at most a tick's time on the floor between two ticks,
+  and that a day is decided by its number and by the tick of each trading key.
+- That a pause looks the same on every day, whatever has been traded.
 - That watching the trades pays. Over 100 days, a robot that follows them makes a profit, and beats
   one that only reads the news by more than 400 coins a day.
 - The figures on the trading screen and in the review, against examples worked out by hand.

@@ -432,29 +432,33 @@ table MenuKey | text: Str {
   end         | "\x1b[F"
 }
 
-// Makes the window too small, types these keys, and restores it.
-fn Game.expect_same_after_shrinking(edit self, size: (Int, Int), keys: [MenuKey]) {
+// These are typed again after each of the other keys, so a long list would make the test slow.
+type FewKeys = List<MenuKey> where it.size <= 4
+
+// Makes the window too small in each way, types these keys, and restores it.
+fn Game.expect_same_after_shrinking(edit self, keys: [MenuKey]) {
   before = @frame().runs()
-  @session.resize(size)
-  expect not @press(keys.map(key => key.text).join("")).contains("CLOSING BELL")
-  @session.resize((80, 24))
-  expect @frame().runs() == before
+  for size in [(79, 24), (80, 23), (79, 60), (1, 1)] {
+    @session.resize(size)
+    expect not @press(keys.map(key => key.text).join("")).contains("CLOSING BELL")
+    @session.resize((80, 24))
+    expect @frame().runs() == before
+  }
 }
 
 test "outside trading, a small window takes no keys, and growing it brings back the same screen" (
   earlier: List<MenuKey>,
-  meanwhile: List<MenuKey>,
+  meanwhile: FewKeys,
 ) {
   set_time_limit(120s)
-  size = each((79, 24), (80, 23), (79, 60), (1, 1))
   var welcomed = Game.new(), game = at_the_bell(7, [])
-  welcomed.expect_same_after_shrinking(size, meanwhile)
+  welcomed.expect_same_after_shrinking(meanwhile)
 
   _ = game.press("3")
   for key in earlier {
     _ = game.press(key.text)
     if game.app.phase is :trading { return }
-    game.expect_same_after_shrinking(size, meanwhile)
+    game.expect_same_after_shrinking(meanwhile)
   }
 }
 

@@ -9,9 +9,10 @@ None.
 2. **Nobody gets a worse price than they asked for,** and a buyer and a seller who agree on a price
    are never left waiting.
 3. **Every coin traces back to a trade.** Cash and sacks change only by trades, and the profit at
-   the bell is exactly the sum of what each trade made or lost.
+   the bell is exactly the sum of what each trade made or lost. At every bell of a week, each
+   stall's cash is 10,000 plus exactly what its own trades have made that week.
 4. **An informed trader takes only a quote that their knowledge makes worth taking.**
-5. **No stall goes past its credit limit,** neither mine nor a rival's.
+5. **No stall goes past that morning's credit,** neither mine nor a rival's.
 6. **The secret stays a secret.** Until a story breaks, neither my screen nor my rivals can see what
    it says, except through the trades. The fact that someone has a tip may show, when they withdraw
    an order or stop their errands.
@@ -19,10 +20,14 @@ None.
    news.
 8. **A pause never gains me time.** However I pause or resize, I never get more than one tick's time
    on the floor between two ticks of the market.
-9. **Pausing changes no trade.** A day is decided by its number and by the tick in which each
-   trading key is pressed.
+9. **Pausing changes no trade.** A day or a week is decided by its number and by the tick in which
+   each trading key is pressed.
 10. **The review blames fairly.** Each pick-off is in exactly one row, and nobody "was quicker"
     unless a bulletin had just made my quote wrong.
+11. **A star tells me and my rivals only what yesterday's review told.** Until the bell, only the
+    trading can show who has gained or lost a source.
+12. **Heeding the stars pays.** Over many weeks, a player who does beats one who counts every
+    customer's trades alike.
 
 ## Other rules that a player would notice
 - Prices are whole coins. The gap is an even number from 2 to 40, and the size is 1 to 15 sacks.
@@ -33,11 +38,14 @@ None.
   old ones keep their place. Stalls draw lots for their turns in each tick, but a key acts at once.
 - The book shows the best prices that fit, at least five on each side. Where a queue is too long for
   its row, "+2" stands for two names, but never for your first place in it.
-- A stall may own or owe 30 sacks, counting orders that are waiting, and an order is cut down to
-  fit. Customers have no limit.
-- You start each day with 10,000 coins and no sacks. Cash may be overdrawn, with no interest or
-  fees. Nothing carries over to the next day, and nothing is saved.
-- Until the bell, the profits on the screen count sacks at the guide price.
+- A stall's credit is fixed each morning: a sack for each full 100 coins over 7,000, and 50 at most.
+  It may own or owe that many, counting orders that are waiting, and an order is cut down to fit.
+  Customers have no limit.
+- Every stall starts a week, or a single day, with 10,000 coins. In a week, the cash that it takes
+  home opens its next day. Every day starts with no sacks and fresh quotes. Cash may be overdrawn,
+  with no interest or fees. Nothing is saved.
+- Profits on the floor and on the review's first three pages are that day's alone. Until the bell,
+  they count sacks at the guide price.
 - A day has five stories, each of which moves the value by 9 to 20 coins, as likely up as down. The
   last breaks at the bell. Two or three of the day's four well-connected customers hear 10 to 16
   seconds early, but any of the middle three stories may surprise everyone.
@@ -64,7 +72,32 @@ None.
 - Going on plays the next tick at once, before any later key, and the one after comes a full tick
   later. Ringing the opening bell plays no tick.
 - A window that becomes too small during trading pauses the game. While it's too small p does
-  nothing, and once it has grown the game stays paused until p. The welcome screen and the review
-  come back just as they were.
-- A tie with the best rival is a dead heat, and not a win.
+  nothing, and once it has grown the game stays paused until p. The welcome, the morning screens
+  and the review come back just as they were.
+- A tie with the best rival is a dead heat, and not a win, for a day and for a week.
 - Times in seconds are for the usual pace. `--seconds` stretches or shrinks them all alike.
+- `--week N` plays Monday to Friday on days N to N+4, and with no option the week is picked at
+  random. `--day N` plays single days, with three pages of review and nothing carried over. Both
+  together are refused. After 4,294,967,295, the numbers of days and weeks start again from 0.
+- Monday trades exactly as day N does. A later day has the opening price and the stories of its own
+  number, with the same times and as many insiders. Only their names differ.
+- A stall that ends a day with under 8,000 coins is shut for the rest of the week. It places no
+  orders, is shown as shut, and counts as making 0 each day, in that day's verdict too.
+- If your stall is shut, even on Friday, the week ends there and you've lost. Otherwise the richest
+  stall after Friday wins, and the week goes on until then even if every rival is shut.
+- Monday's four well-connected customers carry on, except that each night one of the four loses
+  their source, and one of the other twelve gains one. Both are drawn fairly, by the week's number
+  alone, and neither is announced.
+- A customer is starred for a day if yesterday's review named them under "Who knew what". A starred
+  name has a * and a color of its own where it begins a row of Trades.
+- On a day with stars, the gauge also says how many of each side's sacks starred customers took, and
+  Trades takes one column from the book to fit the *.
+- When a rival leans toward a run of trades, each sack that a starred customer took counts twice.
+- Each day of a week begins with a screen that waits for Enter. Monday's is the welcome, which
+  explains the week. The others give the weekday, each stall's cash and credit, and the starred
+  names in alphabetical order.
+- In a week, the floor and the review show the weekday, and your cash and credit. The review's are
+  the cash that you take home, and the credit that you had that day.
+- Page 4 of a week's review has each stall's profit for each day so far, and its cash, the richest
+  first. Once the week is over, the review opens there, and it gives the verdict.
+- In a week, n goes to the next morning, or once the week is over to a fresh week N+5.

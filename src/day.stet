@@ -12,8 +12,6 @@ import ./rivals { Rival }
 import ./stall { Command, Quote, Stall }
 import ./trading { Price, Sacks, Tick, Trader }
 
-pub const starting_cash = 10_000
-
 // The chance that an insider looks at the quotes in one tick.
 const insider_chance = 0.14
 

@@ -1,29 +1,37 @@
 // The one way in for every order, whoever sends it: check the credit, match it, record the trades.
 import ./book { Book, Order, after_joining, after_serving, can_trade }
+import ./cash { Cash }
 import ./ledger { Ledger }
-import ./trading { Sacks, Side, Tick, Trade, Trader }
-
-// The most sacks that a stall may own, or owe. Customers deal on their own account, and have no
-// limit.
-pub const credit_limit = 30
+import ./trading { Owner, Sacks, Side, Tick, Trade, Trader }
 
 // What becomes of the part of an order that can't trade at once.
 pub type Remainder = waits | lapses
 
-pub type Exchange { pub readonly book: Book, pub readonly ledger: Ledger }
-  // **No stall goes past its credit limit,** even if all of its orders on one side are filled.
+// A stall's opening cash fixes its credit for the day. Customers deal on their own account, and
+// have no limit.
+pub type Exchange {
+  pub readonly book: Book,
+  pub readonly ledger: Ledger,
+  pub readonly opening_cash: Cash,
+}
+  // **No stall goes past that morning's credit,** even if all of its orders on one side are filled.
   claim every trader: Trader {
     every side: Side {
       trader.role != :stall
-        or side.sign * @ledger.account(trader).sacks + @book.waiting(trader, side) <= credit_limit
+        or side.sign * @ledger.account(trader).sacks + @book.waiting(trader, side)
+          <= @opening_cash.credit(trader)
     }
   }
 
-pub fn Exchange.new() -> Exchange { Exchange { book: Book.new(), ledger: Ledger.new() } }
+pub fn Exchange.new(opening_cash: Cash = Cash {}) -> Exchange {
+  Exchange { book: Book.new(), ledger: Ledger.new(), opening_cash }
+}
 
 // How many more sacks a stall's credit lets it offer on one side.
-pub fn Exchange.credit_left(self, stall: Trader, side: Side) -> Int {
-  credit_limit - side.sign * @ledger.account(stall).sacks - @book.waiting(stall, side)
+pub fn Exchange.credit_left(self, stall: Owner, side: Side) -> Int {
+  @opening_cash.credit(stall)
+    - side.sign * @ledger.account(stall).sacks
+    - @book.waiting(stall, side)
 }
 
 // Trades as much of an order as can be traded now. A stall's order is first cut down to its credit.
@@ -105,12 +113,14 @@ pub spec fn is_fill_of(trade: Trade, order: Order, tick: Tick) -> Bool {
     }
 }
 
-// How much of an order may trade or wait. With its other orders, a stall may own or owe 30 sacks.
+// How much of an order may trade or wait. With its other orders, a stall may own or owe as many
+// sacks as it has credit for.
 pub spec fn Exchange.allowed(self, order: Order) -> Int {
   if order.trader.role != :stall { return order.sacks }
   owned = @ledger.account(order.trader).sacks
   waiting = @book.waiting(order.trader, order.side)
-  min(order.sacks, 30 - waiting - if order.side is :buy { owned } else { -owned })
+  credit = @opening_cash.credit(order.trader)
+  min(order.sacks, credit - waiting - if order.side is :buy { owned } else { -owned })
 }
 
 pub spec fn sacks_in(trades: [Trade]) -> Int { trades.sum(trade => trade.sacks) }

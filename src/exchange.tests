@@ -37,13 +37,20 @@ test "every stall's orders are cut down to the same credit, counting those that 
 
 // The model splits each order into single sacks, and serves them one at a time.
 type Slip { trader: Trader, side: Side, price: Int }
-type Model { slips: List<Slip> = [], sales: List<(Trader, Trader, Int)> = [] }
+
+type Model {
+  coins: Map<Trader, Int>,
+  slips: List<Slip> = [],
+  sales: List<(Trader, Trader, Int)> = [],
+}
 
 fn Model.allowed(self, trader: Trader, side: Side, sacks: Int) -> Int {
-  if trader is not (:you | :lena | :okoro | :mirza) { return sacks }
+  morning_coins = @coins.get(trader) else return sacks
+  if morning_coins < 8_000 { return 0 }
+  credit = List.filled_by(50, at => 7_100 + 100 * at).count(needed => needed <= morning_coins)
   owned = @sales.count(sale => sale.0 == trader) - @sales.count(sale => sale.1 == trader)
   offered = @slips.count(slip => slip.trader == trader and slip.side == side)
-  min(sacks, 30 - offered - if side is :buy { owned } else { -owned })
+  min(sacks, credit - offered - if side is :buy { owned } else { -owned })
 }
 
 fn Model.send(edit self, slip: Slip, waits: Bool) {
@@ -82,8 +89,14 @@ type Near = Price where 199 <= it <= 201
 type Lot = Sacks where it <= 20
 type Step = send(Side, Near, Lot, Remainder) | cancel
 
-fn expect_agreement(steps: [(Trader, Step)]) {
-  var exchange = Exchange.new(), model = Model {}
+fn expect_agreement(steps: [(Trader, Step)], cash: Cash = Cash {}) {
+  coins = Map.of_pairs([
+    (Trader.you, cash.you),
+    (Trader.lena, cash.lena),
+    (Trader.okoro, cash.okoro),
+    (Trader.mirza, cash.mirza),
+  ])
+  var exchange = Exchange.new(cash), model = Model { coins }
   for (trader, step) in steps {
     match step {
       :send(side, price, sacks, remainder) => {
@@ -143,4 +156,17 @@ test "it agrees with the model for every two traders, when the credit runs out i
     (:mirza, :send(side.opposite(), 200, 20, :waits)),
     (second, :cancel),
   ])
+}
+
+// From a shut stall to one with all the credit that there is.
+type Coins = Int where 7_500 <= it <= 12_500
+
+test "it agrees with the model when each stall has a credit of its own, or is shut" (
+  steps: List<(Regular, Step)>,
+  coins: [Coins; 4],
+) {
+  cash = Cash { you: coins[0], lena: coins[1], okoro: coins[2], mirza: coins[3] }
+  var anyones = List<(Trader, Step)>()
+  for (trader, step) in steps { anyones.push((trader, step)) }
+  expect_agreement(anyones, cash)
 }

@@ -3,14 +3,12 @@ import extra/term_ui as ui
 import extra/tui { Run, Style }
 import ./book { Order }
 import ./chart
-import ./day { starting_cash }
-import ./exchange { credit_limit }
 import ./floor { Floor }
 import ./look { line, run }
 import ./news { closing_bell }
 import ./rivals { Rival }
 import ./stall { Stall }
-import ./trading { Side, Tick, Trade, Trader }
+import ./trading { Owner, Side, Tick, Trade, Trader }
 
 // How long a new bulletin stays lit.
 const flash_ticks = 16
@@ -137,6 +135,7 @@ fn trade_row(trade: Trade) -> List<Run> {
 
 fn stall_panel(floor: Floor, yours: Stall) {
   account = floor.exchange.ledger.account(:you)
+  opening_cash = floor.exchange.opening_cash
   for side in [Side.sell, Side.buy] {
     verb = if side is :buy { "Buy " } else { "Sell" }
     line([
@@ -147,10 +146,10 @@ fn stall_panel(floor: Floor, yours: Stall) {
 
   ui.label("Size{look.column(yours.quote.size, 4)}  Gap {2 * yours.quote.margin}")
   ui.separator()
-  ui.label("Cash  {look.column(starting_cash + account.coins, 8)}")
+  ui.label("Cash  {look.column(opening_cash.you + account.coins, 8)}")
   line([
     run("Sacks {look.signed(account.sacks).pad_start(8)}"),
-    run(" of ±{credit_limit}", look.muted),
+    run(" of ±{opening_cash.credit(:you)}", look.muted),
   ])
   profit_row("Profit", floor, :you)
   ui.separator()
@@ -177,10 +176,11 @@ fn quote_status(floor: Floor, yours: Stall, side: Side) -> Run {
 }
 
 // Until the bell, sacks are counted at the guide price.
-fn profit_row(title: Str, floor: Floor, trader: Trader) {
+fn profit_row(title: Str, floor: Floor, trader: Owner) {
   profit = floor.exchange.ledger.profit(trader, floor.guide())
+  figure = if floor.exchange.opening_cash.is_shut(trader) { "shut" } else { look.signed(profit) }
   style = if trader is :you { look.for_profit(profit) } else { look.muted }
-  line([run(title.pad_end(6)), run(look.signed(profit).pad_start(8), style)])
+  line([run(title.pad_end(6)), run(figure.pad_start(8), style)])
 }
 
 // Two bars that grow apart from the middle, by a cell for each two sacks, as far as they have room.

@@ -1,3 +1,5 @@
+import ./cash { Cash }
+import ./exchange { Exchange }
 import ./stall { Quote }
 import ./trading { Price, Sacks }
 
@@ -164,6 +166,17 @@ test "your cash and sacks follow from your trades, and profits count sacks at th
 
   rows = panel_rows(floor)
   for row in ["Cash 9,421", "Sacks +3 of ±30", "Profit +66", "Lena +24", "Okoro -44", "Mirza 0"] {
+    expect rows.has(row)
+  }
+}
+
+test "your cash and credit go by this morning's cash, and a shut rival is shown as shut" {
+  cash = Cash { you: 8_050, okoro: 8_000, mirza: 7_999 }
+  var floor = Floor { opening_price: 200, exchange: Exchange.new(cash) }
+  floor.trade(:hana, :sell, 5, 197, :you)
+
+  rows = panel_rows(floor)
+  for row in ["Cash 7,065", "Sacks +5 of ±10", "Profit +15", "Okoro 0", "Mirza shut"] {
     expect rows.has(row)
   }
 }

@@ -2,7 +2,6 @@
 import extra/term_ui as ui
 import extra/tui { Style }
 import ./chart { Layer, Point }
-import ./day { starting_cash }
 import ./floor { Floor }
 import ./look { line, run }
 import ./review { Deal, Reason, Review }
@@ -67,13 +66,14 @@ fn settlement(review: Review, floor: Floor) {
   account = floor.exchange.ledger.account(:you)
   sacks = account.sacks.abs().with_noun("sack", "sacks")
   profit = floor.exchange.ledger.profit(:you, value)
-  money_row("Cash at the opening", starting_cash.with_commas())
+  opening_cash = floor.exchange.opening_cash.you
+  money_row("Cash at the opening", opening_cash.with_commas())
   money_row("Takings less payments", look.signed(account.coins))
   money_row(
     "{sacks} {if account.sacks < 0 { "owed" } else { "held" }}, at {value}",
     look.signed(account.sacks * value),
   )
-  money_row("Cash to take home", (starting_cash + profit).with_commas())
+  money_row("Cash to take home", (opening_cash + profit).with_commas())
   ui.separator()
   profit_row("Profit", profit)
 }
@@ -125,9 +125,15 @@ fn standings(review: Review, floor: Floor) {
   profits =
     stalls.map(stall => (stall, floor.exchange.ledger.profit(stall, review.news.true_value())))
   for (stall, profit) in profits.sorted_by(((_, profit)) => -profit) {
+    title = if floor.exchange.opening_cash.is_shut(stall) {
+      "{stall.title} (shut)"
+    } else {
+      "{stall.title}"
+    }
+
     ui.column(
       style: if stall is :you { look.yours } else { look.plain },
-      () => profit_row(stall.title, profit),
+      () => profit_row(title, profit),
     )
   }
 

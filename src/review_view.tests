@@ -1,12 +1,14 @@
 import ./book { Order }
+import ./cash { Cash }
 import ./day { Day }
+import ./exchange { Exchange }
 import ./ledger { Ledger }
 import ./news { News, Story }
 import ./stall { Command }
 import ./trading { Price, Sacks, Side, Tick, Trade }
 
 // The price opens at 200. Hana hears at tick 10 that it's 215, and at the bell it's 210.
-fn sample_day() -> (Review, Floor) {
+fn sample_day(cash: Cash = Cash {}) -> (Review, Floor) {
   stories: List<Story> = [
     Story { headline: "Hail", value: 215, leaks_at: 10, breaks_at: 20, insiders: [:hana] },
     Story { headline: "Rain", value: 210, leaks_at: 30, breaks_at: 40, insiders: [] },
@@ -20,7 +22,7 @@ fn sample_day() -> (Review, Floor) {
     (24, :you, :buy, 2, 218, :mirza),
   ]
 
-  var floor = Floor { opening_price: 200 }
+  var floor = Floor { opening_price: 200, exchange: Exchange.new(cash) }
   for (tick, taker, side, sacks, price, maker) in trades {
     floor.exchange.submit(
       Order { trader: maker, side: side.opposite(), price, sacks },
@@ -39,8 +41,8 @@ fn sample_day() -> (Review, Floor) {
 }
 
 // The words of each row of each panel.
-fn panel_rows(page: Page) -> List<Text> {
-  (review, floor) = sample_day()
+fn panel_rows(page: Page, cash: Cash = Cash {}) -> List<Text> {
+  (review, floor) = sample_day(cash)
   var session = ui.Session.new((80, 24))
   frame =
     session.render((edit provider) => with ui.View = edit provider { show(page, review, floor, 1) })
@@ -52,6 +54,17 @@ test "the settlement buys back what you owe at the true value" {
   expect rows.has("Cash at the opening 10,000") and rows.has("Takings less payments +400")
   expect rows.has("2 sacks owed, at 210 -420")
   expect rows.has("Cash to take home 9,980") and rows.has("Profit -20")
+}
+
+test "the settlement starts from this morning's cash, and the profit is still the day's" {
+  rows = panel_rows(:result, Cash { you: 10_961 })
+  expect rows.has("Cash at the opening 10,961") and rows.has("Cash to take home 10,941")
+  expect rows.has("Profit -20")
+}
+
+test "a shut stall is shown as shut, and counts as making 0" {
+  rows = panel_rows(:result, Cash { okoro: 7_999 })
+  expect rows.filter(row => row.contains("shut")) == ["Okoro (shut) 0"]
 }
 
 test "each source of profit, and each culprit, is shown with its own amount" {

@@ -1,7 +1,7 @@
 // A market maker's stall. Yours and your rivals' are the same, and follow the same rules.
 import ./book { Order }
 import ./floor { Floor }
-import ./trading { Price, Side, Tick, Trader }
+import ./trading { Owner, Price, Side, Tick }
 
 pub const max_margin = 20
 pub const max_size = 15
@@ -29,8 +29,6 @@ pub fn Quote.centered_on(self, price: Int) -> Quote {
 
 // What the keys can do.
 pub type Command = move(i8) | widen | narrow | larger | smaller | center | pull_out
-
-pub type Owner = Trader where it.role is :stall
 
 pub type Stall {
   pub readonly owner: Owner,

@@ -1,3 +1,7 @@
+import ./cash { Cash }
+import ./exchange { Exchange }
+import ./trading { Trader }
+
 // Your stall and then Lena's, each with 5 sacks at 197 and at 203.
 fn two_stalls() -> (Stall, Floor) {
   quote = Quote { middle: 200, margin: 3, size: 5 }
@@ -38,6 +42,15 @@ test "restocked sacks join the back of the queue" {
   floor.tick = restock_ticks
   stall.tend(edit floor)
   expect queue(floor, :sell) == "you 3@203, lena 5@203, you 2@203"
+}
+
+test "credit goes by the morning's cash, however far that falls during the day" {
+  var floor = Floor { opening_price: 200, exchange: Exchange.new(Cash { you: 8_000 }) }
+  floor.exchange.submit(Order { trader: :noor, side: :sell, price: 200, sacks: 8 }, :waits, 0)
+  floor.exchange.submit(Order { trader: :you, side: :buy, price: 200, sacks: 8 }, :lapses, 0)
+  var yours = Stall.new(:you, Quote { middle: 200, margin: 3, size: 5 })
+  yours.tend(edit floor)
+  expect queue(floor, :buy) == "you 2@197" and queue(floor, :sell) == "you 5@203"
 }
 
 test "a quote that's moved across a rival's takes it" {

@@ -52,6 +52,9 @@ pub table Trader | title: Str | role: Role {
   tariq          | "Tariq"    | :exporter
 }
 
+// Someone who runs a stall.
+pub type Owner = Trader where it.role is :stall
+
 // The maker's order was waiting in the book, and the taker's came in and met it.
 pub data Trade {
   tick: Tick,

@@ -2,7 +2,7 @@
 import extra/term_ui as ui
 import extra/tui
 import ./app { App }
-import ./exchange { credit_limit }
+import ./cash { credit_for, starting_cash }
 import ./floor_view
 import ./look
 import ./review { Review }
@@ -53,7 +53,7 @@ const briefing = """
 
   Most customers simply need to trade, near the guide price. But a few hear about the harvest early, and take any quote that they know is wrong. A run of buying may be your only warning, so raise your prices, widen the gap or pull out. Or it may only be an exporter loading a ship.
 
-  Your credit lets you own or owe up to {credit_limit} sacks. The last news comes at the closing bell, when your sacks are settled at their true value.
+  Your credit lets you own or owe up to {credit_for(starting_cash)} sacks. The last news comes at the closing bell, when your sacks are settled at their true value.
 
   Your rivals are quick Lena, steady Okoro and old Mirza. Beat all three.
   """

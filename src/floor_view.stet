@@ -16,9 +16,12 @@ const flash_ticks = 16
 pub fn show(floor: Floor, yours: Stall) {
   title_bar(floor.tick)
   news_line(floor)
+
+  // A trade's row has no room to spare for a star, but the book can shorten its queues.
+  star_width = u16(star_columns(floor))
   ui.row(height: :fill, () => {
-    ui.panel("Order book", width: :weighted(25), () => order_book(floor))
-    ui.panel("Trades", width: :weighted(31), () => recent_trades(floor))
+    ui.panel("Order book", width: :weighted(25 - star_width), () => order_book(floor))
+    ui.panel("Trades", width: :weighted(31 + star_width), () => recent_trades(floor))
     ui.panel("Your stall", width: :weighted(24), () => stall_panel(floor, yours))
   })
 
@@ -122,15 +125,26 @@ fn name(trader: Trader, width: Size = 0) -> Run {
 fn recent_trades(floor: Floor) {
   ui.canvas((edit frame) => {
     for row, trade in floor.exchange.ledger.trades.last_items(frame.rows).reversed() {
-      frame.put_row(0, row, trade_row(trade))
+      frame.put_row(0, row, trade_row(trade, floor))
     }
   })
 }
 
-fn trade_row(trade: Trade) -> List<Run> {
+fn star_columns(floor: Floor) -> Size {
+  if floor.stars.is_empty() { 0 } else { 1 }
+}
+
+fn trade_row(trade: Trade, floor: Floor) -> List<Run> {
+  width = 8 + star_columns(floor)
+  taker = if floor.stars.has(trade.taker) {
+    run("{trade.taker.title}*".pad_end(width), look.starred)
+  } else {
+    name(trade.taker, width)
+  }
+
   verb = if trade.taker_side is :buy { "buys " } else { "sells" }
   deal = "{verb}{look.terms(trade)} "
-  [name(trade.taker, 8), run(deal, look.for_side(trade.taker_side)), name(trade.maker)]
+  [taker, run(deal, look.for_side(trade.taker_side)), name(trade.maker)]
 }
 
 fn stall_panel(floor: Floor, yours: Stall) {
@@ -186,12 +200,22 @@ fn profit_row(title: Str, floor: Floor, trader: Owner) {
 // Two bars that grow apart from the middle, by a cell for each two sacks, as far as they have room.
 fn flow_gauge(floor: Floor) {
   (sold, bought) = (floor.flow(:sell), floor.flow(:buy))
-  left = "customers just sold {sold} {flow_bar(sold)}"
-  right = "{flow_bar(bought)} {bought} just bought"
+  (left, right) = if floor.stars.is_empty() {
+    (
+      "customers just sold {sold} {flow_bar(sold, 16)}",
+      "{flow_bar(bought, 16)} {bought} just bought",
+    )
+  } else {
+    (
+      "{sold} sold, {floor.starred_flow(:sell)} starred {flow_bar(sold, 15)}",
+      "{flow_bar(bought, 15)} {bought} bought, {floor.starred_flow(:buy)} starred",
+    )
+  }
+
   ui.canvas(height: :fixed(1), (edit frame) => {
     runs = [run(left, look.for_side(:sell)), run("│"), run(right, look.for_side(:buy))]
     frame.put_row(frame.columns / 2 - left.char_count(), 0, runs)
   })
 }
 
-fn flow_bar(sacks: Int) -> Text { "█".repeat(min(sacks.ceil_div(2), 16)) }
+fn flow_bar(sacks: Int, room: Size) -> Text { "█".repeat(min(sacks.ceil_div(2), room)) }

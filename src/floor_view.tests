@@ -4,10 +4,12 @@ import ./stall { Quote }
 import ./trading { Price, Sacks }
 
 // Unless it's given a size, the screen is wide enough for every name in a queue.
-fn screen_of(floor: Floor, size: (Int, Int) = (400, 30)) -> Text {
+fn screen_of(floor: Floor, size: (Int, Int) = (400, 30)) -> Text { frame_of(floor, size).text() }
+
+fn frame_of(floor: Floor, size: (Int, Int)) -> tui.Frame {
   var session = ui.Session.new(size)
   yours = Stall.new(:you, Quote { middle: 200, margin: 3, size: 5 })
-  session.render((edit provider) => with ui.View = edit provider { show(floor, yours) }).text()
+  session.render((edit provider) => with ui.View = edit provider { show(floor, yours) })
 }
 
 // The words of each row that's in the order book's panel and begins with a price, from the top
@@ -124,8 +126,9 @@ test "at any size, the book shows the best prices that fit, and accounts for eve
   levels: Levels,
   columns: Columns,
   rows: Rows,
+  stars: Few,
 ) {
-  var floor = Floor { opening_price: 200 }
+  var floor = Floor { opening_price: 200, stars }
   for depth, level in levels {
     you: List<Trader> = if level.has_you { [:you] } else { [] }
     price = 100 - side.sign * depth
@@ -205,7 +208,7 @@ test "the latest trades are shown newest first, with who took whose order and wh
 test "whatever a trade's price and size, its maker's name starts in the same column" (
   trade: Trade,
 ) {
-  row = trade_row(trade).map(piece => piece.text).join("")
+  row = trade_row(trade, Floor { opening_price: 200 }).map(piece => piece.text).join("")
   expect row[22..] == trade.maker.title
 }
 
@@ -214,4 +217,37 @@ test "the gauge's longer bar is on the side of the run" {
   floor.trade(:hana, :sell, 3, 197, :you)
   floor.trade(:noor, :buy, 10, 203, :you)
   expect screen_of(floor).contains("customers just sold 3 ██│█████ 10 just bought")
+}
+
+test "a starred name has a * and its own color where it begins a row, and the rows line up" {
+  var floor = Floor { opening_price: 200, stars: [:chandra, :sunniva, :tariq] }
+  floor.trade(:sunniva, :sell, 6, 197, :chandra)
+  floor.trade(:tariq, :buy, 3, 99, :you)
+  floor.trade(:hana, :buy, 2, 203, :tariq)
+  floor.trade(:you, :sell, 15, 197, :sunniva)
+
+  frame = frame_of(floor, (80, 24))
+  expect frame.text().split_text("│").filter(cell => cell.contains("@")) == [
+    "You      sells 15 @197 Sunniva",
+    "Hana     buys   2 @203 Tariq  ",
+    "Tariq*   buys   3 @99  You    ",
+    "Sunniva* sells  6 @197 Chandra",
+  ]
+  colored = frame.runs().flat_map(row => row.filter(piece => piece.style == look.starred))
+  expect colored.map(piece => Text(piece.text.trim())) == ["Tariq*", "Sunniva*"]
+}
+
+test "the gauge says how many of each side's sacks starred customers took" {
+  var floor = Floor { opening_price: 200, stars: [:tariq] }
+  floor.trade(:tariq, :buy, 6, 203, :you)
+  floor.trade(:hana, :buy, 2, 203, :you)
+  floor.trade(:noor, :sell, 3, 197, :you)
+  expect screen_of(floor, (80, 24)).contains(" 3 sold, 0 starred ██│████ 8 bought, 6 starred")
+}
+
+test "the gauge's figures fit even when starred customers take hundreds of sacks" {
+  var floor = Floor { opening_price: 200, stars: [:tariq] }
+  for side in [Side.buy, :buy, :sell, :sell, :sell] { floor.trade(:tariq, side, 99, 200, :noor) }
+  screen = screen_of(floor, (80, 24))
+  expect screen.contains("297 sold, 297 starred █") and screen.contains("█ 198 bought, 198 starred")
 }

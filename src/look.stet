@@ -9,6 +9,7 @@ pub const muted = Style { dim: true }
 pub const strong = Style { bold: true }
 pub const yours = Style { color: :cyan, bold: true }
 pub const notice = Style { color: :yellow, bold: true }
+pub const starred = Style { color: :magenta, bold: true }
 pub const banner = Style { color: :green, bold: true, reverse: true }
 
 pub table for_side(side: Side) -> Style {

@@ -24,9 +24,11 @@ pub fn Rival.think(self, edit stall: Stall, edit floor: Floor) {
   }
 }
 
-// Leans toward a run of trades, and away from the stock that's already held.
+// Leans toward a run of trades, and away from the stock that's already held. Rivals read the
+// reviews too, so a starred customer's sacks count twice.
 fn Rival.quote(self, floor: Floor) -> Quote {
   stock = floor.exchange.ledger.account(@trader).sacks
-  lean = (@suspicion * floor.pressure() - @caution * stock) / 10
-  Quote { middle: floor.guide() + lean, margin: @margin, size: @size }
+  pressure = floor.pressure() + floor.starred_pressure()
+  lean = (@suspicion * pressure - @caution * stock) / 10
+  Quote { middle: floor.guide(), margin: @margin, size: @size }.centered_on(floor.guide() + lean)
 }

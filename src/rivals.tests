@@ -1,4 +1,5 @@
 import ./book { Order }
+import ./trading { Sacks, Side }
 
 fn floor_after_buying_from(seller: Trader) -> Floor {
   var floor = Floor { opening_price: 200 }
@@ -28,4 +29,32 @@ test "a rival takes a moment to catch up with the news" {
 
   expect stall.quote.middle == 215 and floor.tick == rival.reaction
   expect 1.25s <= 250ms * floor.tick <= 2.25s
+}
+
+fn Floor.trade(edit self, trader: Trader, side: Side, sacks: Sacks) {
+  @exchange.submit(Order { trader: :jomo, side: side.opposite(), price: 200, sacks }, :waits, 0)
+  @exchange.submit(Order { trader, side, price: 200, sacks }, :lapses, 0)
+}
+
+test "each sack that a starred customer took counts twice" {
+  (star, prices) = each(
+    (Trader.tariq, [(200, 206), (198, 206), (195, 207)]),
+    (Trader.emeka, [(198, 204), (197, 205), (194, 206)]),
+  )
+
+  var floor = Floor { opening_price: 200, stars: [star] }
+  floor.trade(:tariq, :buy, 6)
+  floor.trade(:hana, :buy, 2)
+  floor.trade(:noor, :sell, 3)
+  for at, rival in Rival.all {
+    quote = rival.quote(floor)
+    expect (Int(quote.price(:buy)), Int(quote.price(:sell))) == prices[at]
+  }
+}
+
+// 100 is the lowest guide price before the bell, and your credit of 50 can absorb 100 sacks.
+test "a stampede of starred sellers pushes a rival's quote only to the end of its range" {
+  var floor = Floor { opening_price: 100, stars: [:tariq] }
+  for _ in 0..25 { floor.trade(:tariq, :sell, 6) }
+  expect Rival.all.map(rival => rival.quote(floor).middle) == [21, 40, 70]
 }

@@ -1,8 +1,9 @@
-// One day's trading, from the opening bell to the closing one. A seed and your commands decide all
-// of it.
+// One day's trading, from the opening bell to the closing one. A seed, what earlier days left to it
+// and your commands decide all of it.
 part proofs/secret
 
 import random { Rng }
+import ./cash { Cash }
 import ./customers { Crowd }
 import ./exchange { Exchange }
 import ./floor { Floor }
@@ -10,13 +11,16 @@ import ./insider
 import ./news { News, closing_bell }
 import ./rivals { Rival }
 import ./stall { Command, Quote, Stall }
-import ./trading { Price, Sacks, Tick, Trader }
+import ./trading { Price, Sacks, Tick, Trader, Weekday }
 
 // The chance that an insider looks at the quotes in one tick.
 const insider_chance = 0.14
 
 // Who runs a stall. Yours has no rival.
 type Keeper { stall: Stall, rival: Rival? }
+
+// What everyone knows of the days before this one. The defaults are for a day that's played alone.
+pub data Morning { weekday: Weekday? = none, cash: Cash = Cash {}, stars: List<Trader> = [] }
 
 pub type Day {
   pub readonly seed: u32,
@@ -27,14 +31,20 @@ pub type Day {
   rng: Rng,
 }
 
-pub fn Day.new(seed: u32) -> Day {
+pub fn Day.new(seed: u32, morning: Morning = Morning {}) -> Day {
   var rng = random.new(seed)
   news = News.new(edit rng)
-  Day.open(seed, news, rng)
+  Day.open(seed, news, rng, morning)
 }
 
-fn Day.open(seed: u32, take news: News, take rng: Rng) -> Day {
-  floor = Floor { opening_price: news.opening_price }
+fn Day.open(seed: u32, take news: News, take rng: Rng, morning: Morning = Morning {}) -> Day {
+  floor = Floor {
+    opening_price: news.opening_price,
+    exchange: Exchange.new(morning.cash),
+    weekday: morning.weekday,
+    stars: morning.stars,
+  }
+
   yours = Stall.new(:you, Quote { middle: floor.guide(), margin: 3, size: 5 })
   var keepers = Rival.all.map(rival => Keeper { stall: rival.open_stall(floor), rival })
   keepers.insert(0, Keeper { stall: yours, rival: none })

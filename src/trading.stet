@@ -9,6 +9,14 @@ pub type Sacks = Int where 1 <= it <= 99
 // The time since the opening bell.
 pub type Tick = Size
 
+pub table Weekday | title: Str {
+  monday          | "Monday"
+  tuesday         | "Tuesday"
+  wednesday       | "Wednesday"
+  thursday        | "Thursday"
+  friday          | "Friday"
+}
+
 pub table Side | sign: Int {
   buy          | 1
   sell         | -1

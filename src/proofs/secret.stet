@@ -67,11 +67,17 @@ pub fn key_keeps_secret(day: Day, news: News, command: Command) -> ProofOnly<Boo
   proof_only(identical(Day { ..real, news }, other))
 }
 
-pub fn opening_keeps_secret(seed: u32, news: News, other: News, rng: Rng) -> ProofOnly<Bool> {
+pub fn opening_keeps_secret(
+  seed: u32,
+  news: News,
+  other: News,
+  rng: Rng,
+  morning: Morning,
+) -> ProofOnly<Bool> {
   claim result
 
   if news.opening_price != other.opening_price { return proof_only(true) }
-  real = Day.open(seed, news, rng)
-  imagined = Day.open(seed, other, rng)
+  real = Day.open(seed, news, rng, morning)
+  imagined = Day.open(seed, other, rng, morning)
   proof_only(identical(Day { ..real, news: other }, imagined))
 }

@@ -1,0 +1,38 @@
+// Days and weeks whose profits are made to order, for the tests of several modules.
+import ./ledger { Ledger }
+import ./news { News, Story }
+import ./trading { Side, Trade, Trader }
+import ./week { Week }
+
+// What you, Lena, Okoro and Mirza make in one day.
+pub type Profits = [Int; 4]
+
+// A sack is worth 200 all day, and nobody hears early.
+pub fn quiet_news() -> News {
+  story = Story { headline: "Calm", value: 200, leaks_at: 660, breaks_at: 720, insiders: [] }
+  News { opening_price: 200, stories: [story] }
+}
+
+// Trades that make these profits, when they're settled at 200.
+pub fn ledger_making(profits: Profits) -> Ledger {
+  var ledger = Ledger.new()
+  for at, maker in [Trader.you, :lena, :okoro, :mirza] {
+    taker_side: Side = if profits[at] > 0 { :buy } else { :sell }
+    var left = profits[at].abs()
+    while left > 0 {
+      sacks = (left / 700).clamp(1, 99)
+      gain = min(left, 700)
+      ledger.record(Trade { tick: 0, taker: :noor, maker, taker_side, price: 200 + gain, sacks })
+      left -= gain * sacks
+    }
+  }
+
+  ledger
+}
+
+// Week 12, once its first days have made these profits.
+pub fn week_after(days: [Profits]) -> Week {
+  var week = Week.new(12)
+  for profits in days { week.close_day(ledger_making(profits), quiet_news()) }
+  week
+}

@@ -31,9 +31,9 @@ pub type Day {
   rng: Rng,
 }
 
-pub fn Day.new(seed: u32, morning: Morning = Morning {}) -> Day {
+pub fn Day.new(seed: u32, morning: Morning = Morning {}, well_connected: [Trader]? = none) -> Day {
   var rng = random.new(seed)
-  news = News.new(edit rng)
+  news = News.new(edit rng, well_connected)
   Day.open(seed, news, rng, morning)
 }
 

@@ -49,9 +49,31 @@ pub data Story {
 // The last story breaks at the closing bell, so nobody can be sure of the true value until then.
 pub data News { opening_price: Price, stories: List<Story> } where stories.size > 0
 
-pub fn News.new(edit rng: Rng) -> News {
-  customers = Trader.all.filter(trader => trader.role != :stall)
-  well_connected = rng.sample(customers, well_connected_count)
+pub fn draw_well_connected(edit rng: Rng) -> List<Trader> {
+  rng.sample(Trader.all.filter(trader => trader.role != :stall), well_connected_count)
+}
+
+// Overnight, one of the well-connected loses their source, and one of the other customers gains
+// one.
+pub fn pass_on_a_source(edit well_connected: List<Trader>, edit rng: Rng) {
+  require well_connected.size == well_connected_count
+
+  claim any at, newcomer in well_connected {
+    well_connected == (old well_connected).with_item_at(at, newcomer)
+      and newcomer.role != :stall
+      and not (old well_connected).has(newcomer)
+  }
+
+  others = Trader.all.filter(trader => trader.role != :stall and not well_connected.has(trader))
+  loser = rng.below(well_connected.size)
+  well_connected[loser] = others[rng.below(others.size)]
+}
+
+// In a week, the well-connected are `carried_over` from day to day.
+pub fn News.new(edit rng: Rng, carried_over: [Trader]? = none) -> News {
+  // The day draws its own either way, so that every later draw is the same as if it stood alone.
+  drawn = draw_well_connected(edit rng)
+  well_connected = carried_over else drawn[..]
   bad_news = rng.sample(shortages, story_count)
   good_news = rng.sample(gluts, story_count)
   opening_price = Price(rng.between(180, 220))

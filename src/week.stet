@@ -1,8 +1,9 @@
 // Five days in a row, and what carries over from each to the next.
+import random
 import ./cash { Cash }
 import ./day { Day, Morning }
 import ./ledger { Ledger }
-import ./news { News }
+import ./news { News, draw_well_connected, pass_on_a_source }
 import ./trading { Owner, Trader, Weekday }
 
 pub const days_in_week = 5
@@ -45,6 +46,16 @@ fn Week.stars(self) -> List<Trader> {
   Trader.all.filter(trader => yesterday.news.stories.any(story => story.insiders.has(trader)))
 }
 
+// Who has a source after so many nights. It goes by the week's number alone, and not by the
+// trading.
+fn well_connected(number: u32, nights: Size) -> List<Trader> {
+  // The nights have a generator of their own, so that no day's news gives them away.
+  var monday_rng = random.new(number), night_rng = random.stream(number, 1)
+  var customers = draw_well_connected(edit monday_rng)
+  for _ in 0..nights { pass_on_a_source(edit customers, edit night_rng) }
+  customers
+}
+
 // The next day to be played, before its opening bell.
 pub fn Week.open_day(self) -> Day {
   require not @is_over()
@@ -59,7 +70,7 @@ pub fn Week.open_day(self) -> Day {
   }
 
   morning = Morning { weekday: Weekday.all[@days.size], cash: @cash(), stars: @stars() }
-  Day.new(@number +% u32(@days.size), morning)
+  Day.new(@number +% u32(@days.size), morning, well_connected(@number, @days.size))
 }
 
 pub fn Week.close_day(edit self, take ledger: Ledger, take news: News) {

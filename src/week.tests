@@ -1,3 +1,4 @@
+import ./look
 import ./samples { Profits, week_after }
 import ./stall { Command, Quote }
 
@@ -126,4 +127,107 @@ test "the richest stall after Friday wins, and a tie with the best rival is a de
   var days: List<Profits> = [961, -200, 300, 0, 439].map(yours => [yours, 0, 0, 0])
   days[2][each(1..4)] = best
   expect week_after(days).cash().you == 11_500 and week_after(days).verdict() == verdict
+}
+
+fn Week.latest_news(self) -> News { @days[@days.size - 1].news }
+
+fn names_in(news: News) -> Set<Trader> { Set.of(news.stories.flat_map(story => story.insiders)) }
+
+test "Tuesday of week 12 has the stories of day 13, and the same names whatever you press" (
+  monday_keys: List<Command>,
+  tuesday_keys: List<Command>,
+) {
+  var usual = after_monday(), week = Week.new(12)
+  stars = usual.play_day().floor.stars
+  news = usual.latest_news()
+  expect news.stories.map(
+    story => (
+      look.clock(story.breaks_at),
+      story.value - news.guide_before(story),
+      story.insiders.size,
+    )
+  )
+    == [
+      ("09:51", -18, 2),
+      ("11:10", -20, 3),
+      ("12:23", -13, 3),
+      ("13:44", -17, 0),
+      ("15:00", 12, 2),
+    ]
+  expect news.true_value() == 135
+  expect names_in(news).count(name => stars.has(name)) <= 3
+  expect names_in(news).count(name => not stars.has(name)) <= 1
+
+  _ = week.play_day(monday_keys)
+  if week.is_over() { return }
+  _ = week.play_day(tuesday_keys)
+  expect week.latest_news() == news
+  if not week.is_over() { expect Set.of(week.open_day().floor.stars) == names_in(news) }
+}
+
+// The news with every insider called Hana.
+fn nameless(take news: News) -> News {
+  for edit story in news.stories { story.insiders = story.insiders.map(_ => Trader.hana) }
+  news
+}
+
+test "each day has the news of its own number, which only that day's well-connected hear" (
+  number: u32,
+) {
+  set_time_limit(120s)
+  var week = Week.new(number)
+  for nights in 0..5 {
+    // A wide gap keeps you from being shut.
+    _ = week.play_day([:widen, :center])
+    var rng = random.new(number +% u32(nights))
+    expect nameless(week.latest_news()) == nameless(News.new(edit rng))
+    expect Set.of(well_connected(number, nights)).has_all(names_in(week.latest_news()))
+    expect week.latest_news().stories
+      .all(story => Set.of(story.insiders).size == story.insiders.size)
+    if week.is_over() { return }
+  }
+}
+
+// Who lost their source in the night after this day, and who gained one.
+fn change_after(number: u32, day: Size) -> (Trader, Trader) {
+  (before, after) = (Set.of(well_connected(number, day)), Set.of(well_connected(number, day + 1)))
+  expect before.size == 4 and after.size == 4 and after.all(trader => trader.role != :stall)
+  ([loser], [newcomer]) = (before.difference(after).keys(), after.difference(before).keys()) else {
+    panic("more or less than one source changed hands")
+  }
+
+  (loser, newcomer)
+}
+
+// Each of so many outcomes should come up equally often, give or take four deviations.
+fn expect_even<T: Key + Copy>(outcomes: [T], kinds: Int) {
+  var counts = Map<T, Int>()
+  for outcome in outcomes { counts.increment(outcome) }
+  share = outcomes.size / kinds
+  expect counts.size == kinds
+  for _, count in counts { expect (count - share).abs() <= 4 * share.isqrt() }
+}
+
+test "each night, any of the four is as likely to lose their source to any of the other twelve" {
+  day = each(0..4)
+  expect_even(
+    List.filled_by(4800, number => {
+      four = well_connected(u32(number), day)
+      (loser, newcomer) = change_after(u32(number), day)
+      twelve = Trader.all.filter(trader => trader.role != :stall and not four.has(trader))
+      (
+        four.find(loser) else panic("the loser had no source"),
+        twelve.find(newcomer) else panic("the newcomer had one"),
+      )
+    }),
+    4 * 12,
+  )
+}
+
+test "one night's change is no guide to the next night's" {
+  day = each(0..3)
+  repeats = List
+    .filled_by(4800, number => u32(number))
+    .count(number => change_after(number, day).1 == change_after(number, day + 1).0)
+  expect 1080 <= repeats <= 1320
 }

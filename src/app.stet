@@ -1,21 +1,31 @@
 // Which screen is up, and how one leads to the next.
 import ./day { Day }
+import ./ledger { Ledger }
+import ./news { News }
 import ./review { Review }
 import ./review_view { Page }
+import ./week { Week, days_in_week }
 
-pub type Phase = welcome | trading | paused | closed(Review)
+pub type Phase = morning | trading | paused | closed(Review)
 
 pub type App {
   pub day: Day,
-  pub readonly phase: Phase = :welcome,
+  // A day that's played alone has none.
+  pub readonly week: Week? = none,
+  pub readonly phase: Phase = :morning,
   pub page: Page = :result,
   pub readonly tick_length: Duration,
 }
 
 pub fn App.new(seed: u32, tick_length: Duration) -> App { App { day: Day.new(seed), tick_length } }
 
+// Starts on the morning of the week's next day.
+pub fn App.for_week(take week: Week, tick_length: Duration) -> App {
+  App { day: week.open_day(), week, tick_length }
+}
+
 pub fn App.ring_opening_bell(edit self) {
-  require @phase is :welcome
+  require @phase is :morning
 
   @phase = :trading
 }
@@ -31,10 +41,25 @@ pub fn App.resume(edit self) {
 pub fn App.pause(edit self) { @phase = :paused }
 
 pub fn App.advance(edit self) {
+  // A day that was settled twice would count twice in the week.
+  require @phase is :trading
+
   @day.advance()
-  if @day.secrets() is some(news) {
-    @phase = :closed(Review.new(@day.floor.exchange.ledger, news))
-  }
+  if @day.secrets() is some(news) { @ring_closing_bell(@day.floor.exchange.ledger, news) }
 }
 
-pub fn App.next_day(edit self) { self = App.new(@day.seed +% 1, @tick_length) }
+fn App.ring_closing_bell(edit self, ledger: Ledger, news: News) {
+  @phase = :closed(Review.new(ledger, news))
+  if edit @week is some(week) { week.close_day(ledger, news) }
+}
+
+pub fn App.next_day(edit self) {
+  require @phase is :closed(_)
+
+  self = match @week {
+    none => App.new(@day.seed +% 1, @tick_length)
+    some(week) if week.is_over() =>
+      App.for_week(Week.new(week.number +% days_in_week), @tick_length)
+    some(week) => App.for_week(week, @tick_length)
+  }
+}

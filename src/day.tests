@@ -219,7 +219,7 @@ test "a story that nobody hears of leaves no mark on the day until it breaks" {
 fn screen_of(take day: Day, phase: Phase) -> List<List<tui.Run>> {
   var app = App.new(0, 250ms), session = ui.Session.new((80, 24))
   app.day = day
-  if phase is not :welcome { app.ring_opening_bell() }
+  if phase is not :morning { app.ring_opening_bell() }
   if phase is :paused { app.pause() }
   session.render((edit provider) => with ui.View = edit provider { view.show(edit app) }).runs()
 }
@@ -231,7 +231,7 @@ test "until the bell, the screen is the same whatever the unbroken stories say" 
   while not day.is_over() {
     other = Day { ..day, news: retold(day.news, day.floor.tick, change) }
     phase: Phase = if day.floor.tick == 0 {
-      :welcome
+      :morning
     } else if day.floor.tick % 10 == 0 {
       :paused
     } else {

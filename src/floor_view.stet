@@ -8,13 +8,13 @@ import ./look { line, run }
 import ./news { closing_bell }
 import ./rivals { Rival }
 import ./stall { Stall }
-import ./trading { Owner, Side, Tick, Trade, Trader }
+import ./trading { Owner, Side, Tick, Trade, Trader, Weekday }
 
 // How long a new bulletin stays lit.
 const flash_ticks = 16
 
 pub fn show(floor: Floor, yours: Stall) {
-  title_bar(floor.tick)
+  title_bar(floor.tick, floor.weekday)
   news_line(floor)
 
   // A trade's row has no room to spare for a star, but the book can shorten its queues.
@@ -33,10 +33,11 @@ pub fn show(floor: Floor, yours: Stall) {
   flow_gauge(floor)
 }
 
-pub fn title_bar(tick: Tick) {
+pub fn title_bar(tick: Tick, weekday: Weekday? = none) {
   done = tick * 20 / closing_bell
   ui.row(padding: (1, 0), style: look.banner, () => {
     ui.label("THE CARDAMOM EXCHANGE", width: :fill)
+    if weekday is some(today) { ui.label("{today.title} ") }
     ui.label(
       "{look.clock(tick)} {"━".repeat(done)}{"·".repeat(20 - done)} bell at {look.clock(closing_bell)}"
     )

@@ -1,4 +1,4 @@
-// cardamom [--day N] [--seconds N]
+// cardamom [--week N | --day N] [--seconds N]
 //
 // Runs the game on the terminal until the player quits.
 import cli
@@ -9,14 +9,16 @@ import extra/term_ui as ui
 import ./app { App }
 import ./news { closing_bell }
 import ./view
+import ./week { Week }
 
 type Seconds = Int where 1 <= it <= 3600
 
 // Quote prices for cardamom, when some of your customers know more than you do.
 data Options {
-  day: u32?,               // play this day's news again, and not a day picked at random
+  week: u32?,              // play this week again, and not a week picked at random
+  day: u32?,               // play this day alone, with nothing carried over
   seconds: Seconds = 180,  // the time from the opening bell to the closing one
-}
+} where week is none or day is none, "--week and --day can't be used together"
 
 Options is cli.Cli {}
 
@@ -40,8 +42,12 @@ fn run_on_screen(edit app: App) -> ui.Ending {
 
 fn main() -> u8 {
   options = cli.read<Options>("cardamom") catch e { return cli.report(e) }
-  seed = options.day else u32(Random.below(100_000))
-  var app = App.new(seed, Duration.from_seconds(options.seconds) / closing_bell)
+  tick_length = Duration.from_seconds(options.seconds) / closing_bell
+  var app = match options.day {
+    some(seed) => App.new(seed, tick_length)
+    none => App.for_week(Week.new(options.week else u32(Random.below(100_000))), tick_length)
+  }
+
   ending = run_on_screen(edit app) catch e {
     return io.report(1, "cardamom: can't use the terminal: {e}")
   }

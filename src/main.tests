@@ -71,3 +71,23 @@ test "--seconds shortens or lengthens the day" {
   Stdin.after(Duration.from_seconds(seconds + if has_rung { 2 } else { 0 }), "q")
   expect main() == 0 and Stdout.out.contains("True value") == has_rung
 }
+
+test "--week plays that week, --day that day alone, and neither a week at random" {
+  run_as_written()
+  choice = each(0..3)
+  Env.arguments = match choice {
+    0 => ["--week", "12"]
+    1 => ["--day", "12"]
+    else => []
+  }
+
+  Stdin.after(1s, "q")
+  expect main() == 0
+  expect Stdout.out.contains(["on Monday of week 12.", "on day 12.", "on Monday of week "][choice])
+}
+
+test "--week with --day, or out of range, is refused before the screen is taken over" {
+  Env.arguments = each(["--week", "12", "--day", "12"], ["--week", "4294967296"])
+  expect main() == 2 and Log.lines.any(line => line.contains("--week"))
+  expect Stdout.out.is_empty() and Terminal.mode is :normal
+}

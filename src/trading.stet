@@ -63,6 +63,8 @@ pub table Trader | title: Str | role: Role {
 // Someone who runs a stall.
 pub type Owner = Trader where it.role is :stall
 
+pub const all_stalls: List<Owner> = [:you, :lena, :okoro, :mirza]
+
 // The maker's order was waiting in the book, and the taker's came in and met it.
 pub data Trade {
   tick: Tick,

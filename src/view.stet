@@ -2,9 +2,9 @@
 import extra/term_ui as ui
 import extra/tui
 import ./app { App }
-import ./cash { credit_for, starting_cash }
 import ./floor_view
 import ./look
+import ./morning_view
 import ./review { Review }
 import ./review_view { Page }
 import ./stall { Command }
@@ -20,7 +20,7 @@ pub fn show(edit app: App) {
       too_small(edit app)
     } else {
       match app.phase {
-        :welcome => welcome(edit app)
+        :morning => morning(edit app)
         :trading => trading(edit app)
         :paused => paused(edit app)
         :closed(review) => closed(review, edit app)
@@ -48,23 +48,14 @@ fn too_small(edit app: App) {
   }
 }
 
-const briefing = """
-  You run a stall that buys and sells cardamom, and you earn the gap between your two prices. The best price trades first, and then whoever came first.
+fn morning(edit app: App) {
+  date = if app.week is some(week) and app.day.floor.weekday is some(weekday) {
+    "{weekday.title} of week {week.number}"
+  } else {
+    "day {app.day.seed}"
+  }
 
-  Most customers simply need to trade, near the guide price. But a few hear about the harvest early, and take any quote that they know is wrong. A run of buying may be your only warning, so raise your prices, widen the gap or pull out. Or it may only be an exporter loading a ship.
-
-  Your credit lets you own or owe up to {credit_for(starting_cash)} sacks. The last news comes at the closing bell, when your sacks are settled at their true value.
-
-  Your rivals are quick Lena, steady Okoro and old Mirza. Beat all three.
-  """
-
-fn welcome(edit app: App) {
-  ui.label("THE CARDAMOM MARKET MAKER", style: look.banner, align: :center)
-  ui.column(height: :fill, gap: 1, padding: (4, 1), () => {
-    ui.text(briefing, width: :fixed(72))
-    ui.label("Press Enter to ring the opening bell on day {app.day.seed}.", style: look.notice)
-  })
-
+  morning_view.show(app.day.floor, date)
   trading_keys()
   if ui.is_pressed(:enter) { app.ring_opening_bell() }
 }

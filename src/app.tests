@@ -1,0 +1,160 @@
+// A week as the player sees it. A Session runs the view with no terminal.
+import extra/term_ui as ui
+import extra/tui
+import ./samples { Profits, ledger_making, quiet_news, week_after }
+import ./trading { Trader }
+import ./view
+
+const tick = 250ms
+
+type Game { app: App, session: ui.Session = ui.Session.new((80, 24)) }
+
+fn Game.new(take week: Week) -> Game { Game { app: App.for_week(week, tick) } }
+
+fn Game.frame(edit self) -> tui.Frame {
+  edit app = @app
+  @session.render((edit provider) => with ui.View = edit provider { view.show(edit app) })
+}
+
+// Types these keys, and returns the text on the screen, none of which may be cut short.
+fn Game.press(edit self, keys: Str) -> Text {
+  @session.send_keys(keys)
+  screen = @frame().text()
+  expect not screen.contains("…")
+  screen
+}
+
+// Rings the opening bell, types these keys before the first tick, and waits for the closing bell.
+fn Game.play_day(edit self, keys: Str = "") -> Text {
+  _ = @press("\r{keys}")
+  while @app.phase is :trading { @app.advance() }
+  @press("")
+}
+
+// Plays a day, and settles it as if the stalls had made these profits.
+fn Game.play_day_making(edit self, profits: Profits) -> Text {
+  _ = @press("\r")
+  while not @app.day.is_over() { @app.day.advance() }
+  @app.ring_closing_bell(ledger_making(profits), quiet_news())
+  @press("")
+}
+
+// The words of each row of each panel.
+fn rows(screen: Str) -> List<Text> {
+  screen.replace("│", "\n").lines().map(row => row.words().list().join(" "))
+}
+
+// Week 12, at the bell of a Monday on which you press PgUp twice before the first tick.
+fn after_monday() -> Game {
+  var game = Game.new(Week.new(12))
+  _ = game.play_day("\x1b[5~\x1b[5~")
+  game
+}
+
+test "Monday's screen is the welcome, and explains the week" {
+  var game = Game.new(Week.new(each(u32(12), u32.max_value())))
+  words = game.press("").words().list().join(" ")
+  expect words.contains("You run a stall") and words.contains("passes to someone new.")
+  expect words.contains("Every stall starts with 10,000 coins, and credit to own or owe 30 sacks.")
+  expect words.contains("opening bell on Monday of week {game.app.day.seed}.")
+}
+
+test "Monday's floor is the single day's but for its title, and no name has a star" {
+  var week = Game.new(Week.new(12)), alone = Game { app: App.new(12, tick) }
+  var keys = "\r\x1b[5~\x1b[5~"
+  while not week.app.day.is_over() {
+    (screen, usual) = (week.press(keys), alone.press(keys))
+    expect screen.lines()[0].contains("Monday") and screen.lines()[1..] == usual.lines()[1..]
+    expect not screen.contains("*")
+    keys = ""
+    for _ in 0..10 {
+      week.app.advance()
+      alone.app.advance()
+    }
+  }
+}
+
+test "n leads to the next morning, which gives the cash, credit and stars, and waits for Enter" {
+  var game = after_monday()
+  morning = game.press("n")
+  expect morning.lines()[2..10].map(row => Text(row.trim_end())) == [
+    "    Stall        Cash     Credit",
+    "    You        10,961  ±39 sacks",
+    "    Lena       10,717  ±37 sacks",
+    "    Okoro      10,385  ±33 sacks",
+    "    Mirza       9,884  ±28 sacks",
+    "",
+    "    Starred today, for hearing early yesterday:",
+    "      Emeka*  Rafael*  Sunniva*  Tariq*",
+  ]
+  expect morning.contains("TUESDAY MORNING") and morning.count("*") == 4
+
+  game.session.advance(1m)
+  expect game.press("n\x1b[5~ +p4") == morning
+
+  floor = game.press("\r")
+  expect floor.contains("Tuesday") and floor.contains("Guide price 191") and floor.contains("09:00")
+  for row in ["Cash 10,961", "Sacks 0 of ±39", "Profit 0", "Size 5 Gap 6"] {
+    expect rows(floor).has(row)
+  }
+
+  expect floor.contains("Buy  188") and floor.contains("Sell 194")
+}
+
+test "Tuesday is settled from Monday's cash, and just the names in its review are starred next" {
+  var game = after_monday()
+  _ = game.press("n")
+  review = game.play_day(each(" ", "\x1b[6~\x1b[6~"))
+  expect review.contains("True value 135") and rows(review).has("Cash at the opening 10,961")
+
+  (who_knew, wednesday) = (game.press("2"), game.press("n"))
+  expect wednesday.contains("WEDNESDAY MORNING")
+  for trader in Trader.all {
+    expect wednesday.contains("{trader.title}*")
+      == (trader.role != :stall and who_knew.contains(trader.title))
+  }
+}
+
+test "a shut rival is shown as shut for the rest of the week" {
+  var game = Game.new(week_after([[9_000, 0, 0, 0], [0, 0, 0, -2_001]]))
+  for _ in 0..3 {
+    expect rows(game.press("")).has("Mirza 7,999 shut") and rows(game.press("\r")).has("Mirza shut")
+    _ = game.play_day()
+    expect rows(game.press("1")).has("Mirza (shut) 0")
+    _ = game.press("n")
+  }
+}
+
+test "with 8,000 coins n goes to Thursday, and with 7,999 to the next week" {
+  (loss, date) = each((2_000, "Thursday of week 12"), (2_001, "Monday of week 17"))
+  var game = Game.new(week_after([[0; 4], [0; 4]]))
+  _ = game.play_day_making([-loss, 0, 0, 0])
+  expect game.press("n").contains(date)
+}
+
+test "after Friday, n gives just what the week five later starts with" {
+  (number, next) = each((u32(12), u32(17)), (u32.max_value(), u32(4)))
+  var game = Game.new(Week.new(number)), fresh = Game.new(Week.new(next))
+  for yours in [961, -200, 300, 0, 439] {
+    _ = game.play_day_making([yours, 100, 0, -500])
+    _ = game.press("3n")
+  }
+
+  expect game.frame().runs() == fresh.frame().runs() and game.app.day.floor == fresh.app.day.floor
+  expect game.play_day() == fresh.play_day() and game.app.week == fresh.app.week
+}
+
+test "a pause hides the weekday and the stars with the rest of the floor" {
+  var week = after_monday(), alone = Game { app: App.new(7, tick) }
+  expect week.press("n\rp") == alone.press("\rp")
+}
+
+test "going on from the last tick settles the day, just once" {
+  var game = Game.new(Week.new(12))
+  _ = game.press("\r\x1b[5~\x1b[5~")
+  for _ in 0..719 { game.app.advance() }
+  _ = game.press("ppp")
+  game.session.advance(1s)
+  _ = game.press("p")
+  expect game.app.week == after_monday().app.week
+}

@@ -50,7 +50,10 @@ pub fn App.advance(edit self) {
 
 fn App.ring_closing_bell(edit self, ledger: Ledger, news: News) {
   @phase = :closed(Review.new(ledger, news))
-  if edit @week is some(week) { week.close_day(ledger, news) }
+  if edit @week is some(week) {
+    week.close_day(ledger, news)
+    if week.is_over() { @page = :week }
+  }
 }
 
 pub fn App.next_day(edit self) {

@@ -1,6 +1,7 @@
 // A week as the player sees it. A Session runs the view with no terminal.
 import extra/term_ui as ui
 import extra/tui
+import ./look
 import ./samples { Profits, ledger_making, quiet_news, week_after }
 import ./trading { Trader }
 import ./view
@@ -157,4 +158,96 @@ test "going on from the last tick settles the day, just once" {
   game.session.advance(1s)
   _ = game.press("p")
   expect game.app.week == after_monday().app.week
+}
+
+// The words of the rows of page 4 that begin with a stall.
+fn standings(screen: Str) -> List<Text> {
+  rows(screen).filter(row => row.words().first() is some("You" | "Lena" | "Okoro" | "Mirza"))
+}
+
+// Whether the screen says that you've won the week, tied it or lost it.
+fn verdicts(screen: Str) -> List<Text> {
+  phrases: List<Text> = ["won the week", "week is a dead heat", "lost the week"]
+  phrases.filter(phrase => screen.contains(phrase))
+}
+
+test "Monday's review opens on page 1, and page 4 has the week so far, with no verdict" {
+  var game = after_monday()
+  review = game.press("")
+  expect review.contains("Settlement") and review.contains(" 4 The week\n")
+  expect review.contains(" 1 2 3 4 pages") and review.contains("n next day")
+
+  week = game.press("4")
+  expect standings(week)
+    == ["You +961 10,961", "Lena +717 10,717", "Okoro +385 10,385", "Mirza -116 9,884"]
+  expect verdicts(week).is_empty()
+}
+
+test "every page gives the weekday, the cash that you take home and the credit that you had" {
+  var game = after_monday()
+  expect game.press(each("1", "2", "3", "4"))
+    .contains("Monday, week 12  Cash 10,961  Credit was ±30")
+
+  _ = game.press("n")
+  review = game.play_day()
+  floor = game.app.day.floor
+  profit = floor.exchange.ledger.profit(:you, 135)
+  cash = (10_961 + profit).with_commas()
+  expect review.contains("Tuesday, week 12  Cash {cash}  Credit was ±39")
+  expect rows(review).has("Cash to take home {cash}")
+    and rows(review).has("Profit {look.signed(profit)}")
+}
+
+test "after Friday, the review opens on the verdict" {
+  (best, verdict) =
+    each((1_499, "won the week"), (1_500, "week is a dead heat"), (1_501, "lost the week"))
+  var game =
+    Game.new(week_after([[961, 0, 0, 0], [-200, 0, 0, 0], [300, 0, best, 0], [0, -5, 0, 0]]))
+  screen = game.play_day_making([439, 0, 0, 0])
+  expect verdicts(screen) == ["{verdict}"] and screen.contains("n next week")
+  expect standings(screen)[if best > 1_500 { 1 } else { 0 }] == "You +961 -200 +300 0 +439 11,500"
+  expect not screen.contains("shut")
+}
+
+test "if you're shut, the review opens on page 4 and says that you've lost, even if you're richest" {
+  var game = Game.new(week_after([[0; 4], [0; 4]]))
+  screen = game.play_day_making([-2_001, -3_000, -3_000, -3_000])
+  expect screen.contains("your stall is shut") and verdicts(screen) == ["lost the week"]
+  expect standings(screen)[0] == "You 0 0 -2,001 7,999 shut"
+}
+
+test "the week's figures fit and line up, however large they are" {
+  var game =
+    Game.new(week_after([[5, 1_200_000, 0, -1], [0, -30, 0, -2_000], [0, 0, 40, 0], [0; 4]]))
+  screen = game.play_day_making([-1_250_000, 0, 0, 0])
+  expect screen.lines()[4..9] == [
+    "│ Stall     Monday    Tuesday  Wednesday   Thursday     Friday       Cash      │",
+    "│ Lena  +1,200,000        -30          0          0          0  1,209,970      │",
+    "│ Okoro          0          0        +40          0          0     10,040      │",
+    "│ Mirza         -1     -2,000          0          0          0      7,999 shut │",
+    "│ You           +5          0          0          0 -1,250,000 -1,239,995 shut │",
+  ]
+}
+
+test "the review's title fits in the longest week, on the worst Wednesday" {
+  var game = Game.new(Week.new(u32.max_value()))
+  for _ in 0..2 {
+    _ = game.play_day_making([0; 4])
+    _ = game.press("n")
+  }
+
+  expect game.play_day_making([-9_000_000, 0, 0, 0])
+    .contains("THE CLOSING BELL   Wednesday, week 4294967295  Cash -8,990,000  Credit was ±30")
+}
+
+test "a small window takes no keys from a morning or the week's page, and brings it back the same" {
+  var game = after_monday()
+  _ = game.press(each("4", "3\x1b[6~", "n"))
+  before = game.frame().runs()
+  for size in [(79, 24), (80, 23)] {
+    game.session.resize(size)
+    expect game.press("\rn14\x1b[Bp").contains("needs 80 columns")
+    game.session.resize((80, 24))
+    expect game.frame().runs() == before
+  }
 }

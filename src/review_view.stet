@@ -1,25 +1,33 @@
-// The three pages of the review.
+// The pages of the review.
 import extra/term_ui as ui
 import extra/tui { Style }
+import ./cash { min_cash }
 import ./chart { Layer, Point }
 import ./floor { Floor }
 import ./look { line, run }
 import ./review { Deal, Reason, Review }
-import ./trading { Trader }
+import ./trading { Trader, Weekday, all_stalls }
+import ./week { Verdict, Week }
 
 pub table Page | key: Char | title: Str {
   result       | '1'       | "Result"
   story        | '2'       | "Who knew what"
   trades       | '3'       | "Your trades"
+  week         | '4'       | "The week"
+}
+
+// A day that's played alone has no page for the week.
+pub fn pages(week: Week?) -> List<Page> {
+  Page.all.filter(page => page != :week or week is not none)
 }
 
 const picked_off = Style { color: :red, bold: true }
 const secret = Style { color: :magenta }
 
-pub fn show(page: Page, review: Review, floor: Floor, seed: u32) {
+pub fn show(page: Page, review: Review, floor: Floor, seed: u32, week: Week? = none) {
   ui.row(padding: (1, 0), style: look.banner, () => {
     ui.label("THE CLOSING BELL", width: :fill)
-    ui.label("Day {seed}")
+    ui.label(if week is some(so_far) { week_title(so_far, floor) } else { "Day {seed}" })
   })
 
   last_news = floor.bulletins[floor.bulletins.size - 1]
@@ -27,15 +35,20 @@ pub fn show(page: Page, review: Review, floor: Floor, seed: u32) {
     run(" True value {review.news.true_value()} ", look.notice),
     run(" {look.signed(last_news.change)}: {last_news.headline}"),
   ])
-  line(Page.all.flat_map(tab => [
-    run(" "),
-    run(" {tab.key} {tab.title} ", Style { reverse: tab == page }),
-  ]))
+  line(pages(week)
+    .flat_map(tab => [run(" "), run(" {tab.key} {tab.title} ", Style { reverse: tab == page })]))
   match page {
     :result => result_page(review, floor)
     :story => story_page(review, floor)
     :trades => trades_page(review)
+    :week => week_page(week else panic("only a week has this page"))
   }
+}
+
+fn week_title(week: Week, floor: Floor) -> Text {
+  weekday = floor.weekday else panic("a day in a week has a weekday")
+  credit = floor.exchange.opening_cash.credit(:you)
+  "{weekday.title}, week {week.number}  Cash {week.cash().you.with_commas()}  Credit was ±{credit}"
 }
 
 fn result_page(review: Review, floor: Floor) {
@@ -215,4 +228,43 @@ fn deal_row(deal: Deal, total: Int) {
     run(look.signed(deal.profit()).pad_start(10), look.for_profit(deal.profit())),
     run(look.signed(total).pad_start(8)),
   ])
+}
+
+table week_verdict(outcome: Verdict) -> Text {
+  :won       => "You've won the week. Yours is the richest stall on the floor."
+  :dead_heat => "The week is a dead heat. One more coin would have done it."
+  :beaten    => "You've lost the week to a richer stall."
+  :shut      => "With under {min_cash.with_commas()} coins your stall is shut, and you've lost the week."
+}
+
+// The room for each day's profit, and for the cash.
+const figure_width = 11
+
+fn week_page(week: Week) {
+  ui.panel("The week", height: :fill, padding: (1, 0), () => {
+    weekdays = Weekday.all.map(weekday => weekday.title.pad_start(figure_width)).join("")
+    ui.label("Stall{weekdays}{"Cash".pad_start(figure_width)}", style: look.muted)
+
+    cash = week.cash()
+    for stall in all_stalls.sorted_by(stall => -cash.of(stall)) {
+      style = if stall is :you { look.yours } else { look.plain }
+      profits = week.days.map(day => day.profit(stall))
+      line(
+        [run(stall.title.pad_end(5), style)]
+          + profits.map(
+            profit => run(look.signed(profit).pad_start(figure_width), look.for_profit(profit))
+          )
+          + [
+            run(" ".repeat(figure_width * (Weekday.all.size - profits.size))),
+            run(look.column(cash.of(stall), figure_width), style),
+            run(if cash.is_shut(stall) { " shut" } else { "" }, look.notice),
+          ]
+      )
+    }
+
+    if week.verdict() is some(outcome) {
+      ui.separator()
+      ui.text(week_verdict(outcome), style: look.notice)
+    }
+  })
 }

@@ -6,7 +6,7 @@ import ./floor_view
 import ./look
 import ./morning_view
 import ./review { Review }
-import ./review_view { Page }
+import ./review_view
 import ./stall { Command }
 
 const min_columns = 80
@@ -43,7 +43,7 @@ fn too_small(edit app: App) {
     ui.intercept_keys(event => event is :key(key, :plain) and key != :char('q'))
     ui.column(
       height: :fixed(0),
-      () => review_view.show(app.page, review, app.day.floor, app.day.seed),
+      () => review_view.show(app.page, review, app.day.floor, app.day.seed, app.week),
     )
   }
 }
@@ -115,14 +115,17 @@ fn trading_keys() {
 
 // No trading key leaves this screen, since the player may still be pressing one at the bell.
 fn closed(review: Review, edit app: App) {
-  review_view.show(app.page, review, app.day.floor, app.day.seed)
+  review_view.show(app.page, review, app.day.floor, app.day.seed, app.week)
+  pages = review_view.pages(app.week)
+  page_keys = pages.map(page => "{page.key}").join(" ")
+  is_week_over = app.week is some(week) and week.is_over()
   look.keys([
-    ("1 2 3", "pages"),
+    (page_keys, "pages"),
     ("↑↓ PgUp/PgDn", "scroll your trades"),
-    ("n", "next day"),
+    ("n", if is_week_over { "next week" } else { "next day" }),
     ("q", "quit"),
   ])
-  for page in Page.all {
+  for page in pages {
     if ui.is_pressed(:char(page.key)) { app.page = page }
   }
 

@@ -406,6 +406,22 @@ test "trading keys don't leave the review, and n starts the next day" {
   expect game.press("3n").contains("opening bell on day 8") and game.app.page is :result
 }
 
+test "a day that's played alone has three pages, and carries nothing over" {
+  var game = started(12)
+  _ = game.press("\x1b[5~\x1b[5~")
+  game.skip_to(719)
+  review = game.wait(1)
+  expect review.contains(" 1 2 3 pages")
+    and not review.contains("week")
+    and game.press("4") == review
+
+  expect game.press("n").contains("opening bell on day 13")
+  floor = game.press("\r")
+  expect figure(floor, "Cash") == "10,000" and floor.contains("of ±30")
+  game.skip_to(719)
+  expect game.app.day.floor.stars.is_empty() and figure(game.wait(1), "Profit") == "-1,542"
+}
+
 test "shrinking and growing the window keeps your place in your trades" {
   var game = at_the_bell(7, [])
   top = game.press("3")

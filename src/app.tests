@@ -150,6 +150,34 @@ test "a pause hides the weekday and the stars with the rest of the floor" {
   expect week.press("n\rp") == alone.press("\rp")
 }
 
+type FewMoves = List<Bool> where it.size <= 20
+
+test "a week is decided by its number and the tick of each trading key, however you pause" (
+  number: u32,
+  raises: FewMoves,
+) {
+  set_time_limit(120s)
+  var game = Game.new(Week.new(number)), model = Week.new(number)
+  while not model.is_over() {
+    var day = model.open_day()
+    game.session.advance(1m)
+    _ = game.press("\r")
+    for is_raise in raises {
+      _ = game.press(if is_raise { "\x1b[Ap" } else { "\x1b[Bp" })
+      game.session.advance(1m)
+      _ = game.press("p")
+      day.obey(:move(if is_raise { 1 } else { -1 }))
+      day.advance()
+    }
+
+    while not day.is_over() { day.advance() }
+    model.close_day(day.floor.exchange.ledger, day.secrets() else panic("the day is over"))
+    _ = game.play_day()
+    expect game.app.week == model
+    _ = game.press("4n")
+  }
+}
+
 test "going on from the last tick settles the day, just once" {
   var game = Game.new(Week.new(12))
   _ = game.press("\r\x1b[5~\x1b[5~")

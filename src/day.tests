@@ -243,6 +243,35 @@ test "until the bell, the screen is the same whatever the unbroken stories say" 
   }
 }
 
+test "until someone is tipped off, nothing shows who has a source today" (seed: u32) {
+  set_time_limit(120s)
+  morning = Morning { weekday: :tuesday, stars: [:emeka, :rafael, :sunniva, :tariq] }
+  var day = Day.new(seed, morning, [Trader.hana, :rafael, :sunniva, :tariq])
+  var other = Day.new(seed, morning, [Trader.emeka, :noor, :tariq, :rafael])
+  expect screen_of(day, :morning) == screen_of(other, :morning)
+  while day.floor.tick < day.news.stories[0].leaks_at {
+    expect day.floor == other.floor
+    day.advance()
+    other.advance()
+  }
+}
+
+test "on a day with stars, the screen is the same whoever really hears early, and whatever it is" {
+  set_time_limit(120s)
+  morning = Morning { weekday: :tuesday, stars: [:emeka, :rafael, :sunniva, :tariq] }
+  var day = Day.new(13, morning, [Trader.hana, :rafael, :sunniva, :tariq])
+  while not day.is_over() {
+    var other = copy day
+    for edit story in other.news.stories {
+      story.insiders = [:emeka, :noor]
+      if story.breaks_at > day.floor.tick { story.value += 40 }
+    }
+
+    expect screen_of(day, :trading) == screen_of(other, :trading)
+    day.advance()
+  }
+}
+
 const stalls: List<Trader> = [:you, :lena, :okoro, :mirza]
 
 // The stalls that have orders in the book, in the order that they came.

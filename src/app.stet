@@ -4,7 +4,8 @@ import ./ledger { Ledger }
 import ./news { News }
 import ./review { Review }
 import ./review_view { Page }
-import ./week { Week, days_in_week }
+import ./trading { all_stalls }
+import ./week { ClosedDay, Week, days_in_week }
 
 pub type Phase = morning | trading | paused | closed(Review)
 
@@ -44,6 +45,17 @@ pub fn App.advance(edit self) {
   // A day that was settled twice would count twice in the week.
   require @phase is :trading
 
+  // **Every coin traces back to a trade.** The bell adds just today's trades to the week.
+  claim match (old @week, @week) {
+    (some(before), some(after)) => if @day.secrets() is some(news) {
+      identical(after.days, before.days + [ClosedDay { ledger: @day.floor.exchange.ledger, news }])
+    } else {
+      identical(after, before)
+    }
+    (none, none) => true
+    else => false
+  }
+
   @day.advance()
   if @day.secrets() is some(news) { @ring_closing_bell(@day.floor.exchange.ledger, news) }
 }
@@ -58,6 +70,14 @@ fn App.ring_closing_bell(edit self, ledger: Ledger, news: News) {
 
 pub fn App.next_day(edit self) {
   require @phase is :closed(_)
+
+  // The cash that's taken home opens the next day, unless that starts afresh.
+  claim if old @week is some(week) and not week.is_over() {
+    identical(@week, old @week) and @day.floor.exchange.opening_cash == week.cash()
+  } else {
+    @day.floor.stars.is_empty()
+      and every stall in all_stalls { @day.floor.exchange.opening_cash.of(stall) == 10_000 }
+  }
 
   self = match @week {
     none => App.new(@day.seed +% 1, @tick_length)

@@ -19,9 +19,8 @@ pub fn credit_for(coins: Int) -> Credit {
   claim (result == 0) == (coins < 8_000)
 
   // A sack for each full 100 coins over 7,000, and 50 at most.
-  claim coins < 8_000 or 7_000 + 100 * result <= coins
+  claim coins < 8_000 or 7_000 + 100 * result <= min(coins, 12_000)
   claim coins < 8_000 or result == 50 or coins < 7_000 + 100 * (result + 1)
-  claim result <= 50
 
   if coins < min_cash { 0 } else { min((coins - reserve) / coins_per_sack, max_credit) }
 }

@@ -66,7 +66,7 @@ pub fn Day.secrets(self) -> News? {
 }
 
 pub fn Day.obey(edit self, command: Command) {
-  claim @floor.keeps_trades_of(old @floor)
+  claim @floor.keeps_trades_of(old @floor) and @floor.keeps_morning_of(old @floor)
 
   if not @is_over() { @keepers[0].stall.obey(command, edit @floor) }
 }
@@ -77,6 +77,9 @@ pub fn Day.advance(edit self) {
 
   // **Every coin traces back to a trade,** so no trade may be undone or changed afterward.
   claim @floor.keeps_trades_of(old @floor)
+
+  // Nothing that happens during the day changes a stall's credit, or who's starred.
+  claim @floor.keeps_morning_of(old @floor)
 
   // **A customer with a tip sends no order but one that the tip makes worthwhile.**
   claim before Exchange.submit(_, order, remainder, _) {

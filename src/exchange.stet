@@ -23,6 +23,16 @@ pub type Exchange {
     }
   }
 
+  // A stall that's shut is never in the book, or in a trade.
+  claim every entry in @book.entries { not is_shut_out(entry.order.trader, @opening_cash) }
+  claim every trade in @ledger.trades {
+    not is_shut_out(trade.taker, @opening_cash) and not is_shut_out(trade.maker, @opening_cash)
+  }
+
+spec fn is_shut_out(trader: Trader, opening_cash: Cash) -> Bool {
+  trader.role is :stall and opening_cash.of(trader) < 8_000
+}
+
 pub fn Exchange.new(opening_cash: Cash = Cash {}) -> Exchange {
   Exchange { book: Book.new(), ledger: Ledger.new(), opening_cash }
 }
@@ -74,10 +84,18 @@ pub fn Exchange.submit(edit self, order: Order, remainder: Remainder, tick: Tick
   var left = Int(order.sacks)
   if order.trader.role is :stall { left = min(left, @credit_left(order.trader, order.side)) }
 
+  // A shut stall has no sacks either way, so it has no credit left on either side.
+  prove if is_shut_out(order.trader, @opening_cash) { left == 0 } by {
+    prove @credit_left(order.trader, order.side.opposite()) >= 0
+    prove @book.waiting(order.trader, order.side.opposite()) >= 0
+    prove @book.waiting(order.trader, order.side) >= 0
+  }
+
   while Sacks.of(left) is some(sacks) {
     invariant 0 <= left
       and @ledger.trades[before.size..].sum(trade => trade.sacks) + left <= order.sacks
     invariant sacks_in(@ledger.trades[before.size..]) + left == allowed
+    invariant left == 0 or not is_shut_out(order.trader, @opening_cash)
     invariant are_in_turn(@ledger.trades[before.size..], queue)
     invariant @book.in_turn(order.side.opposite())
       == after_trades(queue, @ledger.trades[before.size..])
@@ -157,8 +175,9 @@ fn Exchange.trade_once(edit self, order: Order, tick: Tick) -> Trade? {
     @ledger.trades == old @ledger.trades + [trade]
       and is_fill_of(trade, order, tick)
       and trade.sacks <= order.sacks
-      and @credit_left(order.trader, order.side)
-        >= (old self).credit_left(order.trader, order.side) - trade.sacks
+      and (order.trader.role != :stall
+        or @credit_left(order.trader, order.side)
+          >= (old self).credit_left(order.trader, order.side) - trade.sacks)
   }
 
   // The maker is paid exactly what they asked.

@@ -22,6 +22,11 @@ pub spec fn Floor.keeps_trades_of(self, earlier: Floor) -> Bool {
   earlier.exchange.ledger.trades.is_prefix_of(@exchange.ledger.trades)
 }
 
+// Whether the cash that fixes each stall's credit, and the stars, are as they were earlier.
+pub spec fn Floor.keeps_morning_of(self, earlier: Floor) -> Bool {
+  @exchange.opening_cash == earlier.exchange.opening_cash and @stars == earlier.stars
+}
+
 // How far back a run of buying or selling is measured.
 pub const flow_ticks = 32
 

@@ -1,6 +1,6 @@
 // Five days in a row, and what carries over from each to the next.
 import random
-import ./cash { Cash }
+import ./cash { Cash, starting_cash }
 import ./day { Day, Morning }
 import ./ledger { Ledger }
 import ./news { News, draw_well_connected, pass_on_a_source }
@@ -25,15 +25,25 @@ pub fn Week.cash(self) -> Cash {
     result.of(stall) == 10_000 + @days.sum(day => day.made_by_trades(stall))
   }
 
-  var cash = Cash {}
-  for day in @days {
-    cash.you += day.profit(:you)
-    cash.lena += day.profit(:lena)
-    cash.okoro += day.profit(:okoro)
-    cash.mirza += day.profit(:mirza)
+  Cash {
+    you: @cash_of(:you),
+    lena: @cash_of(:lena),
+    okoro: @cash_of(:okoro),
+    mirza: @cash_of(:mirza),
+  }
+}
+
+fn Week.cash_of(self, stall: Owner) -> Int {
+  claim result == 10_000 + @days.sum(day => day.made_by_trades(stall))
+
+  var coins = starting_cash
+  for at, day in @days {
+    invariant coins == 10_000 + @days[..at].sum(each => each.made_by_trades(stall))
+
+    coins += day.profit(stall)
   }
 
-  cash
+  coins
 }
 
 pub spec fn ClosedDay.made_by_trades(self, stall: Trader) -> Int {

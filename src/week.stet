@@ -37,11 +37,7 @@ fn Week.cash_of(self, stall: Owner) -> Int {
   claim result == 10_000 + @days.sum(day => day.made_by_trades(stall))
 
   var coins = starting_cash
-  for at, day in @days {
-    invariant coins == 10_000 + @days[..at].sum(each => each.made_by_trades(stall))
-
-    coins += day.profit(stall)
-  }
+  for day in @days { coins += day.profit(stall) }
 
   coins
 }

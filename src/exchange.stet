@@ -168,6 +168,7 @@ pub spec fn after_trades(queue: [Order], trades: [Trade]) -> [Order] {
 fn Exchange.trade_once(edit self, order: Order, tick: Tick) -> Trade? {
   proved require order.trader.role != :stall
     or order.sacks <= @credit_left(order.trader, order.side)
+  proved require not is_shut_out(order.trader, @opening_cash)
   claim (result is none) == every entry in old @book.entries { not can_trade(order, entry.order) }
   claim if result is none { identical(self, old self) }
 

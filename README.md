@@ -3,11 +3,12 @@
 A real-time trading game for the terminal. You quote a buying and a selling price for cardamom, and
 earn the gap. Most customers simply need to trade, but a few have heard about the harvest early, and
 a run of buying may be your only warning. At the closing bell your sacks are settled at their true
-value, and a review shows who picked you off.
+value, and a review shows who picked you off. Be the richest stall after Friday to win the week.
 
     stet build
-    tmp/main                  # a day picked at random, which lasts three minutes
-    tmp/main --day 12         # the same news and insiders each time
+    tmp/main                  # a week picked at random, with three minutes to a day
+    tmp/main --week 12        # the same news and insiders each time
+    tmp/main --day 12         # single days, with nothing carried over
     tmp/main --seconds 360    # half the pace
 
 It needs a terminal of at least 80 columns and 24 rows. Making it smaller than that during trading
@@ -22,11 +23,18 @@ pauses the game, until you press p in a window that fits.
 | + - | Change how many sacks you offer |
 | Space | Pull out for five seconds, or come back early |
 | p, q | Pause or go on, quit |
-| 1 2 3, n | After the bell: the pages of the review, and the next day |
+| Enter | Ring the opening bell |
+| 1 2 3 4, n | After the bell: the pages of the review (4 is the week's), and the next day or week |
 
 Watch the gauge under the chart. Several names all trading one way usually means news, while one
 exporter alone may just be loading a ship. Names that were right once tend to be right again. When
 news breaks, press c before Lena gets to you.
+
+In a week, the cash that you take home opens the next day, and sets your credit: a sack for each
+full 100 coins over 7,000, up to 50. A stall that ends a day with under 8,000 coins is shut, and if
+it's yours you've lost. Whoever yesterday's review named under "Who knew what" has a * in Trades,
+and the gauge counts their sacks. Your rivals heed the stars too. But each night one of the four
+sources passes to someone new, so a star may be out of date.
 
 A pause is for stepping away. It hides the floor, and going on plays the market's next tick at once.
 
@@ -44,7 +52,9 @@ bulletin had made your price wrong less than five seconds before. Any other is "
 - A buyer and a seller who agree on a price are never both waiting in the book.
 - The queue that the book lists for the screen is the one that trades. Drawing it is only tested,
   and so is when each stall sends or withdraws its orders.
-- No stall ever owns or owes more than 30 sacks.
+- No stall ever owns or owes more sacks than its opening cash gives it credit for, which is one for
+  each full 100 coins over 7,000, and 50 at most. No tick or trading key changes that credit.
+- A stall that opens a day with under 8,000 coins is never in the book or in a trade.
 
 **The money** (src/ledger.stet, src/day.stet, src/review.stet)
 - Everyone's gain or loss of coins and sacks is exactly the sum of their trades, and so is their
@@ -61,6 +71,19 @@ bulletin had made your price wrong less than five seconds before. Any other is "
   slip".
 - Looking up the true value is only tested. So is finding, for a trade's time, the latest story, the
   latest bulletin, and the guide prices before and after it.
+
+**The week** (src/week.stet, src/app.stet, src/news.stet)
+- The bell adds just that day's trades to the week, and each stall's cash is 10,000 plus exactly
+  what its own trades have made, each at its day's true value. That cash opens the next day. A fresh
+  week or the next single day opens with 10,000 for all, and no stars.
+- The week is over exactly when you have under 8,000 coins or five days have closed. With under
+  8,000 you're shut. Otherwise you've won if every rival has less, lost if one has more, and else
+  tied.
+- A day opens with stars on just those who heard one of yesterday's stories early, and no tick or
+  trading key changes them. That the review names the same people is only tested.
+- A night's change replaces one of the four well-connected with a customer who wasn't among them.
+  That there's one such change each night, and that it's drawn fairly, is only tested.
+- Drawing the cash, the credit, the stars and the verdict is only tested.
 
 **The pause** (src/app.stet)
 - Going on from a pause plays exactly one tick before you're back on the floor. The keys, the timer
@@ -82,7 +105,7 @@ bulletin had made your price wrong less than five seconds before. Any other is "
 - That's for two days with the same random draws and the same insiders at that moment. So it doesn't
   hide that someone has a tip, which can show when they withdraw an order or stop their errands.
 - The proof stops at the floor. The screen is only tested, and so is how the stories are drawn. The
-  day's number decides them all, so a day that you replay has no secrets.
+  number decides them all, so a day or a week that you replay has no secrets.
 
 ## What's only tested
 - The exchange's sales, queues and accounts for all twenty traders, against a model that trades one
@@ -94,11 +117,17 @@ bulletin had made your price wrong less than five seconds before. Any other is "
 - That in every tick until the bell, the screen is the same whatever the unbroken stories say, and
   that one story's direction is no guide to the next.
 - That however you pause or resize, you get at most a tick's time on the floor between two ticks,
-  and that a day is decided by its number and by the tick of each trading key.
+  and that a day or a week is decided by its number and by the tick of each trading key.
 - That a pause looks the same on every day, whatever has been traded.
 - That watching the trades pays. Over 100 days, a robot that follows them makes a profit, and beats
   one that only reads the news by more than 400 coins a day.
-- The figures on the trading screen and in the review, against examples worked out by hand.
-- The rivals' prices, the timing of the news, the pace, the keys and the closing verdict.
+- That heeding the stars pays. Over 60 weeks, a robot that counts starred sacks twice makes a
+  profit, and beats ones that count all sacks once, or all twice, by more than 800 coins a week.
+- That Monday trades as the single day does, and that each later day has the news of its own number,
+  heard only by that day's well-connected.
+- That no screen shows who has a source except through the trading.
+- The figures on the morning and trading screens and in the review, against examples worked out by
+  hand.
+- The rivals' prices, the timing of the news, the pace, the keys and each day's verdict.
 
 Overflow and ranges that aren't proved are checked at run time. The proofs don't rule out a panic.

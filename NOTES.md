@@ -1,7 +1,10 @@
 # Notes
 
 ## Open questions about the spec
-None.
+- Should + or - keep selling, or buying, until my new size is waiting? If a side has been emptied
+  and someone else's order now waits across my price, the sacks that the key offers trade at once
+  (rule 2), so fewer than my size are left waiting. For now the key offers my size just once, and
+  the next top-up replaces what traded. Otherwise one nervous - could trade away all my credit.
 
 ## Rules that must always hold
 1. **Nobody jumps the queue.** The best price trades first, and at one price, whoever came first.
@@ -28,12 +31,20 @@ None.
     trading can show who has gained or lost a source.
 12. **Heeding the stars pays.** Over many weeks, a player who does beats one who counts every
     customer's trades alike.
+13. **Changing my size never moves me back in a queue.**
+14. **I never have more sacks waiting on a side than my size.**
 
 ## Other rules that a player would notice
 - Prices are whole coins. The gap is an even number from 2 to 40, and the size is 1 to 15 sacks.
 - A trade is made at the price of the order that was waiting. A quote that's moved across someone
   else's trades with it at once.
-- Changing a quote's prices or size sends both sides to the back of their queues.
+- Moving a quote's prices, changing its gap or pulling out sends both sides to the back of their
+  queues.
+- Changing the size keeps both sides' places, and at once brings each to the new size, or as much of
+  it as credit allows. The sacks that would have traded last are the ones withdrawn. Added sacks are
+  a new order at the back of the queue (rule 1), with its own row in Trades when it's taken.
+- While you're pulled out, + and - change only the size that you'll come back with. Pressing - at a
+  size of 1, or + at 15, does nothing, not even a top-up.
 - Every stall tops its quotes up once a second. The new sacks join the back of the queue, and the
   old ones keep their place. Stalls draw lots for their turns in each tick, but a key acts at once.
 - The book shows the best prices that fit, at least five on each side. Where a queue is too long for

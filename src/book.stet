@@ -180,6 +180,36 @@ pub fn Book.cancel(edit self, trader: Trader) {
   @entries.retain(entry => entry.order.trader != trader)
 }
 
+// Cuts what a trader has waiting on one side down to `limit`, by withdrawing the sacks that would
+// have traded last.
+pub fn Book.trim(edit self, trader: Trader, side: Side, limit: Sacks) {
+  while @waiting(trader, side) > limit {
+    excess = @waiting(trader, side) - limit
+    at = @last_in_line(trader, side) else panic("the trader has sacks waiting")
+    match Sacks.of(@entries[at].order.sacks - excess) {
+      some(left) => @entries[at].order.sacks = left
+      none => _ = @entries.remove(at)
+    }
+  }
+}
+
+// The position of the trader's order on this side that would trade last.
+fn Book.last_in_line(self, trader: Trader, side: Side) -> Size? {
+  var last: Size? = none
+  for at, entry in @entries {
+    if entry.order.trader != trader or entry.order.side != side { continue }
+
+    // An order that came later is behind, unless its price is better.
+    if last is some(worst) and not side.accepts(entry.order.price, @entries[worst].order.price) {
+      continue
+    }
+
+    last = at
+  }
+
+  last
+}
+
 // One side's orders, in the order that they would trade.
 pub fn Book.queue(self, side: Side) -> List<Order> {
   claim result == @in_turn(side)

@@ -41,3 +41,15 @@ test "an order that's canceled loses its place" {
   expect book.queue(:sell) == [ask(:lena, 203, 5), ask(:you, 203, 5)]
   expect book.queue(:buy).is_empty()
 }
+
+test "trimming withdraws the sacks that would trade last, and the rest keep their places" {
+  (first, hers, second) = (ask(:you, 203, 2), ask(:lena, 203, 3), ask(:you, 203, 3))
+  var book = book_of([ask(:you, 204, 1), first, hers, second, bid(:you, 197, 5)])
+  book.trim(:you, :sell, 6)
+  expect book.queue(:sell) == [first, hers, second, ask(:you, 204, 1)]
+  book.trim(:you, :sell, 5)
+  expect book.queue(:sell) == [first, hers, second]
+  book.trim(:you, :sell, 1)
+  expect book.queue(:sell) == [ask(:you, 203, 1), hers]
+  expect book.queue(:buy) == [bid(:you, 197, 5)]
+}

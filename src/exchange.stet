@@ -225,3 +225,8 @@ pub fn Exchange.cancel(edit self, trader: Trader) {
 
   @book.cancel(trader)
 }
+
+// Withdraws the sacks that a trader has waiting on one side beyond the first `limit`.
+pub fn Exchange.trim(edit self, trader: Trader, side: Side, limit: Sacks) {
+  @book.trim(trader, side, limit)
+}

@@ -76,6 +76,16 @@ fn Model.queue(self, side: Side) -> List<Slip> {
   prices.flat_map(price => @slips.filter(slip => slip.side == side and slip.price == price))
 }
 
+// Of a trader's slips on one side, only the first few in the queue stay.
+fn Model.trim(edit self, trader: Trader, side: Side, limit: Int) {
+  queue = @queue(side)
+  @slips.retain(slip => slip.side != side)
+  for at, slip in queue {
+    is_spare = slip.trader == trader and queue[..at].count(ahead => ahead.trader == trader) >= limit
+    if not is_spare { @slips.push(slip) }
+  }
+}
+
 fn Model.account(self, trader: Trader) -> Account {
   bought = @sales.filter(sale => sale.0 == trader)
   sold = @sales.filter(sale => sale.1 == trader)
@@ -87,7 +97,7 @@ fn Model.account(self, trader: Trader) -> Account {
 
 type Near = Price where 199 <= it <= 201
 type Lot = Sacks where it <= 20
-type Step = send(Side, Near, Lot, Remainder) | cancel
+type Step = send(Side, Near, Lot, Remainder) | cancel | trim(Side, Lot)
 
 fn expect_agreement(steps: [(Trader, Step)], cash: Cash = Cash {}) {
   coins = Map.of_pairs([
@@ -108,6 +118,10 @@ fn expect_agreement(steps: [(Trader, Step)], cash: Cash = Cash {}) {
       :cancel => {
         exchange.cancel(trader)
         model.slips.retain(slip => slip.trader != trader)
+      }
+      :trim(side, limit) => {
+        exchange.trim(trader, side, limit)
+        model.trim(trader, side, limit)
       }
     }
 

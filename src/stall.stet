@@ -54,11 +54,17 @@ pub fn Stall.obey(edit self, command: Command, edit floor: Floor) {
   @requote(changed, edit floor)
 }
 
-// Any change sends both of the stall's orders to the back of their queues.
+// New prices send both of the stall's orders to the back of their queues. A new size alone keeps
+// their places, but any sacks that it adds came last, and so they join the back.
 pub fn Stall.requote(edit self, quote: Quote, edit floor: Floor) {
   if quote == @quote { return }
+  if quote.middle == @quote.middle and quote.margin == @quote.margin {
+    for side in Side.all { floor.exchange.trim(@owner, side, quote.size) }
+  } else {
+    floor.exchange.cancel(@owner)
+  }
+
   @quote = quote
-  floor.exchange.cancel(@owner)
   @restock(edit floor)
 }
 

@@ -1,6 +1,6 @@
 import ./cash { Cash }
 import ./exchange { Exchange }
-import ./trading { Trader }
+import ./trading { Sacks, Trader }
 
 // Your stall and then Lena's, each with 5 sacks at 197 and at 203.
 fn two_stalls() -> (Stall, Floor) {
@@ -25,8 +25,8 @@ test "each command changes the orders in the book" {
     (Command.move(-5), "lena 5@197, you 5@192", "you 5@198, lena 5@203"),
     (Command.widen, "lena 5@197, you 5@196", "lena 5@203, you 5@204"),
     (Command.narrow, "you 5@198, lena 5@197", "you 5@202, lena 5@203"),
-    (Command.larger, "lena 5@197, you 6@197", "lena 5@203, you 6@203"),
-    (Command.smaller, "lena 5@197, you 4@197", "lena 5@203, you 4@203"),
+    (Command.larger, "you 5@197, lena 5@197, you 1@197", "you 5@203, lena 5@203, you 1@203"),
+    (Command.smaller, "you 4@197, lena 5@197", "you 4@203, lena 5@203"),
     (Command.center, "you 5@197, lena 5@197", "you 5@203, lena 5@203"),
     (Command.pull_out, "lena 5@197", "lena 5@203"),
   )
@@ -51,6 +51,88 @@ test "credit goes by the morning's cash, however far that falls during the day" 
   var yours = Stall.new(:you, Quote { middle: 200, margin: 3, size: 5 })
   yours.tend(edit floor)
   expect queue(floor, :buy) == "you 2@197" and queue(floor, :sell) == "you 5@203"
+}
+
+fn Floor.offer(edit self, trader: Trader, side: Side, price: Price, sacks: Sacks) {
+  @exchange.submit(Order { trader, side, price, sacks }, :waits, @tick)
+}
+
+fn Stall.press(edit self, command: Command, times: Int, edit floor: Floor) {
+  for _ in 0..times { @obey(command, edit floor) }
+}
+
+// Who sold or bought how many sacks by waiting in the book.
+fn fills(floor: Floor) -> Text {
+  floor.exchange.ledger.trades.map(trade => "{trade.maker} {trade.sacks}").join(", ")
+}
+
+test "a smaller size withdraws the sacks that would have traded last" {
+  var floor = Floor { opening_price: 200 }
+  var yours = Stall.new(:you, Quote { middle: 200, margin: 3, size: 5 })
+  floor.offer(:you, :sell, 203, 2)
+  floor.offer(:lena, :sell, 203, 3)
+  yours.tend(edit floor)
+  expect queue(floor, :sell) == "you 2@203, lena 3@203, you 3@203"
+
+  yours.press(:smaller, 2, edit floor)
+  expect queue(floor, :sell) == "you 2@203, lena 3@203, you 1@203"
+  yours.press(:smaller, 2, edit floor)
+  expect queue(floor, :sell) == "you 1@203, lena 3@203"
+  floor.offer(:hana, :buy, 203, 3)
+  expect fills(floor) == "you 1, lena 2"
+}
+
+test "the sacks that a larger size adds trade after those that were already waiting" {
+  var (yours, floor) = two_stalls()
+  yours.press(:larger, 10, edit floor)
+  floor.offer(:noor, :buy, 203, 11)
+  expect fills(floor) == "you 5, lena 5, you 1"
+}
+
+test "a side that's short of credit has what it allows, and keeps its place at any size" {
+  var floor = Floor { opening_price: 200, exchange: Exchange.new(Cash { you: 8_000 }) }
+  floor.offer(:noor, :sell, 200, 8)
+  floor.offer(:you, :buy, 200, 8)
+  var yours = Stall.new(:you, Quote { middle: 200, margin: 3, size: 5 })
+  yours.tend(edit floor)
+  floor.offer(:lena, :buy, 197, 3)
+  floor.offer(:lena, :sell, 203, 3)
+
+  for (bid, ask) in [(2, 4), (2, 3), (2, 2), (1, 1), (1, 1)] {
+    yours.obey(:smaller, edit floor)
+    expect queue(floor, :buy) == "you {bid}@197, lena 3@197"
+    expect queue(floor, :sell) == "you {ask}@203, lena 3@203"
+  }
+
+  yours.press(:larger, 2, edit floor)
+  expect queue(floor, :buy) == "you 1@197, lena 3@197, you 1@197"
+  expect floor.exchange.book.waiting(:you, :sell) == 3
+}
+
+test "either size key tops up a side that has traded, without waiting for the beat" {
+  (command, added) = each((Command.smaller, 2), (Command.larger, 4))
+  var (yours, floor) = two_stalls()
+  floor.offer(:hana, :buy, 203, 3)
+  yours.obey(command, edit floor)
+  expect queue(floor, :sell) == "you 2@203, lena 5@203, you {added}@203"
+}
+
+test "a size key at the end of its range doesn't even top up" {
+  command = each(Command.smaller, Command.larger)
+  var (yours, floor) = two_stalls()
+  yours.press(command, 10, edit floor)
+  floor.offer(:hana, :buy, 203, 1)
+  before = copy floor
+  yours.obey(command, edit floor)
+  expect floor == before
+}
+
+test "a size key offers the new size just once, even if someone is waiting to take more" {
+  var (yours, floor) = two_stalls()
+  floor.offer(:noor, :buy, 205, 30)
+  yours.obey(:smaller, edit floor)
+  expect fills(floor) == "you 5, lena 5, noor 4"
+  expect queue(floor, :sell) == "" and queue(floor, :buy) == "noor 16@205, you 4@197, lena 5@197"
 }
 
 test "a quote that's moved across a rival's takes it" {

@@ -157,6 +157,46 @@ test "each key changes your quote" {
   expect screen.contains("Sell {middle + margin}") and screen.contains("Buy  {middle - margin}")
 }
 
+// Whether the book has these rows, with no more names in them, and both of your sides say this.
+fn shows_places(screen: Str, rows: [Str], status: Str) -> Bool {
+  cells = screen.split_text("│").map(cell => squeezed(cell))
+  rows.all(row => cells.any(cell => cell == row))
+    and cells.count(cell => cell.ends_with(" {status}")) == 2
+}
+
+test "a smaller size leaves you first in line" {
+  screen = started(13).press("--")
+  expect shows_places(screen, ["194 ×6 You Lena", "188 ×6 You Lena"], "first in line")
+  expect screen.contains("Size   3")
+}
+
+test "a larger size leaves as many sacks ahead of you" {
+  screen = started(14).press("+++")
+  expect shows_places(screen, ["189 ×11 Lena You", "183 ×11 Lena You"], "3 ahead")
+  expect screen.contains("Size   8")
+}
+
+test "a larger size leaves you first in line, with the added sacks behind Lena's" {
+  screen = started(13).press("+++")
+  expect shows_places(screen, ["194 ×11 You Lena You", "188 ×11 You Lena You"], "first in line")
+}
+
+test "moving your prices or changing your gap sends you to the back, even if you undo it" {
+  screen = started(13).press(each("\x1b[A\x1b[B", "\x1b[C\x1b[D"))
+  expect shows_places(screen, ["194 ×8 Lena You", "188 ×8 Lena You"], "3 ahead")
+}
+
+test "while you're pulled out, a size key changes only the size that you come back with" {
+  var game = started(13)
+  screen = game.press(" +")
+  expect screen.contains("Size   6") and screen.count("You ") == 0
+  expect shows_places(game.press(" "), ["194 ×9 Lena You", "188 ×9 Lena You"], "3 ahead")
+}
+
+test "day 13 makes -1,542 if it's left alone" {
+  expect figure(at_the_bell(13, []).press(""), "Profit") == "-1,542"
+}
+
 test "Space takes your orders out of the book for five seconds" {
   var game = started()
   expect game.press("").count("You ") == 2

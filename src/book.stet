@@ -59,6 +59,11 @@ pub spec fn can_trade(incoming: Order, waiting: Order) -> Bool {
   }
 }
 
+// Whether two entries are one order, with one place in the queue, however many sacks it has left.
+spec fn is_same_order(now: Entry, was: Entry) -> Bool {
+  now == Entry { ..was, order: Order { ..was.order, sacks: now.order.sacks } }
+}
+
 pub fn Book.new() -> Book { Book {} }
 
 // The position of the order on this side that trades next.
@@ -183,7 +188,29 @@ pub fn Book.cancel(edit self, trader: Trader) {
 // Cuts what a trader has waiting on one side down to `limit`, by withdrawing the sacks that would
 // have traded last.
 pub fn Book.trim(edit self, trader: Trader, side: Side, limit: Sacks) {
+  claim @waiting(trader, side) == min((old self).waiting(trader, side), limit)
+  claim every other: Trader {
+    every other_side: Side {
+      (other == trader and other_side == side)
+        or @waiting(other, other_side) == (old self).waiting(other, other_side)
+    }
+  }
+
+  claim is_trimmed(@entries, old @entries, trader, side)
+
   while @waiting(trader, side) > limit {
+    invariant min((old self).waiting(trader, side), limit)
+      <= @waiting(trader, side)
+      <= (old self).waiting(trader, side)
+    invariant every other: Trader {
+      every other_side: Side {
+        (other == trader and other_side == side)
+          or @waiting(other, other_side) == (old self).waiting(other, other_side)
+      }
+    }
+
+    invariant is_trimmed(@entries, old @entries, trader, side)
+
     excess = @waiting(trader, side) - limit
     at = @last_in_line(trader, side) else panic("the trader has sacks waiting")
     match Sacks.of(@entries[at].order.sacks - excess) {
@@ -193,8 +220,30 @@ pub fn Book.trim(edit self, trader: Trader, side: Side, limit: Sacks) {
   }
 }
 
+// Whether no order has come, moved or grown, and one has lost sacks only if it's the trader's, on
+// this side, and they have none left behind it.
+pub spec fn is_trimmed(entries: [Entry], earlier: [Entry], trader: Trader, side: Side) -> Bool {
+  (every now in entries {
+    any was in earlier {
+      is_same_order(now, was) and now.order.sacks <= was.order.sacks
+    }
+  }) and every was in earlier { entries.has(was) or is_last_of(was, entries, trader, side) }
+}
+
+// Whether an order is the trader's, on this side, and none of theirs would trade after it.
+spec fn is_last_of(last: Entry, entries: [Entry], trader: Trader, side: Side) -> Bool {
+  last.order.trader == trader and last.order.side == side and every entry in entries {
+    entry.order.trader != trader or entry.order.side != side or not is_ahead(last, entry)
+  }
+}
+
 // The position of the trader's order on this side that would trade last.
 fn Book.last_in_line(self, trader: Trader, side: Side) -> Size? {
+  claim (result is none) == every entry in @entries { entry.order.sacks_for(trader, side) == 0 }
+  claim if result is some(at) {
+    at < @entries.size and is_last_of(@entries[at], @entries, trader, side)
+  }
+
   var last: Size? = none
   for at, entry in @entries {
     if entry.order.trader != trader or entry.order.side != side { continue }

@@ -1,5 +1,5 @@
 // The one way in for every order, whoever sends it: check the credit, match it, record the trades.
-import ./book { Book, Order, after_joining, after_serving, can_trade }
+import ./book { Book, Order, after_joining, after_serving, can_trade, is_trimmed }
 import ./cash { Cash }
 import ./ledger { Ledger }
 import ./trading { Owner, Sacks, Side, Tick, Trade, Trader }
@@ -228,5 +228,9 @@ pub fn Exchange.cancel(edit self, trader: Trader) {
 
 // Withdraws the sacks that a trader has waiting on one side beyond the first `limit`.
 pub fn Exchange.trim(edit self, trader: Trader, side: Side, limit: Sacks) {
+  claim @ledger.trades == old @ledger.trades
+  claim @book.waiting(trader, side) == min((old @book).waiting(trader, side), limit)
+  claim is_trimmed(@book.entries, old @book.entries, trader, side)
+
   @book.trim(trader, side, limit)
 }

@@ -60,8 +60,16 @@ pub spec fn can_trade(incoming: Order, waiting: Order) -> Bool {
 }
 
 // Whether two entries are one order, with one place in the queue, however many sacks it has left.
-spec fn is_same_order(now: Entry, was: Entry) -> Bool {
+pub spec fn is_same_order(now: Entry, was: Entry) -> Bool {
   now == Entry { ..was, order: Order { ..was.order, sacks: now.order.sacks } }
+}
+
+// Whether a trader has no more sacks waiting on either side than earlier, and none at a new price.
+pub spec fn Book.has_nothing_new(self, trader: Trader, earlier: Book) -> Bool {
+  (every side: Side { @waiting(trader, side) <= earlier.waiting(trader, side) })
+    and every now in @entries {
+      now.order.trader != trader or any was in earlier.entries { is_same_order(now, was) }
+    }
 }
 
 pub fn Book.new() -> Book { Book {} }
@@ -127,6 +135,10 @@ pub fn Book.take_next(edit self, incoming: Order) -> Order? {
     }
   }
 
+  claim every now in @entries {
+    any was in old @entries { is_same_order(now, was) }
+  }
+
   at = try @front(incoming.side.opposite())
   waiting = @entries[at].order
   proof front_is_first(@entries, at)
@@ -178,6 +190,12 @@ pub fn Book.cancel(edit self, trader: Trader) {
   claim @entries == (old @entries).filter(entry => entry.order.trader != trader)
   claim every side: Side {
     @in_turn(side) == (old self).in_turn(side).filter(order => order.trader != trader)
+  }
+
+  claim every other: Trader {
+    every side: Side {
+      @waiting(other, side) == if other == trader { 0 } else { (old self).waiting(other, side) }
+    }
   }
 
   proof leaving_the_line(@entries, trader, :buy)

@@ -34,8 +34,12 @@ pub fn Crowd.act(edit self, customers: [Trader], edit floor: Floor, edit rng: Rn
 
   claim before Exchange.cancel(_, trader) { customers.has(trader) }
   claim floor.keeps_trades_of(old floor)
+  claim customers.has(:you) or floor.exchange.book.has_nothing_new(:you, old floor.exchange.book)
 
   for customer in customers {
+    invariant customers.has(:you)
+      or floor.exchange.book.has_nothing_new(:you, old floor.exchange.book)
+
     if rng.chance(giving_up_chance) { floor.exchange.cancel(customer) }
   }
 
@@ -52,6 +56,8 @@ pub fn Crowd.act(edit self, customers: [Trader], edit floor: Floor, edit rng: Rn
 }
 
 fn Crowd.work_cargo(edit self, customers: [Trader], edit floor: Floor, edit rng: Rng) {
+  claim customers.has(:you) or floor.exchange.book.has_nothing_new(:you, old floor.exchange.book)
+
   if edit @cargo is some(cargo) {
     if cargo.orders_left == 0 or not customers.has(cargo.exporter) {
       @cargo = none
@@ -67,6 +73,8 @@ fn Crowd.work_cargo(edit self, customers: [Trader], edit floor: Floor, edit rng:
 
 // Trades at once if the price is bearable, and otherwise goes home.
 fn run_errand(customer: Trader, side: Side, edit floor: Floor, edit rng: Rng) {
+  claim customer is :you or floor.exchange.book.has_nothing_new(:you, old floor.exchange.book)
+
   price = floor.guide() + side.sign * rng.between(2, max_premium)
   order = Order { trader: customer, side, price, sacks: need(customer, edit rng) }
   floor.exchange.cancel(customer)
@@ -75,6 +83,8 @@ fn run_errand(customer: Trader, side: Side, edit floor: Floor, edit rng: Rng) {
 
 // Asks for a bargain, and waits in the book like anyone else.
 fn leave_order(customer: Trader, edit floor: Floor, edit rng: Rng) {
+  claim customer is :you or floor.exchange.book.has_nothing_new(:you, old floor.exchange.book)
+
   side = any_side(edit rng)
   price = floor.guide() - side.sign * rng.between(2, max_premium)
   order = Order { trader: customer, side, price, sacks: need(customer, edit rng) }

@@ -30,6 +30,15 @@ pub type Day {
   crowd: Crowd,
   rng: Rng,
 }
+  // **You never have more sacks waiting on a side than your size.**
+  claim is_your_stall_within_quote(@keepers, @floor)
+
+// Yours is the first stall, and no other sends orders in your name.
+spec fn is_your_stall_within_quote(keepers: [Keeper], floor: Floor) -> Bool {
+  keepers.size > 0
+    and (every at in 0..keepers.size { (keepers[at].stall.owner is :you) == (at == 0) })
+    and keepers[0].stall.is_within_quote(floor.exchange.book)
+}
 
 pub fn Day.new(seed: u32, morning: Morning = Morning {}, well_connected: [Trader]? = none) -> Day {
   var rng = random.new(seed)
@@ -117,20 +126,36 @@ fn start_tick(
 ) {
   claim floor.tick == old floor.tick and floor.keeps_trades_of(old floor)
   claim before Exchange.submit(_, order, _, _) { order.trader.role is :stall }
+  claim if is_your_stall_within_quote(old keepers, old floor) {
+    is_your_stall_within_quote(keepers, floor)
+  }
 
   for (headline, price) in breaking { floor.announce(headline, price) }
   if floor.tick >= closing_bell { return }
 
   // An order that was left before the tip came might now be a bad one.
-  for trader in insiders { floor.exchange.cancel(trader) }
+  for trader in insiders {
+    invariant floor.exchange.book.has_nothing_new(:you, old floor.exchange.book)
+
+    floor.exchange.cancel(trader)
+  }
+
   tend_stalls(edit keepers, edit floor, edit rng)
 }
 
 // The stalls draw lots for their turns, so that none is always first into a queue.
 fn tend_stalls(edit keepers: [Keeper], edit floor: Floor, edit rng: Rng) {
+  claim if is_your_stall_within_quote(old keepers, old floor) {
+    is_your_stall_within_quote(keepers, floor)
+  }
+
   var turns = List.filled_by(keepers.size, at => at)
   rng.shuffle(edit turns)
   for turn in turns {
+    invariant if is_your_stall_within_quote(old keepers, old floor) {
+      is_your_stall_within_quote(keepers, floor)
+    }
+
     edit keeper = keepers[turn]
     if keeper.rival is some(rival) { rival.think(edit keeper.stall, edit floor) }
     keeper.stall.tend(edit floor)
@@ -149,6 +174,7 @@ fn draw_looks(insiders: [Trader], edit rng: Rng) -> List<(Trader, Sacks)> {
 
 fn let_insiders_act(looks: [(Trader, Sacks)], news: News, edit floor: Floor) {
   claim floor.keeps_trades_of(old floor)
+  claim floor.exchange.book.has_nothing_new(:you, old floor.exchange.book)
   claim identical(floor, old floor) or has_insider_traded(floor, news)
   claim before Exchange.submit(_, order, remainder, _) {
     news.tip(order.trader, (old floor).tick) is some(worth)
@@ -162,6 +188,7 @@ fn let_insiders_act(looks: [(Trader, Sacks)], news: News, edit floor: Floor) {
   for at, (trader, sacks) in looks {
     invariant has_insider_traded(floor, news)
       or (identical(floor, old floor) and find_nothing(looks[..at], news, old floor))
+    invariant floor.exchange.book.has_nothing_new(:you, old floor.exchange.book)
 
     worth = news.tip(trader, floor.tick) else panic("only an insider looks")
     insider.pick_off(edit floor.exchange, trader, worth, sacks, floor.tick)

@@ -1,5 +1,5 @@
 // The one way in for every order, whoever sends it: check the credit, match it, record the trades.
-import ./book { Book, Order, after_joining, after_serving, can_trade, is_trimmed }
+import ./book { Book, Order, after_joining, after_serving, can_trade, is_same_order, is_trimmed }
 import ./cash { Cash }
 import ./ledger { Ledger }
 import ./trading { Owner, Sacks, Side, Tick, Trade, Trader }
@@ -81,6 +81,19 @@ pub fn Exchange.submit(edit self, order: Order, remainder: Remainder, tick: Tick
       == any entry in old @book.entries { can_trade(order, entry.order) }
   }
 
+  // The book gains nothing but what's left of this order.
+  claim every trader: Trader {
+    every side: Side {
+      @book.waiting(trader, side)
+        <= (old @book).waiting(trader, side) + order.sacks_for(trader, side)
+    }
+  }
+
+  claim every now in @book.entries {
+    now.order == Order { ..order, sacks: now.order.sacks }
+      or any was in old @book.entries { is_same_order(now, was) }
+  }
+
   var left = Int(order.sacks)
   if order.trader.role is :stall { left = min(left, @credit_left(order.trader, order.side)) }
 
@@ -101,6 +114,7 @@ pub fn Exchange.submit(edit self, order: Order, remainder: Remainder, tick: Tick
       == after_trades(queue, @ledger.trades[before.size..])
     invariant left == 0 or are_whole(@ledger.trades[before.size..], queue)
     invariant @book.in_turn(order.side) == own_queue
+    invariant every trader: Trader { @book.has_nothing_new(trader, old @book) }
     invariant if @ledger.trades.size == before.size { identical(self, old self) }
     invariant order.trader.role != :stall or left <= @credit_left(order.trader, order.side)
     invariant if order.trader.role != :stall {
@@ -202,6 +216,8 @@ fn Exchange.trade_once(edit self, order: Order, tick: Tick) -> Trade? {
 
   claim @book.in_turn(order.side) == (old @book).in_turn(order.side)
 
+  claim every trader: Trader { @book.has_nothing_new(trader, old @book) }
+
   taken = try @book.take_next(order)
   trade = Trade {
     tick,
@@ -223,6 +239,10 @@ pub fn Exchange.cancel(edit self, trader: Trader) {
     @book.in_turn(side) == (old @book).in_turn(side).filter(order => order.trader != trader)
   }
 
+  claim @book.entries == (old @book.entries).filter(entry => entry.order.trader != trader)
+  claim every side: Side { @book.waiting(trader, side) == 0 }
+  claim every anyone: Trader { @book.has_nothing_new(anyone, old @book) }
+
   @book.cancel(trader)
 }
 
@@ -231,6 +251,7 @@ pub fn Exchange.trim(edit self, trader: Trader, side: Side, limit: Sacks) {
   claim @ledger.trades == old @ledger.trades
   claim @book.waiting(trader, side) == min((old @book).waiting(trader, side), limit)
   claim is_trimmed(@book.entries, old @book.entries, trader, side)
+  claim every anyone: Trader { @book.has_nothing_new(anyone, old @book) }
 
   @book.trim(trader, side, limit)
 }

@@ -43,6 +43,8 @@ pub fn pick_off(edit exchange: Exchange, insider: Trader, worth: Price, sacks: S
 
   claim if exchange.ledger.trades.size == before.size { identical(exchange, old exchange) }
 
+  claim exchange.book.has_nothing_new(:you, old exchange.book)
+
   // And they don't pass one up.
   claim (exchange.ledger.trades.size > before.size) == has_bargain(old exchange.book, worth)
 

@@ -17,6 +17,8 @@ pub fn Rival.open_stall(self, floor: Floor) -> Stall { Stall.new(@trader, @quote
 
 // Call this once in each tick.
 pub fn Rival.think(self, edit stall: Stall, edit floor: Floor) {
+  claim stall.keeps_to_quote(old stall, floor, old floor)
+
   since_reading =
     floor.tick - (floor.bulletins.last().map(bulletin => bulletin.tick + @reaction) else 0)
   if since_reading >= 0 and since_reading % @patience == 0 {

@@ -1,7 +1,7 @@
 // A market maker's stall. Yours and your rivals' are the same, and follow the same rules.
-import ./book { Order }
+import ./book { Book, Order }
 import ./floor { Floor }
-import ./trading { Owner, Price, Side, Tick }
+import ./trading { Owner, Price, Side, Tick, Trader }
 
 pub const max_margin = 20
 pub const max_size = 15
@@ -39,7 +39,26 @@ pub type Stall {
 
 pub fn Stall.new(owner: Owner, quote: Quote) -> Stall { Stall { owner, quote } }
 
+// Whether all that the stall has waiting is at its quote's prices, and within its size on each
+// side.
+pub spec fn Stall.is_within_quote(self, book: Book) -> Bool {
+  (every side: Side { book.waiting(@owner, side) <= @quote.size }) and every entry in book.entries {
+    entry.order.trader != @owner or entry.order.price == @quote.price(entry.order.side)
+  }
+}
+
+// What holds of all that a stall does: it stays within its quote, and sends only its own orders.
+pub spec fn Stall.keeps_to_quote(self, was: Stall, floor: Floor, earlier: Floor) -> Bool {
+  @owner == was.owner
+    and (not was.is_within_quote(earlier.exchange.book) or @is_within_quote(floor.exchange.book))
+    and every other: Trader {
+      other == @owner or floor.exchange.book.has_nothing_new(other, earlier.exchange.book)
+    }
+}
+
 pub fn Stall.obey(edit self, command: Command, edit floor: Floor) {
+  claim @keeps_to_quote(old self, floor, old floor)
+
   quote = @quote
   changed = match command {
     :move(coins) => quote.centered_on(quote.middle + Int(coins))
@@ -57,19 +76,28 @@ pub fn Stall.obey(edit self, command: Command, edit floor: Floor) {
 // New prices send both of the stall's orders to the back of their queues. A new size alone keeps
 // their places, but any sacks that it adds came last, and so they join the back.
 pub fn Stall.requote(edit self, quote: Quote, edit floor: Floor) {
+  claim @keeps_to_quote(old self, floor, old floor)
+
   if quote == @quote { return }
   if quote.middle == @quote.middle and quote.margin == @quote.margin {
-    for side in Side.all { floor.exchange.trim(@owner, side, quote.size) }
+    floor.exchange.trim(@owner, :buy, quote.size)
+    floor.exchange.trim(@owner, :sell, quote.size)
+    prove every trader: Trader {
+      floor.exchange.book.has_nothing_new(trader, old floor.exchange.book)
+    }
   } else {
     floor.exchange.cancel(@owner)
   }
 
   @quote = quote
+  prove @keeps_to_quote(old self, floor, old floor)
   @restock(edit floor)
 }
 
 // Call this once in each tick.
 pub fn Stall.tend(edit self, edit floor: Floor) {
+  claim @keeps_to_quote(old self, floor, old floor)
+
   if @out_until is some(tick) and tick <= floor.tick {
     @pull_out_or_return(edit floor)
   } else if floor.tick % restock_ticks == 0 {
@@ -78,6 +106,8 @@ pub fn Stall.tend(edit self, edit floor: Floor) {
 }
 
 fn Stall.pull_out_or_return(edit self, edit floor: Floor) {
+  claim @keeps_to_quote(old self, floor, old floor)
+
   @out_until = if @out_until is none { floor.tick + break_ticks } else { none }
   floor.exchange.cancel(@owner)
   @restock(edit floor)
@@ -85,8 +115,12 @@ fn Stall.pull_out_or_return(edit self, edit floor: Floor) {
 
 // Tops each side up to the quote's size. What was already waiting keeps its place in the queue.
 fn Stall.restock(self, edit floor: Floor) {
+  claim @keeps_to_quote(self, floor, old floor)
+
   if @out_until is not none { return }
   for side in Side.all {
+    invariant @keeps_to_quote(self, floor, old floor)
+
     missing = @quote.size - floor.exchange.book.waiting(@owner, side)
     if missing > 0 {
       order = Order { trader: @owner, side, price: @quote.price(side), sacks: missing }

@@ -72,6 +72,31 @@ pub spec fn Book.has_nothing_new(self, trader: Trader, earlier: Book) -> Bool {
     }
 }
 
+// How many sacks would trade before an order.
+pub spec fn Book.sacks_ahead(self, place: Entry) -> Int {
+  @entries.sum(entry => if entry.order.side == place.order.side and is_ahead(entry, place) {
+    Int(entry.order.sacks)
+  } else {
+    0
+  })
+}
+
+// Whether an order is waiting, and would be the first of its trader's on that side to trade.
+pub spec fn Book.is_first(self, place: Entry) -> Bool {
+  (any entry in @entries { is_same_order(entry, place) }) and every entry in @entries {
+    entry.order.sacks_for(place.order.trader, place.order.side) == 0 or not is_ahead(entry, place)
+  }
+}
+
+// Whether a trader's first order on each side is still waiting, with no more sacks ahead of it.
+pub spec fn Book.keeps_places_of(self, trader: Trader, earlier: Book) -> Bool {
+  every place: Entry {
+    if place.order.trader == trader and earlier.is_first(place) {
+      @is_first(place) and @sacks_ahead(place) <= earlier.sacks_ahead(place)
+    }
+  }
+}
+
 pub fn Book.new() -> Book { Book {} }
 
 // The position of the order on this side that trades next.
@@ -138,6 +163,9 @@ pub fn Book.take_next(edit self, incoming: Order) -> Order? {
   claim every now in @entries {
     any was in old @entries { is_same_order(now, was) }
   }
+
+  claim every was in old @entries { can_trade(incoming, was.order) or @entries.has(was) }
+  claim every place: Entry { @sacks_ahead(place) <= (old self).sacks_ahead(place) }
 
   at = try @front(incoming.side.opposite())
   waiting = @entries[at].order
@@ -215,6 +243,7 @@ pub fn Book.trim(edit self, trader: Trader, side: Side, limit: Sacks) {
   }
 
   claim is_trimmed(@entries, old @entries, trader, side)
+  claim @keeps_places_of(trader, old self)
 
   while @waiting(trader, side) > limit {
     invariant min((old self).waiting(trader, side), limit)
@@ -228,6 +257,7 @@ pub fn Book.trim(edit self, trader: Trader, side: Side, limit: Sacks) {
     }
 
     invariant is_trimmed(@entries, old @entries, trader, side)
+    invariant every place: Entry { @sacks_ahead(place) <= (old self).sacks_ahead(place) }
 
     excess = @waiting(trader, side) - limit
     at = @last_in_line(trader, side) else panic("the trader has sacks waiting")

@@ -77,6 +77,11 @@ pub fn Day.secrets(self) -> News? {
 pub fn Day.obey(edit self, command: Command) {
   claim @floor.keeps_trades_of(old @floor) and @floor.keeps_morning_of(old @floor)
 
+  // **Changing your size never moves you back in a queue.**
+  claim if command is :larger | :smaller {
+    @floor.exchange.book.keeps_places_of(:you, old @floor.exchange.book)
+  }
+
   if not @is_over() { @keepers[0].stall.obey(command, edit @floor) }
 }
 

@@ -1,5 +1,7 @@
 // The one way in for every order, whoever sends it: check the credit, match it, record the trades.
-import ./book { Book, Order, after_joining, after_serving, can_trade, is_same_order, is_trimmed }
+import ./book {
+  Book, Entry, Order, after_joining, after_serving, can_trade, is_same_order, is_trimmed,
+}
 import ./cash { Cash }
 import ./ledger { Ledger }
 import ./trading { Owner, Sacks, Side, Tick, Trade, Trader }
@@ -94,6 +96,9 @@ pub fn Exchange.submit(edit self, order: Order, remainder: Remainder, tick: Tick
       or any was in old @book.entries { is_same_order(now, was) }
   }
 
+  // An order costs its trader no place, unless it meets or betters one of their own.
+  claim if tops_up(order, old @book) { @book.keeps_places_of(order.trader, old @book) }
+
   var left = Int(order.sacks)
   if order.trader.role is :stall { left = min(left, @credit_left(order.trader, order.side)) }
 
@@ -114,6 +119,11 @@ pub fn Exchange.submit(edit self, order: Order, remainder: Remainder, tick: Tick
       == after_trades(queue, @ledger.trades[before.size..])
     invariant left == 0 or are_whole(@ledger.trades[before.size..], queue)
     invariant @book.in_turn(order.side) == own_queue
+    invariant every was in old @book.entries {
+      can_trade(order, was.order) or @book.entries.has(was)
+    }
+
+    invariant every place: Entry { @book.sacks_ahead(place) <= (old @book).sacks_ahead(place) }
     invariant every trader: Trader { @book.has_nothing_new(trader, old @book) }
     invariant if @ledger.trades.size == before.size { identical(self, old self) }
     invariant order.trader.role != :stall or left <= @credit_left(order.trader, order.side)
@@ -132,6 +142,16 @@ pub fn Exchange.submit(edit self, order: Order, remainder: Remainder, tick: Tick
     }
 
     left -= trade.sacks
+  }
+}
+
+// Whether an order is at the price of all its trader's others on that side, and can't meet any.
+pub spec fn tops_up(order: Order, book: Book) -> Bool {
+  every entry in book.entries {
+    if entry.order.trader == order.trader {
+      not can_trade(order, entry.order)
+        and (entry.order.side != order.side or entry.order.price == order.price)
+    }
   }
 }
 
@@ -217,6 +237,8 @@ fn Exchange.trade_once(edit self, order: Order, tick: Tick) -> Trade? {
   claim @book.in_turn(order.side) == (old @book).in_turn(order.side)
 
   claim every trader: Trader { @book.has_nothing_new(trader, old @book) }
+  claim every was in old @book.entries { can_trade(order, was.order) or @book.entries.has(was) }
+  claim every place: Entry { @book.sacks_ahead(place) <= (old @book).sacks_ahead(place) }
 
   taken = try @book.take_next(order)
   trade = Trade {
@@ -251,6 +273,7 @@ pub fn Exchange.trim(edit self, trader: Trader, side: Side, limit: Sacks) {
   claim @ledger.trades == old @ledger.trades
   claim @book.waiting(trader, side) == min((old @book).waiting(trader, side), limit)
   claim is_trimmed(@book.entries, old @book.entries, trader, side)
+  claim @book.keeps_places_of(trader, old @book)
   claim every anyone: Trader { @book.has_nothing_new(anyone, old @book) }
 
   @book.trim(trader, side, limit)

@@ -58,6 +58,9 @@ pub spec fn Stall.keeps_to_quote(self, was: Stall, floor: Floor, earlier: Floor)
 
 pub fn Stall.obey(edit self, command: Command, edit floor: Floor) {
   claim @keeps_to_quote(old self, floor, old floor)
+  claim if command is :larger | :smaller and (old self).is_within_quote(old floor.exchange.book) {
+    floor.exchange.book.keeps_places_of(@owner, old floor.exchange.book)
+  }
 
   quote = @quote
   changed = match command {
@@ -77,6 +80,10 @@ pub fn Stall.obey(edit self, command: Command, edit floor: Floor) {
 // their places, but any sacks that it adds came last, and so they join the back.
 pub fn Stall.requote(edit self, quote: Quote, edit floor: Floor) {
   claim @keeps_to_quote(old self, floor, old floor)
+  claim if quote == Quote { ..old @quote, size: quote.size }
+      and (old self).is_within_quote(old floor.exchange.book) {
+    floor.exchange.book.keeps_places_of(@owner, old floor.exchange.book)
+  }
 
   if quote == @quote { return }
   if quote.middle == @quote.middle and quote.margin == @quote.margin {
@@ -116,10 +123,16 @@ fn Stall.pull_out_or_return(edit self, edit floor: Floor) {
 // Tops each side up to the quote's size. What was already waiting keeps its place in the queue.
 fn Stall.restock(self, edit floor: Floor) {
   claim @keeps_to_quote(self, floor, old floor)
+  claim if @is_within_quote(old floor.exchange.book) {
+    floor.exchange.book.keeps_places_of(@owner, old floor.exchange.book)
+  }
 
   if @out_until is not none { return }
   for side in Side.all {
     invariant @keeps_to_quote(self, floor, old floor)
+    invariant if @is_within_quote(old floor.exchange.book) {
+      floor.exchange.book.keeps_places_of(@owner, old floor.exchange.book)
+    }
 
     missing = @quote.size - floor.exchange.book.waiting(@owner, side)
     if missing > 0 {

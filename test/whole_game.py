@@ -58,6 +58,12 @@ with playing("--day", "7", "--seconds", "3"):
     press("3", then_see="= Profit")
     press("n", then_see="opening bell on day 8")
 
+# At this pace, the keys all come before the first tick.
+with playing("--day", "13", "--seconds", "3600"):
+    press("", then_see="opening bell on day 13")
+    press("\r" + "+" * 20, then_see="194 ×18 You Lena You")
+    press("-" * 20, then_see="194 ×4 You Lena")
+
 with playing("--week", "19", "--seconds", "1"):
     press("", then_see="opening bell on Monday of week 19")
     for weekday in ["Tuesday", "Wednesday", "Thursday", "Friday"]:

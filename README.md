@@ -20,7 +20,7 @@ pauses the game, until you press p in a window that fits.
 | PgUp PgDn | The same by five |
 | c | Center your quotes on the guide price, which is the last one that the news gave |
 | ← → | Narrow or widen the gap |
-| + - | Change how many sacks you offer |
+| + - | Change how many sacks you offer, and keep your place in the queue |
 | Space | Pull out for five seconds, or come back early |
 | p, q | Pause or go on, quit |
 | Enter | Ring the opening bell |
@@ -29,6 +29,11 @@ pauses the game, until you press p in a window that fits.
 Watch the gauge under the chart. Several names all trading one way usually means news, while one
 exporter alone may just be loading a ship. Names that were right once tend to be right again. When
 news breaks, press c before Lena gets to you.
+
+Moving your prices, changing your gap or pulling out sends you to the back of the queue. Changing
+your size doesn't. With -, you withdraw the sacks that would have traded last. With +, the sacks
+that were waiting stay where they are, and only the new ones join the back, so the book may show
+"You Lena You".
 
 In a week, the cash that you take home opens the next day, and sets your credit: a sack for each
 full 100 coins over 7,000, up to 50. A stall that ends a day with under 8,000 coins is shut, and if
@@ -51,7 +56,13 @@ bulletin had made your price wrong less than five seconds before. Any other is "
   someone withdraws.
 - A buyer and a seller who agree on a price are never both waiting in the book.
 - The queue that the book lists for the screen is the one that trades. Drawing it is only tested,
-  and so is when each stall sends or withdraws its orders.
+  and so is when each stall sends or withdraws its orders, apart from the next two rules.
+- Changing your size never moves you back. Your first order on each side is still waiting afterward,
+  with no more sacks ahead of it than before.
+- You never have more sacks waiting on a side than your size.
+- When the exchange cuts a trader's sacks down, it withdraws just the excess, from those that would
+  have traded last, and no order changes its place. That + and - leave you with your whole new size
+  waiting, as far as credit allows, is only tested.
 - No stall ever owns or owes more sacks than its opening cash gives it credit for, which is one for
   each full 100 coins over 7,000, and 50 at most. No tick or trading key changes that credit.
 - A stall that opens a day with under 8,000 coins is never in the book or in a trade.
@@ -112,6 +123,8 @@ bulletin had made your price wrong less than five seconds before. Any other is "
   sack at a time.
 - That the book on the screen, "first in line" and the sacks ahead of you match the real trades, and
   that a row too short for its queue counts the names that it leaves out.
+- The queues after each + and - over whole days, against a model that moves one sack at a time. It
+  leaves out a key whose new sacks trade at once, which has an example of its own.
 - That the stalls draw fair lots, at the opening bell and all day, and that all four keep and lose
   their places by the same rules.
 - That in every tick until the bell, the screen is the same whatever the unbroken stories say, and

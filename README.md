@@ -47,6 +47,10 @@ The review gives a reason for each pick-off. An insider "heard early". A rival "
 bulletin had made your price wrong less than five seconds before. Any other is "your slip".
 
 ## What's proved
+The proofs don't reach the terminal. Reading the keys, the timer, the window's size and drawing
+every screen are only tested. So is looking up the true value, and the guide price, latest story and
+latest bulletin at a given time.
+
 **The queue** (src/book.stet, src/exchange.stet)
 - Every order trades with the best price that's waiting, and at that price with the earliest order,
   whoever owns it. It trades at the waiting order's price, and never at a worse one than it asked
@@ -55,68 +59,67 @@ bulletin had made your price wrong less than five seconds before. Any other is "
   or joins the back of the queue for its price. All other orders keep their places, as they do when
   someone withdraws.
 - A buyer and a seller who agree on a price are never both waiting in the book.
-- The queue that the book lists for the screen is the one that trades. Drawing it is only tested,
-  and so is when each stall sends or withdraws its orders, apart from the next two rules.
-- Changing your size never moves you back. Your first order on each side is still waiting afterward,
-  with no more sacks ahead of it than before.
+- The queue that's handed to the screen is the one that trades.
+
+**Your size, and credit** (src/stall.stet, src/day.stet, src/exchange.stet, src/cash.stet)
+- Changing your size never moves you back. This is proved for your first order on each side: it's
+  still waiting afterward, with no more sacks ahead of it than before.
 - You never have more sacks waiting on a side than your size.
 - When the exchange cuts a trader's sacks down, it withdraws just the excess, from those that would
-  have traded last, and no order changes its place. That + and - leave you with your whole new size
-  waiting, as far as credit allows, is only tested.
+  have traded last, and no order changes its place. That the - key does this is only tested.
 - No stall ever owns or owes more sacks than its opening cash gives it credit for, which is one for
   each full 100 coins over 7,000, and 50 at most. No tick or trading key changes that credit.
 - A stall that opens a day with under 8,000 coins is never in the book or in a trade.
+- All else about when a stall sends or withdraws orders is only tested. That includes + and - topping
+  each side up to your new size, as far as credit allows. If the added sacks meet a waiting order,
+  they trade at once, even after -, and fewer than your size are left waiting.
 
 **The money** (src/ledger.stet, src/day.stet, src/review.stet)
 - Everyone's gain or loss of coins and sacks is exactly the sum of their trades, and so is their
   profit. No tick or trading key undoes or changes a trade.
 - The review has every one of your trades, and they add up to your profit, as do the four sources
   that it's split into. Which source gets each coin is only tested.
-- The review blames just the insiders who took a quote of yours that was wrong by their tip, and the
-  rivals who took one that was wrong by the guide price. Either way, it must also be wrong by the
-  latest story to have happened.
+- The review blames just those who took a waiting quote of yours that was wrong: an insider if it
+  was wrong by their tip, and a rival if by the guide price. It must also have been wrong by the
+  latest story, even one that was still secret. Nobody is blamed when your order took theirs, even
+  if it was an automatic top-up.
 - Each pick-off is in exactly one row, the one for its trader and reason. A row has just the sacks
-  and coins of its pick-offs, and the costliest is first. Drawing the rows is only tested.
-- A rival who picked you off "was quicker" exactly when the trade came in the latest bulletin's tick
-  or the next 19, and that bulletin had turned your price from right to wrong. Otherwise it's "your
-  slip".
-- Looking up the true value is only tested. So is finding, for a trade's time, the latest story, the
-  latest bulletin, and the guide prices before and after it.
+  and coins of its pick-offs, and the costliest is first.
+- A rival who picked you off "was quicker" exactly when the latest bulletin had turned your price
+  from right to wrong, less than five seconds (20 ticks) before. Otherwise it's "your slip".
 
 **The week** (src/week.stet, src/app.stet, src/news.stet)
 - The bell adds just that day's trades to the week, and each stall's cash is 10,000 plus exactly
   what its own trades have made, each at its day's true value. That cash opens the next day. A fresh
   week or the next single day opens with 10,000 for all, and no stars.
-- The week is over exactly when you have under 8,000 coins or five days have closed. With under
-  8,000 you're shut. Otherwise you've won if every rival has less, lost if one has more, and else
-  tied.
+- The week has a verdict exactly when a day leaves you with under 8,000 coins, or five days have
+  closed. With under 8,000 you're shut. Otherwise you've won if every rival has less, lost if one
+  has more, and else tied. That being shut ends the week is only tested.
 - A day opens with stars on just those who heard one of yesterday's stories early, and no tick or
-  trading key changes them. That the review names the same people is only tested.
-- A night's change replaces one of the four well-connected with a customer who wasn't among them.
-  That there's one such change each night, and that it's drawn fairly, is only tested.
-- Drawing the cash, the credit, the stars and the verdict is only tested.
+  trading key changes them.
+- When a source changes hands, one of the four customers who had one loses it, and a customer who
+  had none gains it. That this happens once each night, and is drawn fairly, is only tested.
 
 **The pause** (src/app.stet)
-- Going on from a pause plays exactly one tick before you're back on the floor. The keys, the timer
-  and the window's size are only tested.
+- Going on from a pause plays exactly one tick before you're back on the floor.
 
 **The customers** (src/insider.stet, src/news.stet, src/day.stet, src/customers.stet)
 - When an insider looks at the book, they trade if some quote is wrong by two coins or more against
   the price that they've been told, and they take no other quote. That each gets a turn to look is
   only tested.
-- From a leak until the news breaks, they send no other order, and none that waits. Withdrawing an
-  order that they left before the tip is only tested.
+- From a leak until the news breaks, an insider sends no other order, and none that waits.
+  Withdrawing an order that they left before the tip is only tested.
 - When an ordinary customer places an order, it offers at most 9 coins over the guide price, or
   takes at most 9 under. A waiting order may trade further from the guide price after a bulletin.
 
 **The secret** (src/proofs/secret.stet)
-- The opening, each trading key, and each tick in which no insider trades leave the same floor,
-  whatever the unbroken stories say. Even in a tick in which one does, every stall's quote is the
-  same.
-- That's for two days with the same random draws and the same insiders at that moment. So it doesn't
-  hide that someone has a tip, which can show when they withdraw an order or stop their errands.
-- The proof stops at the floor. The screen is only tested, and so is how the stories are drawn. The
-  number decides them all, so a day or a week that you replay has no secrets.
+- Take two days that differ only in what their unbroken stories say. They open with the same floor,
+  and each trading key does the same on both. So does each tick, unless an insider trades in it on
+  either day. Even then, every stall quotes the same prices in that tick.
+- That doesn't hide that someone has a tip, which can show when they withdraw an order or stop their
+  errands.
+- How the stories are drawn is only tested. The number of the day or week decides them all, so one
+  that you replay has no secrets.
 
 ## What's only tested
 - The exchange's sales, queues and accounts for all twenty traders, against a model that trades one

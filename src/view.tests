@@ -405,6 +405,37 @@ test "leaning too far before any news is your slip, and not a rival's speed" {
   ]
 }
 
+// Starts a day, and types each lot of keys in its tick.
+fn after_typing(seed: u32, keys: [(Tick, Str)]) -> Game {
+  var game = started(seed)
+  for (now, typed) in keys {
+    game.skip_to(now)
+    _ = game.press(typed)
+  }
+
+  game
+}
+
+// The first page of that day's review.
+fn review_after(seed: u32, keys: [(Tick, Str)]) -> Text {
+  var game = after_typing(seed, keys)
+  game.skip_to(720)
+  game.press("")
+}
+
+// On day 15, a bulletin in tick 139 moves the guide price from 218 to 231.
+test "lowering your prices after you've answered the bulletin is your slip" {
+  screen = review_after(15, [(139, "c"), (141, "\x1b[6~\x1b[6~"), (147, "c")])
+  expect figure(screen, "Profit") == "-459"
+  expect culprit_rows(screen).map(row => squeezed(row)) == [
+    "Gustav heard early ×8 -128",
+    "Hana heard early ×8 -104",
+    "Kaveh heard early ×4 -40",
+    "Okoro your slip ×5 -35",
+    "Lena your slip ×3 -21",
+  ]
+}
+
 test "all ten rows of those who picked you off fit and line up, however much they took" {
   insiders: List<Trader> = [:hana, :noor, :chandra, :sunniva]
   story = Story { headline: "Hail", value: 215, leaks_at: 50, breaks_at: 100, insiders }

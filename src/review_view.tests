@@ -1,3 +1,4 @@
+import ./app { App }
 import ./book { Order }
 import ./cash { Cash }
 import ./day { Day }
@@ -75,15 +76,21 @@ test "each source of profit, and each culprit, is shown with its own amount" {
     == ["Lena was quicker ×5 -60", "Hana heard early ×3 -36"]
 }
 
-// The words of each row of "Who picked you off", on a day with these trades.
-fn blame_for(trades: [Trade], news: News) -> List<Text> {
-  var ledger = Ledger.new(), session = ui.Session.new((40, 30))
-  for trade in trades { ledger.record(trade) }
-  review = Review.new(ledger, news)
+// The words of each row of "Who picked you off".
+fn blame_in(review: Review) -> List<Text> {
+  var session = ui.Session.new((40, 30))
   frame = session.render((edit provider) => with ui.View = edit provider { culprits(review) })
   rows = frame.text().lines().map(row => row.words().list().join(" "))
   rows.filter(row => row.contains("×"))
 }
+
+fn review_of(trades: [Trade], news: News) -> Review {
+  var ledger = Ledger.new()
+  for trade in trades { ledger.record(trade) }
+  Review.new(ledger, news)
+}
+
+fn blame_for(trades: [Trade], news: News) -> List<Text> { blame_in(review_of(trades, news)) }
 
 // A bulletin at tick 100 moves the guide price from 200 to `value`.
 fn one_bulletin(value: Price) -> News {
@@ -116,9 +123,32 @@ test "the same goes for a fall in the price, and an ordinary customer is never n
   expect blame_for([Trade { ..sale, taker: :amara }], news).is_empty()
 }
 
-// Why you lost on a trade, going by the bulletins that you saw and not by the day's news.
-fn reason_seen(trade: Trade, floor: Floor) -> Str {
+// One of your trades, and whether your price on its side had been right since the latest bulletin.
+type Sighting { trade: Trade, had_answered: Bool = false }
+
+// Someone who looks over your shoulder after every key and every tick.
+type Onlooker { sightings: List<Sighting> = [], answered: List<Side> = [], trades_seen: Size = 0 }
+
+fn Onlooker.look(edit self, day: Day) {
+  for side in Side.all {
+    if side.accepts(day.your_stall().quote.price(side), day.floor.guide()) {
+      @answered.push_unique(side)
+    }
+  }
+
+  for trade in day.floor.exchange.ledger.trades[@trades_seen..] {
+    @trades_seen += 1
+    if trade.taker != :you and trade.maker != :you { continue }
+    side: Side = if trade.buyer() is :you { :buy } else { :sell }
+    @sightings.push(Sighting { trade, had_answered: @answered.has(side) })
+  }
+}
+
+// Why you lost on a trade, going by what was on the screen and not by what the review is given.
+fn reason_seen(seen: Sighting, floor: Floor) -> Str {
+  trade = seen.trade
   if trade.taker.role != :stall { return "heard early" }
+  if seen.had_answered { return "your slip" }
   latest =
     floor.bulletins.last_where(bulletin => bulletin.tick <= trade.tick) else return "your slip"
 
@@ -126,33 +156,46 @@ fn reason_seen(trade: Trade, floor: Floor) -> Str {
   if trade.tick <= latest.tick + 19 and not was_wrong { "was quicker" } else { "your slip" }
 }
 
-fn expect_fair_blame(trades: [Trade], day: Day) {
-  news = day.secrets() else panic("the day is over")
-  var ledger = Ledger.new(), totals = Map<Text, (Int, Int)>()
-  for trade in trades { ledger.record(trade) }
-  for deal in Review.new(ledger, news).deals.filter(deal => deal.is_pick_off()) {
+fn expect_fair_blame(review: Review, sightings: [Sighting], floor: Floor) {
+  expect review.deals.map(deal => deal.trade) == sightings.map(seen => seen.trade)
+  var totals = Map<Text, (Int, Int)>()
+  for at, deal in review.deals {
+    if not deal.is_pick_off() { continue }
     edit total =
-      totals.get_or_insert("{deal.other.title} {reason_seen(deal.trade, day.floor)}", (0, 0))
+      totals.get_or_insert("{deal.other.title} {reason_seen(sightings[at], floor)}", (0, 0))
     total = (total.0 + deal.trade.sacks, total.1 + deal.edge)
   }
 
   costliest_first = totals.entry_list().sorted_by(row => row.value.1)
-  expect blame_for(trades, news)
+  expect blame_in(review)
     == costliest_first.map(row => "{row.key} ×{row.value.0} {look.signed(row.value.1)}")
 }
 
-// Plays a whole day, giving the next of these commands every two seconds, round and round.
-fn play(seed: u32, commands: [Command]) -> Day {
-  var day = Day.new(seed)
-  while not day.is_over() {
-    if day.floor.tick % 8 == 0 and not commands.is_empty() {
-      day.obey(commands[day.floor.tick / 8 % commands.size])
+// Plays a whole day, giving the next lot of commands in each tick, round and round.
+fn expect_fair_day(seed: u32, commands: [List<Command>]) {
+  var app = App.new(seed, 250ms), onlooker = Onlooker {}
+  app.ring_opening_bell()
+  onlooker.look(app.day)
+  while app.phase is :trading {
+    if not commands.is_empty() {
+      for command in commands[app.day.floor.tick % commands.size] {
+        app.day.obey(command)
+        onlooker.look(app.day)
+      }
     }
 
-    day.advance()
+    app.advance()
+    if app.day.floor.bulletins.last()?.tick == app.day.floor.tick { onlooker.answered.clear() }
+    onlooker.look(app.day)
   }
 
-  day
+  :closed(review) = app.phase else panic("the bell has rung")
+  expect_fair_blame(review, onlooker.sightings, app.day.floor)
+}
+
+// These commands in one tick, and no more until so many ticks have passed.
+fn turn(commands: [Command], ticks: Size) -> List<List<Command>> {
+  [copy commands] + List.filled(ticks - 1, List<Command>())
 }
 
 test "whatever you press, each pick-off is in one row, with the reason that's true of it" (
@@ -160,13 +203,38 @@ test "whatever you press, each pick-off is in one row, with the reason that's tr
   commands: List<Command>,
 ) {
   set_time_limit(120s)
-  day = play(seed, commands)
-  expect_fair_blame(day.floor.exchange.ledger.trades, day)
+  expect_fair_day(seed, commands.flat_map(command => turn([command], 8)))
+}
+
+// Keys that keep your prices near the guide price, on one side of it and then on the other.
+table Nudge | command: Command {
+  center    | :center
+  raise     | :move(1)
+  lower     | :move(-1)
+  far_up    | :move(5)
+  far_down  | :move(-5)
+  narrow    | :narrow
+  pull_out  | :pull_out
+}
+
+type Nudges = List<Nudge> where it.size <= 4
+type Wait = Size where 1 <= it <= 12
+
+test "that holds when your prices pass the guide price, if only between two keys of one tick" (
+  seed: u32,
+  turns: List<(Nudges, Wait)>,
+) {
+  set_time_limit(120s)
+  expect_fair_day(
+    seed,
+    turns.flat_map(((nudges, wait)) => turn(nudges.map(nudge => nudge.command), wait)),
+  )
 }
 
 test "around each bulletin, the reason is right to the tick and to the coin" (seed: u32) {
   set_time_limit(120s)
-  day = play(seed, [])
+  var day = Day.new(seed)
+  while not day.is_over() { day.advance() }
   var trades = List<Trade>()
   for bulletin in day.floor.bulletins {
     for delay in [-1, 0, 19, 20] {
@@ -179,7 +247,8 @@ test "around each bulletin, the reason is right to the tick and to the coin" (se
     }
   }
 
-  expect_fair_blame(trades, day)
+  review = review_of(trades, day.secrets() else panic("the day is over"))
+  expect_fair_blame(review, trades.map(trade => Sighting { trade }), day.floor)
 }
 
 test "every stall is settled at the true value, and the best comes first" {

@@ -26,7 +26,8 @@
 9. **Pausing changes no trade.** A day or a week is decided by its number and by the tick in which
    each trading key is pressed.
 10. **The review blames fairly.** Each pick-off is in exactly one row, and nobody "was quicker"
-    unless a bulletin had just made my quote wrong.
+    unless a bulletin had just made my quote wrong. Nor was anybody if I'd had that side's price
+    right since the bulletin.
 11. **A star tells me and my rivals only what yesterday's review told.** Until the bell, only the
     trading can show who has gained or lost a source.
 12. **Heeding the stars pays.** Over many weeks, a player who does beats one who counts every
@@ -75,7 +76,10 @@
   stale quote.
 - A rival who picked you off "was quicker" if the trade came less than five seconds after the latest
   bulletin (in its tick or the next 19), at a price that wasn't already wrong by the guide price
-  before it. A price equal to that one wasn't wrong. Any other rival's pick-off is "your slip".
+  before it, and your price on that side hadn't been right by the new one at any moment since. A
+  price equal to a guide price is right by it. Your price counts as it stood when the bulletin
+  broke, between two keys of one tick, and while you're pulled out. Any other rival's pick-off is
+  "your slip".
 - "Who picked you off" has a row for each trader and reason, the costliest first. All of them, which
   may be ten, fit and line up at 80 by 24.
 - A pause hides the whole floor. It shows only the title bar with the clock, and how to go on or

@@ -44,7 +44,8 @@ sources passes to someone new, so a star may be out of date.
 A pause is for stepping away. It hides the floor, and going on plays the market's next tick at once.
 
 The review gives a reason for each pick-off. An insider "heard early". A rival "was quicker" if a
-bulletin had made your price wrong less than five seconds before. Any other is "your slip".
+bulletin had made your price wrong less than five seconds before, and you hadn't had it right since.
+Any other is "your slip".
 
 ## What's proved
 The proofs don't reach the terminal. Reading the keys, the timer, the window's size and drawing

@@ -61,7 +61,7 @@ pub fn App.advance(edit self) {
 }
 
 fn App.ring_closing_bell(edit self, ledger: Ledger, news: News) {
-  @phase = :closed(Review.new(ledger, news))
+  @phase = :closed(Review.new(ledger, news, @day.postings))
   if edit @week is some(week) {
     // allow(slow-guard): it adds up at most five days, once at each bell.
     week.close_day(ledger, news)

@@ -9,6 +9,7 @@ import ./exchange { Exchange }
 import ./floor { Floor }
 import ./insider
 import ./news { News, closing_bell }
+import ./postings { Posting }
 import ./rivals { Rival }
 import ./stall { Command, Quote, Stall }
 import ./trading { Price, Sacks, Tick, Trader, Weekday }
@@ -25,6 +26,7 @@ pub data Morning { weekday: Weekday? = none, cash: Cash = Cash {}, stars: List<T
 pub type Day {
   pub readonly seed: u32,
   pub readonly floor: Floor,
+  pub readonly postings: List<Posting>,
   news: News,
   keepers: List<Keeper>,
   crowd: Crowd,
@@ -58,9 +60,19 @@ fn Day.open(seed: u32, take news: News, take rng: Rng, morning: Morning = Mornin
   var keepers = Rival.all.map(rival => Keeper { stall: rival.open_stall(floor), rival })
   keepers.insert(0, Keeper { stall: yours, rival: none })
 
-  var day = Day { seed, floor, news, keepers, crowd: Crowd.new(), rng }
+  postings = [post(yours.quote, floor)]
+  var day = Day { seed, floor, postings, news, keepers, crowd: Crowd.new(), rng }
   tend_stalls(edit day.keepers, edit day.floor, edit day.rng)
   day
+}
+
+fn post(quote: Quote, floor: Floor) -> Posting {
+  Posting {
+    tick: floor.tick,
+    trades_before: floor.exchange.ledger.trades.size,
+    bid: quote.price(:buy),
+    ask: quote.price(:sell),
+  }
 }
 
 pub fn Day.your_stall(self) -> read Stall { @keepers[0].stall }
@@ -82,7 +94,14 @@ pub fn Day.obey(edit self, command: Command) {
     @floor.exchange.book.keeps_places_of(:you, old @floor.exchange.book)
   }
 
-  if not @is_over() { @keepers[0].stall.obey(command, edit @floor) }
+  if @is_over() { return }
+  before = post(@your_stall().quote, @floor)
+  @keepers[0].stall.obey(command, edit @floor)
+
+  // New prices date from before any trade that they made.
+  quote = @your_stall().quote
+  posting = Posting { ..before, bid: quote.price(:buy), ask: quote.price(:sell) }
+  if posting != before { @postings.push(posting) }
 }
 
 // Plays one tick.

@@ -2,6 +2,7 @@
 import ./insider { gain }
 import ./ledger { Ledger }
 import ./news { News }
+import ./postings { Posting, was_ever_right }
 import ./trading { Price, Trade, Trader }
 
 // Who was on the other side of one of your trades.
@@ -16,6 +17,8 @@ const race_ticks = 20
 // One of your trades. Its profit has two parts: the `edge` is what it made by what the other side
 // knew at the time, and the `drift` is what later news did to those sacks.
 pub data Deal {
+  // Its position in the ledger.
+  number: Size,
   trade: Trade,
   other: Trader,
   company: Company,
@@ -31,7 +34,7 @@ pub fn Deal.profit(self) -> Int { @edge + @drift }
 
 pub data Review { news: News, deals: List<Deal> }
 
-pub fn Review.new(ledger: Ledger, news: News) -> Review {
+pub fn Review.new(ledger: Ledger, news: News, postings: [Posting]) -> Review {
   // **Every coin traces back to a trade.** The review lists all your trades, and they add up.
   claim result.deals.map(deal => deal.trade)
     == ledger.trades.filter(trade => trade.taker is :you or trade.maker is :you)
@@ -65,7 +68,7 @@ pub fn Review.new(ledger: Ledger, news: News) -> Review {
     invariant deals.sum(deal => deal.edge + deal.drift)
       == ledger.trades[..at].sum(each => each.profit(:you, news.true_value()))
 
-    if trade.taker is :you or trade.maker is :you { deals.push(explain(trade, news)) }
+    if trade.taker is :you or trade.maker is :you { deals.push(explain(trade, at, news, postings)) }
   }
 
   Review { news, deals }
@@ -112,7 +115,7 @@ pub spec fn was_just_made_wrong(trade: Trade, news: News) -> Bool {
   }
 }
 
-fn explain(trade: Trade, news: News) -> Deal {
+fn explain(trade: Trade, number: Size, news: News, postings: [Posting]) -> Deal {
   other = if trade.taker is :you { trade.maker } else { trade.taker }
   tip = news.tip(other, trade.tick)
   worth = tip else news.guide_at(trade.tick)
@@ -134,18 +137,28 @@ fn explain(trade: Trade, news: News) -> Deal {
     and trade.maker is :you
     and edge < 0
     and trade.profit(:you, news.worth_at(trade.tick)) < 0
-  pick_off: Reason? = if is_pick_off { reason_for(trade, company, news) } else { none }
-  Deal { trade, other, company, worth, edge, drift, pick_off }
+  pick_off: Reason? = if not is_pick_off {
+    none
+  } else if company is :insider {
+    :heard_early
+  } else if lost_race(trade, number, news, postings) {
+    :was_quicker
+  } else {
+    :your_slip
+  }
+
+  Deal { number, trade, other, company, worth, edge, drift, pick_off }
 }
 
-// Hurrying would have saved you only if the latest bulletin was fresh, and your price had been
-// right until then.
-fn reason_for(trade: Trade, company: Company, news: News) -> Reason {
-  if company is :insider { return :heard_early }
-  story = news.latest_at(trade.tick) else return :your_slip
+// Hurrying would have saved you only if the latest bulletin was fresh, your price was right by the
+// guide price before it, and you hadn't yet caught up with the new one.
+fn lost_race(trade: Trade, number: Size, news: News, postings: [Posting]) -> Bool {
+  story = news.latest_at(trade.tick) else return false
   is_fresh = trade.tick - story.breaks_at < race_ticks
   was_right = trade.profit(:you, news.guide_before(story)) >= 0
-  if is_fresh and was_right { :was_quicker } else { :your_slip }
+  is_fresh
+    and was_right
+    and not was_ever_right(postings, trade.side_of(:you), story.value, story.breaks_at, number)
 }
 
 // Your profit, by where it came from.

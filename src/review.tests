@@ -1,5 +1,6 @@
 import ./day { Day }
 import ./news { Story }
+import ./samples { review_of }
 import ./stall { Command }
 import ./trading { Sacks, Side, Tick }
 
@@ -26,7 +27,7 @@ fn sample_review() -> Review {
     ledger.record(Trade { tick, taker, maker, taker_side, price, sacks })
   }
 
-  Review.new(ledger, News { opening_price: 200, stories })
+  review_of(ledger.trades, News { opening_price: 200, stories })
 }
 
 test "each trade is judged by what the other side knew" {
@@ -47,7 +48,7 @@ test "a rival who sells into your bid while you're rightly leaning up hasn't pic
   var ledger = Ledger.new()
   tick = each(9, 10)
   ledger.record(Trade { tick, taker: :mirza, maker: :you, taker_side: :sell, price: 205, sacks: 2 })
-  review = Review.new(ledger, sample_review().news)
+  review = review_of(ledger.trades, sample_review().news)
   expect review.deals[0].edge == -10 and review.culprits().is_empty() == (tick == 10)
 }
 
@@ -64,7 +65,8 @@ test "over a real day, the insiders who are named took all that insiders took" (
     day.advance()
   }
 
-  review = Review.new(day.floor.exchange.ledger, day.secrets() else panic("the day is over"))
+  review =
+    Review.new(day.floor.exchange.ledger, day.secrets() else panic("the day is over"), day.postings)
   named = review.culprits().filter(culprit => culprit.trader.role != :stall)
   expect named.sum(culprit => culprit.loss) == -review.sources().insiders
 }
@@ -80,5 +82,31 @@ test "a rival has picked you off only if your quote was wrong by both prices, if
 
   var ledger = Ledger.new()
   ledger.record(Trade { tick: 12, taker: :okoro, maker: :you, taker_side, price, sacks: 1 })
-  expect Review.new(ledger, sample_review().news).deals[0].is_pick_off() == is_blamed
+  expect review_of(ledger.trades, sample_review().news).deals[0].is_pick_off() == is_blamed
+}
+
+// The bulletin in tick 20 moves the guide price from 200 to 215. In tick 25 Lena buys from you at
+// 210, which is the ledger's second trade. Each case lists your selling prices in between.
+test "it's your slip if your price was right at any moment from the bulletin to the trade" {
+  (asks, reason) = each(
+    ([(20, 0, 215), (22, 1, 210)], Reason.your_slip),
+    ([(20, 0, 214), (22, 1, 210)], Reason.was_quicker),
+    ([(15, 0, 218), (20, 0, 210)], Reason.your_slip),
+    ([(15, 0, 218), (19, 0, 210)], Reason.was_quicker),
+    ([(25, 1, 218), (25, 1, 210)], Reason.your_slip),
+    ([(22, 1, 210), (25, 2, 218)], Reason.was_quicker),
+  )
+
+  var ledger = Ledger.new()
+  trade = Trade { tick: 25, taker: :lena, maker: :you, taker_side: :buy, price: 210, sacks: 1 }
+  ledger.record(Trade { ..trade, tick: 21, maker: :okoro })
+  ledger.record(trade)
+  postings = ([(0, 0, 203)] + asks[..]).map(((tick, trades_before, ask)) => Posting {
+    tick,
+    trades_before,
+    bid: ask - 6,
+    ask,
+  })
+
+  expect Review.new(ledger, sample_review().news, postings).deals[0].pick_off == reason
 }

@@ -3,8 +3,8 @@ import ./book { Order }
 import ./cash { Cash }
 import ./day { Day }
 import ./exchange { Exchange }
-import ./ledger { Ledger }
 import ./news { News, Story }
+import ./samples { review_of }
 import ./stall { Command }
 import ./trading { Price, Sacks, Side, Tick, Trade }
 
@@ -38,7 +38,7 @@ fn sample_day(cash: Cash = Cash {}) -> (Review, Floor) {
     floor.announce(story.headline, story.value)
   }
 
-  (Review.new(floor.exchange.ledger, News { opening_price: 200, stories }), floor)
+  (review_of(floor.exchange.ledger.trades, News { opening_price: 200, stories }), floor)
 }
 
 // The words of each row of each panel.
@@ -82,12 +82,6 @@ fn blame_in(review: Review) -> List<Text> {
   frame = session.render((edit provider) => with ui.View = edit provider { culprits(review) })
   rows = frame.text().lines().map(row => row.words().list().join(" "))
   rows.filter(row => row.contains("×"))
-}
-
-fn review_of(trades: [Trade], news: News) -> Review {
-  var ledger = Ledger.new()
-  for trade in trades { ledger.record(trade) }
-  Review.new(ledger, news)
 }
 
 fn blame_for(trades: [Trade], news: News) -> List<Text> { blame_in(review_of(trades, news)) }
@@ -305,9 +299,8 @@ test "whatever the four stalls made, the verdict is the one that's true of them"
 // The row of your one trade, on the third page.
 fn listed(trade: Trade) -> Text {
   (sample, floor) = sample_day()
-  var ledger = Ledger.new(), session = ui.Session.new((80, 24))
-  ledger.record(trade)
-  review = Review.new(ledger, sample.news)
+  var session = ui.Session.new((80, 24))
+  review = review_of([trade], sample.news)
   frame = session.render((edit provider) => with ui.View = edit provider {
     show(:trades, review, floor, 1)
   })

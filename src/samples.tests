@@ -1,6 +1,8 @@
-// Days and weeks whose profits are made to order, for the tests of several modules.
+// Days, weeks and reviews that are made to order, for the tests of several modules.
 import ./ledger { Ledger }
 import ./news { News, Story }
+import ./postings { Posting }
+import ./review { Review }
 import ./trading { Side, Trade, Trader }
 import ./week { Week }
 
@@ -28,6 +30,17 @@ pub fn ledger_making(profits: Profits) -> Ledger {
   }
 
   ledger
+}
+
+// Reviews each trade as if you had been quoting its price since the opening bell.
+pub fn review_of(trades: [Trade], news: News) -> Review {
+  var ledger = Ledger.new(), postings = List<Posting>()
+  for at, trade in trades {
+    postings.push(Posting { tick: 0, trades_before: at, bid: trade.price, ask: trade.price })
+    ledger.record(trade)
+  }
+
+  Review.new(ledger, news, postings)
 }
 
 // Week 12, once its first days have made these profits.

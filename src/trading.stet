@@ -83,6 +83,11 @@ pub fn Trade.seller(self) -> Trader {
   if @taker_side is :buy { @maker } else { @taker }
 }
 
+// The side that one of its two traders was on.
+pub fn Trade.side_of(self, trader: Trader) -> Side {
+  if trader == @buyer() { :buy } else { :sell }
+}
+
 // The sacks that this trade gave a trader, which is negative for the seller.
 pub fn Trade.sacks_to(self, trader: Trader) -> Int {
   bought = if trader == @buyer() { Int(@sacks) } else { 0 }

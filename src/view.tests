@@ -3,6 +3,7 @@ import ./day { Day }
 import ./floor { Floor }
 import ./ledger { Ledger }
 import ./news { News, Story }
+import ./samples { review_of }
 import ./stall { Quote }
 import ./trading { Tick, Trade, Trader }
 
@@ -436,6 +437,16 @@ test "lowering your prices after you've answered the bulletin is your slip" {
   ]
 }
 
+test "a price that was right while you were pulled out counts as your answer" {
+  (keys, reason) = each((" c\x1b[6~\x1b[6~ ", "your slip"), (" \x1b[A\x1b[A\x1b[A ", "was quicker"))
+  game = after_typing(15, [(139, keys)])
+  expect game.app.day.your_stall().quote.price(:sell) == 224
+
+  rivals = culprit_rows(review_after(15, [(139, keys), (147, "c")]))
+    .filter(row => not row.contains("heard"))
+  expect rivals.any(row => squeezed(row) == "Okoro {reason} ×5 -35")
+}
+
 test "all ten rows of those who picked you off fit and line up, however much they took" {
   insiders: List<Trader> = [:hana, :noor, :chandra, :sunniva]
   story = Story { headline: "Hail", value: 215, leaks_at: 50, breaks_at: 100, insiders }
@@ -449,7 +460,7 @@ test "all ten rows of those who picked you off fit and line up, however much the
     }
   }
 
-  review = Review.new(ledger, News { opening_price: 200, stories: [story] })
+  review = review_of(ledger.trades, News { opening_price: 200, stories: [story] })
   edit app = game.app
   frame = game.session.render((edit provider) => with ui.View = edit provider {
     closed(review, edit app)

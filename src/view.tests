@@ -430,21 +430,42 @@ test "lowering your prices after you've answered the bulletin is your slip" {
   expect figure(screen, "Profit") == "-459"
   expect culprit_rows(screen).map(row => squeezed(row)) == [
     "Gustav heard early ×8 -128",
+    "Okoro was quicker ×7 -112",
     "Hana heard early ×8 -104",
     "Kaveh heard early ×4 -40",
+    "Lena was quicker ×3 -36",
     "Okoro your slip ×5 -35",
     "Lena your slip ×3 -21",
+    "Mirza was quicker ×1 -3",
   ]
+}
+
+fn rivals_rows(screen: Str) -> List<Text> {
+  culprit_rows(screen).filter(row => not row.contains("heard early")).map(row => squeezed(row))
+}
+
+test "rivals were quicker if you were still chasing the news, and had never got there" {
+  expect rivals_rows(review_after(15, [(139, "\x1b[A"), (147, "c")]))
+    == ["Okoro was quicker ×9 -105", "Lena was quicker ×4 -48"]
+}
+
+test "a rival whose waiting order met your top-up has picked you off" {
+  screen = review_after(49, [])
+  expect figure(screen, "Profit") == "-339" and figure(screen, "Rival stalls") == "+126"
+  expect rivals_rows(screen) == ["Mirza was quicker ×5 -75"] and culprit_rows(screen).size == 4
+}
+
+test "day 12 names only its insiders if it's left alone" {
+  names = culprit_rows(review_after(12, []))
+    .filter_map(row => row.words().first().map(name => Text(name)))
+  expect names.sorted() == ["Rafael", "Sunniva", "Tariq"]
 }
 
 test "a price that was right while you were pulled out counts as your answer" {
   (keys, reason) = each((" c\x1b[6~\x1b[6~ ", "your slip"), (" \x1b[A\x1b[A\x1b[A ", "was quicker"))
   game = after_typing(15, [(139, keys)])
   expect game.app.day.your_stall().quote.price(:sell) == 224
-
-  rivals = culprit_rows(review_after(15, [(139, keys), (147, "c")]))
-    .filter(row => not row.contains("heard"))
-  expect rivals.any(row => squeezed(row) == "Okoro {reason} ×5 -35")
+  expect rivals_rows(review_after(15, [(139, keys), (147, "c")])).has("Okoro {reason} ×5 -35")
 }
 
 test "all ten rows of those who picked you off fit and line up, however much they took" {

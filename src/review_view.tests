@@ -117,8 +117,9 @@ test "the same goes for a fall in the price, and an ordinary customer is never n
   expect blame_for([Trade { ..sale, taker: :amara }], news).is_empty()
 }
 
-// One of your trades, and whether your price on its side had been right since the latest bulletin.
-type Sighting { trade: Trade, had_answered: Bool = false }
+// One of your trades, your price on its side, and whether that had been right since the latest
+// bulletin.
+type Sighting { trade: Trade, your_price: Price, had_answered: Bool = false }
 
 // Someone who looks over your shoulder after every key and every tick.
 type Onlooker { sightings: List<Sighting> = [], answered: List<Side> = [], trades_seen: Size = 0 }
@@ -134,30 +135,38 @@ fn Onlooker.look(edit self, day: Day) {
     @trades_seen += 1
     if trade.taker != :you and trade.maker != :you { continue }
     side: Side = if trade.buyer() is :you { :buy } else { :sell }
-    @sightings.push(Sighting { trade, had_answered: @answered.has(side) })
+    your_price = day.your_stall().quote.price(side)
+    @sightings.push(Sighting { trade, your_price, had_answered: @answered.has(side) })
   }
 }
 
-// Why you lost on a trade, going by what was on the screen and not by what the review is given.
-fn reason_seen(seen: Sighting, floor: Floor) -> Str {
+// The words that a trade should be listed under, if any, and what it cost you. The reason goes by
+// what was on the screen, and not by what the review is given.
+fn blame_seen(seen: Sighting, floor: Floor, news: News) -> (Text, Int)? {
   trade = seen.trade
-  if trade.taker.role != :stall { return "heard early" }
-  if seen.had_answered { return "your slip" }
-  latest =
-    floor.bulletins.last_where(bulletin => bulletin.tick <= trade.tick) else return "your slip"
+  other = if trade.buyer() is :you { trade.seller() } else { trade.buyer() }
+  if trade.profit(:you, news.worth_at(trade.tick)) >= 0 { return none }
+  if other.role != :stall {
+    return ("{other.title} heard early", trade.profit(:you, try news.tip(other, trade.tick)))
+  }
 
-  was_wrong = trade.profit(:you, latest.price - latest.change) < 0
-  if trade.tick <= latest.tick + 19 and not was_wrong { "was quicker" } else { "your slip" }
+  latest = floor.bulletins.last_where(bulletin => bulletin.tick <= trade.tick)
+  coins = trade.profit(:you, latest?.price else floor.opening_price)
+  if coins >= 0 { return none }
+  was_race = latest is some(bulletin)
+    and trade.tick <= bulletin.tick + 19
+    and Trade { ..trade, price: seen.your_price }.profit(:you, bulletin.price - bulletin.change)
+      >= 0
+    and not seen.had_answered
+  ("{other.title} {if was_race { "was quicker" } else { "your slip" }}", coins)
 }
 
 fn expect_fair_blame(review: Review, sightings: [Sighting], floor: Floor) {
-  expect review.deals.map(deal => deal.trade) == sightings.map(seen => seen.trade)
   var totals = Map<Text, (Int, Int)>()
-  for at, deal in review.deals {
-    if not deal.is_pick_off() { continue }
-    edit total =
-      totals.get_or_insert("{deal.other.title} {reason_seen(sightings[at], floor)}", (0, 0))
-    total = (total.0 + deal.trade.sacks, total.1 + deal.edge)
+  for seen in sightings {
+    (words, coins) = blame_seen(seen, floor, review.news) else continue
+    edit total = totals.get_or_insert(words, (0, 0))
+    total = (total.0 + seen.trade.sacks, total.1 + coins)
   }
 
   costliest_first = totals.entry_list().sorted_by(row => row.value.1)
@@ -225,6 +234,41 @@ test "that holds when your prices pass the guide price, if only between two keys
   )
 }
 
+// The same sale, with the other trader's order as the one that was waiting.
+fn turned_round(trade: Trade) -> Trade {
+  Trade { ..trade, taker: trade.maker, maker: trade.taker, taker_side: trade.taker_side.opposite() }
+}
+
+type NearTheNews = Price where 195 <= it <= 220
+type BeforeTheBell = Tick where it < 40
+
+test "every page shows a trade with a rival alike, whichever order was waiting" (
+  tick: BeforeTheBell,
+  price: NearTheNews,
+  taker_side: Side,
+) {
+  (sample, floor) = sample_day()
+  page = each(Page.result, :story, :trades)
+  trade = Trade {
+    tick,
+    taker: each(Trader.lena, :okoro, :mirza),
+    maker: :you,
+    taker_side,
+    price,
+    sacks: 2,
+  }
+
+  frames = [trade, turned_round(trade)].map(version => {
+    review = review_of([version], sample.news)
+    var session = ui.Session.new((80, 24))
+    session
+      .render((edit provider) => with ui.View = edit provider { show(page, review, floor, 1) })
+      .runs()
+  })
+
+  expect frames[0] == frames[1]
+}
+
 test "around each bulletin, the reason is right to the tick and to the coin" (seed: u32) {
   set_time_limit(120s)
   var day = Day.new(seed)
@@ -235,14 +279,19 @@ test "around each bulletin, the reason is right to the tick and to the coin" (se
       for offset in -1..=1 {
         (tick, price) = (bulletin.tick + delay, bulletin.price - bulletin.change + offset)
         for taker_side in Side.all {
-          trades.push(Trade { tick, taker: :okoro, maker: :you, taker_side, price, sacks: 1 })
+          trade = Trade { tick, taker: :okoro, maker: :you, taker_side, price, sacks: 1 }
+          trades.extend([trade, turned_round(trade)])
         }
       }
     }
   }
 
   review = review_of(trades, day.secrets() else panic("the day is over"))
-  expect_fair_blame(review, trades.map(trade => Sighting { trade }), day.floor)
+  expect_fair_blame(
+    review,
+    trades.map(trade => Sighting { trade, your_price: trade.price }),
+    day.floor,
+  )
 }
 
 test "every stall is settled at the true value, and the best comes first" {

@@ -1,6 +1,10 @@
 # Notes
 
 ## Open questions about the spec
+- If my order meets a rival's waiting one, whose price says whether they "were quicker"? Say that a
+  bulletin moves the guide price from 218 to 231, and I offer at 216 and get Okoro's bid of 229. The
+  trade's price was right before the bulletin, but mine wasn't. For now that's "your slip", since
+  rule 10 says so, and since it would be if my order had been the one waiting.
 - Should + or - keep selling, or buying, until my new size is waiting? If a side has been emptied
   and someone else's order now waits across my price, the sacks that the key offers trade at once
   (rule 2), so fewer than my size are left waiting. For now the key offers my size just once, and
@@ -70,16 +74,16 @@
 - The gauge counts the sacks that customers took in the last eight seconds, and starts again at
   each bulletin.
 - Rivals take from 1.25 to 2.25 seconds to answer a bulletin, and can be picked off until then.
-- You were picked off if an insider took your quote, or if a rival took one that was wrong both by
-  the guide price and by the latest story to have happened. A story happens 10 to 16 seconds before
-  it breaks, even if nobody hears of it. An ordinary customer is never named, even for taking a
-  stale quote.
+- You were picked off if an insider took your quote, or if you traded with a rival at a price that
+  was wrong both by the guide price and by the latest story to have happened. With a rival, it makes
+  no difference whose order was waiting, or whether a top-up or a key sent yours. A story happens 10
+  to 16 seconds before it breaks, even if nobody hears of it. An ordinary customer is never named,
+  even for taking a stale quote.
 - A rival who picked you off "was quicker" if the trade came less than five seconds after the latest
-  bulletin (in its tick or the next 19), at a price that wasn't already wrong by the guide price
-  before it, and your price on that side hadn't been right by the new one at any moment since. A
-  price equal to a guide price is right by it. Your price counts as it stood when the bulletin
-  broke, between two keys of one tick, and while you're pulled out. Any other rival's pick-off is
-  "your slip".
+  bulletin (in its tick or the next 19), your price on that side was right by the guide price before
+  it, and it hadn't been right by the new one at any moment since. A price equal to a guide price is
+  right by it. Your price counts as it stood when the bulletin broke, between two keys of one tick,
+  and while you're pulled out. Any other rival's pick-off is "your slip".
 - "Who picked you off" has a row for each trader and reason, the costliest first. All of them, which
   may be ten, fit and line up at 80 by 24.
 - A pause hides the whole floor. It shows only the title bar with the clock, and how to go on or

@@ -45,7 +45,8 @@ A pause is for stepping away. It hides the floor, and going on plays the market'
 
 The review gives a reason for each pick-off. An insider "heard early". A rival "was quicker" if a
 bulletin had made your price wrong less than five seconds before, and you hadn't had it right since.
-Any other is "your slip".
+Any other is "your slip". A trade with a rival counts whichever order was waiting, so watch your
+top-ups too.
 
 ## What's proved
 The proofs don't reach the terminal. Reading the keys, the timer, the window's size and drawing

@@ -10,6 +10,13 @@ pub fn Posting.price(self, side: Side) -> Price {
   if side is :buy { @bid } else { @ask }
 }
 
+// Your price on one side when the ledger's trade with this number was made.
+pub fn price_at(postings: [Posting], side: Side, number: Size) -> Price {
+  latest = postings.last_where(posting => posting.trades_before <= number)
+    else panic("you have prices from the opening bell")
+  latest.price(side)
+}
+
 // Whether your price on one side was right by `guide` at any moment from the start of tick `since`
 // to the ledger's trade number `until`.
 pub fn was_ever_right(

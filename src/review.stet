@@ -2,7 +2,7 @@
 import ./insider { gain }
 import ./ledger { Ledger }
 import ./news { News }
-import ./postings { Posting, was_ever_right }
+import ./postings { Posting, price_at, was_ever_right }
 import ./trading { Price, Trade, Trader }
 
 // Who was on the other side of one of your trades.
@@ -130,11 +130,10 @@ fn explain(trade: Trade, number: Size, news: News, postings: [Posting]) -> Deal 
   edge = trade.profit(:you, worth)
   drift = trade.sacks_to(:you) * (Int(news.true_value()) - worth)
 
-  // To pick you off, an insider or a rival has to take a quote of yours that they know is wrong.
-  // And it has to be really wrong: if you leaned toward a secret and were right, the joke is on
-  // them.
-  is_pick_off = company != :customer
-    and trade.maker is :you
+  // To pick you off, an insider has to take a quote of yours that they know is wrong, and a rival
+  // only has to trade with you at such a price. And it has to be really wrong: if you leaned toward
+  // a secret and were right, the joke is on them.
+  is_pick_off = (company is :rival or (company is :insider and trade.maker is :you))
     and edge < 0
     and trade.profit(:you, news.worth_at(trade.tick)) < 0
   pick_off: Reason? = if not is_pick_off {
@@ -155,10 +154,13 @@ fn explain(trade: Trade, number: Size, news: News, postings: [Posting]) -> Deal 
 fn lost_race(trade: Trade, number: Size, news: News, postings: [Posting]) -> Bool {
   story = news.latest_at(trade.tick) else return false
   is_fresh = trade.tick - story.breaks_at < race_ticks
-  was_right = trade.profit(:you, news.guide_before(story)) >= 0
+
+  // This goes by your own price, since an order that met a waiting one may have got a better one.
+  side = trade.side_of(:you)
+  was_right = side.accepts(price_at(postings, side, number), news.guide_before(story))
   is_fresh
     and was_right
-    and not was_ever_right(postings, trade.side_of(:you), story.value, story.breaks_at, number)
+    and not was_ever_right(postings, side, story.value, story.breaks_at, number)
 }
 
 // Your profit, by where it came from.

@@ -37,10 +37,11 @@ test "each trade is judged by what the other side knew" {
   expect review.sources() == Sources { customers: 3, insiders: -46, rivals: -66, drift: 70 }
 }
 
-test "insiders and quick rivals picked you off, but lucky customers and your own haste didn't" {
+test "insiders and rivals picked you off, even in your own haste, but lucky customers didn't" {
   expect sample_review().culprits() == [
     Culprit { trader: :lena, reason: :was_quicker, sacks: 5, loss: 60 },
     Culprit { trader: :hana, reason: :heard_early, sacks: 4, loss: 46 },
+    Culprit { trader: :mirza, reason: :your_slip, sacks: 2, loss: 6 },
   ]
 }
 

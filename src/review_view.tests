@@ -73,7 +73,7 @@ test "each source of profit, and each culprit, is shown with its own amount" {
   expect rows.has("Ordinary customers +12") and rows.has("Later news, on your sacks +70")
   expect rows.has("Insiders -36") and rows.has("Rival stalls -66") and rows.has("In 4 trades -20")
   expect rows.filter(row => row.contains("×"))
-    == ["Lena was quicker ×5 -60", "Hana heard early ×3 -36"]
+    == ["Lena was quicker ×5 -60", "Hana heard early ×3 -36", "Mirza your slip ×2 -6"]
 }
 
 // The words of each row of "Who picked you off".

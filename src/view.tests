@@ -397,11 +397,13 @@ test "leaning too far before any news is your slip, and not a rival's speed" {
   expect culprit_rows(screen).map(row => squeezed(row)) == [
     "Sunniva heard early ×19 -149",
     "Rafael heard early ×19 -116",
+    "Okoro your slip ×27 -106",
     "Emeka heard early ×13 -104",
-    "Okoro was quicker ×10 -50",
-    "Lena was quicker ×5 -40",
-    "Okoro your slip ×2 -14",
-    "Mirza was quicker ×1 -8",
+    "Okoro was quicker ×16 -70",
+    "Lena your slip ×25 -61",
+    "Lena was quicker ×12 -52",
+    "Mirza your slip ×11 -48",
+    "Mirza was quicker ×8 -34",
     "Tariq heard early ×1 -4",
   ]
 }
@@ -455,17 +457,29 @@ test "a rival whose waiting order met your top-up has picked you off" {
   expect rivals_rows(screen) == ["Mirza was quicker ×5 -75"] and culprit_rows(screen).size == 4
 }
 
+// In tick 148 you offer at 216, which is under the old guide price, and get more than the old one.
+test "a price that was wrong even before the bulletin is your slip, whatever the rival was bidding" {
+  rows = rivals_rows(review_after(15, [(139, " "), (148, "\x1b[6~ c")]))
+  expect rows.filter(row => row.contains("slip"))
+    == ["Mirza your slip ×2 -8", "Okoro your slip ×3 -6"]
+}
+
 test "day 12 names only its insiders if it's left alone" {
   names = culprit_rows(review_after(12, []))
     .filter_map(row => row.words().first().map(name => Text(name)))
   expect names.sorted() == ["Rafael", "Sunniva", "Tariq"]
 }
 
+// Either way you come back selling at 224, and are picked off again after the next bulletin.
 test "a price that was right while you were pulled out counts as your answer" {
-  (keys, reason) = each((" c\x1b[6~\x1b[6~ ", "your slip"), (" \x1b[A\x1b[A\x1b[A ", "was quicker"))
-  game = after_typing(15, [(139, keys)])
-  expect game.app.day.your_stall().quote.price(:sell) == 224
-  expect rivals_rows(review_after(15, [(139, keys), (147, "c")])).has("Okoro {reason} ×5 -35")
+  expect rivals_rows(review_after(15, [(139, " \x1b[A\x1b[A\x1b[A "), (147, "c")]))
+    == ["Okoro was quicker ×9 -95", "Lena was quicker ×4 -46"]
+  expect rivals_rows(review_after(15, [(139, " c\x1b[6~\x1b[6~ "), (147, "c")])) == [
+    "Okoro was quicker ×4 -60",
+    "Lena was quicker ×3 -39",
+    "Okoro your slip ×5 -35",
+    "Lena your slip ×1 -7",
+  ]
 }
 
 test "all ten rows of those who picked you off fit and line up, however much they took" {

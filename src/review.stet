@@ -2,8 +2,8 @@
 import ./insider { gain }
 import ./ledger { Ledger }
 import ./news { News }
-import ./postings { Posting, price_at, was_ever_right }
-import ./trading { Price, Trade, Trader }
+import ./postings { Posting, price_at, stayed_wrong, was_ever_right, was_right_at }
+import ./trading { Price, Side, Trade, Trader }
 
 // Who was on the other side of one of your trades.
 pub type Company = customer | insider | rival
@@ -38,6 +38,8 @@ pub fn Review.new(ledger: Ledger, news: News, postings: [Posting]) -> Review {
   // **Every coin traces back to a trade.** The review lists all your trades, and they add up.
   claim result.deals.map(deal => deal.trade)
     == ledger.trades.filter(trade => trade.taker is :you or trade.maker is :you)
+  claim every deal in result.deals { ledger.trades.get(deal.number) == deal.trade }
+  claim every at in 1..result.deals.size { result.deals[at - 1].number < result.deals[at].number }
   claim every deal in result.deals {
     deal.edge + deal.drift == deal.trade.profit(:you, news.true_value())
   }
@@ -46,25 +48,33 @@ pub fn Review.new(ledger: Ledger, news: News, postings: [Posting]) -> Review {
 
   claim every deal in result.deals {
     deal.is_pick_off() == was_pick_off(deal.trade, news)
-      and (not deal.is_pick_off() or (deal.other == deal.trade.taker and deal.edge < 0))
+      and (not deal.is_pick_off() or (deal.other == other_in(deal.trade) and deal.edge < 0))
   }
 
   // What a pick-off cost you is what it gained them, by their tip or else by the guide price.
   claim every deal in result.deals {
-    not deal.is_pick_off() or -deal.edge == takers_gain(deal.trade, news)
+    not deal.is_pick_off() or -deal.edge == others_gain(deal.trade, news)
   }
 
   claim every deal in result.deals {
-    if deal.pick_off is some(reason) { is_reason_for(reason, deal.trade, news) }
+    if deal.pick_off is some(reason) { is_reason_for(reason, deal, news, postings) }
   }
 
   // **Nobody "was quicker" unless a bulletin had just made your quote wrong.**
   claim every deal in result.deals {
-    if deal.pick_off is some(:was_quicker) { was_just_made_wrong(deal.trade, news) }
+    if deal.pick_off is some(:was_quicker) { was_just_made_wrong(deal, news, postings) }
+  }
+
+  // **Nobody "was quicker" if you'd had that side's price right since the bulletin.**
+  claim every deal in result.deals {
+    if deal.pick_off is some(:was_quicker) and news.latest_at(deal.trade.tick) is some(story) {
+      stayed_wrong(postings, your_side(deal.trade), story.value, story.breaks_at, deal.number)
+    }
   }
 
   var deals = List<Deal>()
   for at, trade in ledger.trades {
+    invariant every deal in deals { deal.number < at }
     invariant deals.sum(deal => deal.edge + deal.drift)
       == ledger.trades[..at].sum(each => each.profit(:you, news.true_value()))
 
@@ -74,31 +84,45 @@ pub fn Review.new(ledger: Ledger, news: News, postings: [Posting]) -> Review {
   Review { news, deals }
 }
 
-// Whether an insider took a quote of yours that was wrong by their tip, or a rival took one that
-// was wrong by the guide price. Either way, it also has to be wrong by the latest story to have
-// leaked.
+pub spec fn other_in(trade: Trade) -> Trader {
+  if trade.taker is :you { trade.maker } else { trade.taker }
+}
+
+pub spec fn your_side(trade: Trade) -> Side {
+  if trade.taker is :you { trade.taker_side } else { trade.taker_side.opposite() }
+}
+
+// What each sack gained the other trader, if it was worth so much.
+pub spec fn gain_by(trade: Trade, worth: Price) -> Int {
+  gain(your_side(trade).opposite(), trade.price, worth)
+}
+
+// Whether an insider took a quote of yours that was wrong by their tip, or a rival traded with you
+// at a price that was wrong by the guide price, whichever order was waiting. Either way, it also
+// has to be wrong by the latest story to have leaked.
 pub spec fn was_pick_off(trade: Trade, news: News) -> Bool {
-  if trade.maker != :you or trade.taker is :you { return false }
-  if gain(trade.taker_side, trade.price, news.worth_at(trade.tick)) <= 0 { return false }
-  match news.tip(trade.taker, trade.tick) {
-    some(worth) => gain(trade.taker_side, trade.price, worth) > 0
-    none => trade.taker.role is :stall
-      and gain(trade.taker_side, trade.price, news.guide_at(trade.tick)) > 0
+  if (trade.maker is :you) == (trade.taker is :you) { return false }
+  if gain_by(trade, news.worth_at(trade.tick)) <= 0 { return false }
+  match news.tip(other_in(trade), trade.tick) {
+    some(worth) => trade.maker is :you and gain_by(trade, worth) > 0
+    none => other_in(trade).role is :stall and gain_by(trade, news.guide_at(trade.tick)) > 0
   }
 }
 
-pub spec fn takers_gain(trade: Trade, news: News) -> Int {
-  worth = news.tip(trade.taker, trade.tick) else news.guide_at(trade.tick)
-  Int(trade.sacks) * gain(trade.taker_side, trade.price, worth)
+pub spec fn others_gain(trade: Trade, news: News) -> Int {
+  worth = news.tip(other_in(trade), trade.tick) else news.guide_at(trade.tick)
+  Int(trade.sacks) * gain_by(trade, worth)
 }
 
 // An insider heard early. A rival was quicker in the latest bulletin's tick or the next 19, unless
-// the price was already wrong before it. Anything else is your slip.
-pub spec fn is_reason_for(reason: Reason, trade: Trade, news: News) -> Bool {
-  has_tip = news.tip(trade.taker, trade.tick) is not none
+// your price was already wrong before it, or had been right since. Anything else is your slip.
+pub spec fn is_reason_for(reason: Reason, deal: Deal, news: News, postings: [Posting]) -> Bool {
+  (trade, side) = (deal.trade, your_side(deal.trade))
+  has_tip = news.tip(other_in(trade), trade.tick) is not none
   was_race = news.latest_at(trade.tick) is some(story)
     and trade.tick <= story.breaks_at + 19
-    and gain(trade.taker_side, trade.price, news.guide_before(story)) <= 0
+    and was_right_at(postings, side, news.guide_before(story), deal.number)
+    and stayed_wrong(postings, side, story.value, story.breaks_at, deal.number)
   match reason {
     :heard_early => has_tip
     :was_quicker => not has_tip and was_race
@@ -107,11 +131,13 @@ pub spec fn is_reason_for(reason: Reason, trade: Trade, news: News) -> Bool {
 }
 
 // Whether a bulletin less than five seconds earlier turned your price from right to wrong.
-pub spec fn was_just_made_wrong(trade: Trade, news: News) -> Bool {
+pub spec fn was_just_made_wrong(deal: Deal, news: News, postings: [Posting]) -> Bool {
+  side = your_side(deal.trade)
   any story in news.stories {
-    0 <= trade.tick - story.breaks_at < 20
-      and gain(trade.taker_side, trade.price, news.guide_before(story)) <= 0
-      and gain(trade.taker_side, trade.price, story.value) > 0
+    0 <= deal.trade.tick - story.breaks_at < 20
+      and was_right_at(postings, side, news.guide_before(story), deal.number)
+      and not was_right_at(postings, side, story.value, deal.number)
+      and gain_by(deal.trade, story.value) > 0
   }
 }
 

@@ -76,19 +76,23 @@ latest bulletin at a given time.
   each side up to your new size, as far as credit allows. If the added sacks meet a waiting order,
   they trade at once, even after -, and fewer than your size are left waiting.
 
-**The money** (src/ledger.stet, src/day.stet, src/review.stet)
+**The money** (src/ledger.stet, src/day.stet, src/postings.stet, src/review.stet)
 - Everyone's gain or loss of coins and sacks is exactly the sum of their trades, and so is their
   profit. No tick or trading key undoes or changes a trade.
 - The review has every one of your trades, and they add up to your profit, as do the four sources
   that it's split into. Which source gets each coin is only tested.
-- The review blames just those who took a waiting quote of yours that was wrong: an insider if it
-  was wrong by their tip, and a rival if by the guide price. It must also have been wrong by the
-  latest story, even one that was still secret. Nobody is blamed when your order took theirs, even
-  if it was an automatic top-up.
+- The review blames just an insider who took a waiting quote of yours that was wrong by their tip,
+  and a rival who traded with you at a price that was wrong by the guide price, whichever order was
+  waiting. The price must also have been wrong by the latest story, even one that was still secret.
 - Each pick-off is in exactly one row, the one for its trader and reason. A row has just the sacks
   and coins of its pick-offs, and the costliest is first.
-- A rival who picked you off "was quicker" exactly when the latest bulletin had turned your price
-  from right to wrong, less than five seconds (20 ticks) before. Otherwise it's "your slip".
+- A rival who picked you off "was quicker" exactly when the latest bulletin came less than five
+  seconds (20 ticks) before, your price on that side was right by the guide price before it, and it
+  was wrong by the new one at every moment from the bulletin to the trade. Otherwise it's "your
+  slip".
+- That goes by a record of your prices. No tick or trading key changes them without adding to it,
+  at the right tick and place among the trades, or takes anything from it. Its opening entry's date,
+  and handing it to the review, are only tested.
 
 **The week** (src/week.stet, src/app.stet, src/news.stet)
 - The bell adds just that day's trades to the week, and each stall's cash is 10,000 plus exactly

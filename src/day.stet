@@ -35,6 +35,17 @@ pub type Day {
   // **You never have more sacks waiting on a side than your size.**
   claim is_your_stall_within_quote(@keepers, @floor)
 
+  // Your prices never change without a posting.
+  claim your_quote(@keepers) is some(quote)
+    and @postings.last() is some(latest)
+    and latest.bid == quote.price(:buy)
+    and latest.ask == quote.price(:sell)
+
+// The first stall's quote, provided that no rival runs it.
+spec fn your_quote(keepers: [Keeper]) -> Quote? {
+  if keepers.size > 0 and keepers[0].rival is none { keepers[0].stall.quote } else { none }
+}
+
 // Yours is the first stall, and no other sends orders in your name.
 spec fn is_your_stall_within_quote(keepers: [Keeper], floor: Floor) -> Bool {
   keepers.size > 0
@@ -94,13 +105,20 @@ pub fn Day.obey(edit self, command: Command) {
     @floor.exchange.book.keeps_places_of(:you, old @floor.exchange.book)
   }
 
+  // No posting is lost, and a new one is dated by this tick and by the trades before this key.
+  claim (old @postings).is_prefix_of(@postings) and @postings.size <= old @postings.size + 1
+  claim every posting in @postings[old @postings.size..] {
+    posting.tick == old @floor.tick
+      and posting.trades_before == old @floor.exchange.ledger.trades.size
+  }
+
   if @is_over() { return }
-  before = post(@your_stall().quote, @floor)
-  @keepers[0].stall.obey(command, edit @floor)
+  edit yours = @keepers[0].stall
+  before = post(yours.quote, @floor)
+  yours.obey(command, edit @floor)
 
   // New prices date from before any trade that they made.
-  quote = @your_stall().quote
-  posting = Posting { ..before, bid: quote.price(:buy), ask: quote.price(:sell) }
+  posting = Posting { ..before, bid: yours.quote.price(:buy), ask: yours.quote.price(:sell) }
   if posting != before { @postings.push(posting) }
 }
 
@@ -113,6 +131,9 @@ pub fn Day.advance(edit self) {
 
   // Nothing that happens during the day changes a stall's credit, or who's starred.
   claim @floor.keeps_morning_of(old @floor)
+
+  // Only a key changes your prices.
+  claim @postings == old @postings
 
   // **A customer with a tip sends no order but one that the tip makes worthwhile.**
   claim before Exchange.submit(_, order, remainder, _) {
@@ -150,6 +171,7 @@ fn start_tick(
 ) {
   claim floor.tick == old floor.tick and floor.keeps_trades_of(old floor)
   claim before Exchange.submit(_, order, _, _) { order.trader.role is :stall }
+  claim your_quote(keepers) == your_quote(old keepers)
   claim if is_your_stall_within_quote(old keepers, old floor) {
     is_your_stall_within_quote(keepers, floor)
   }
@@ -169,6 +191,7 @@ fn start_tick(
 
 // The stalls draw lots for their turns, so that none is always first into a queue.
 fn tend_stalls(edit keepers: [Keeper], edit floor: Floor, edit rng: Rng) {
+  claim your_quote(keepers) == your_quote(old keepers)
   claim if is_your_stall_within_quote(old keepers, old floor) {
     is_your_stall_within_quote(keepers, floor)
   }
@@ -176,6 +199,7 @@ fn tend_stalls(edit keepers: [Keeper], edit floor: Floor, edit rng: Rng) {
   var turns = List.filled_by(keepers.size, at => at)
   rng.shuffle(edit turns)
   for turn in turns {
+    invariant your_quote(keepers) == your_quote(old keepers)
     invariant if is_your_stall_within_quote(old keepers, old floor) {
       is_your_stall_within_quote(keepers, floor)
     }

@@ -160,7 +160,7 @@ test "each key changes your quote" {
 
 // Whether the book has these rows, with no more names in them, and both of your sides say this.
 fn shows_places(screen: Str, rows: [Str], status: Str) -> Bool {
-  cells = screen.split_text("│").map(cell => squeezed(cell))
+  cells = panel_rows(screen)
   rows.all(row => cells.any(cell => cell == row))
     and cells.count(cell => cell.ends_with(" {status}")) == 2
 }
@@ -192,6 +192,34 @@ test "while you're pulled out, a size key changes only the size that you come ba
   screen = game.press(" +")
   expect screen.contains("Size   6") and screen.count("You ") == 0
   expect shows_places(game.press(" "), ["194 ×9 Lena You", "188 ×9 Lena You"], "3 ahead")
+}
+
+// The words of each row of each panel.
+fn panel_rows(screen: Str) -> List<Text> { screen.split_text("│").map(cell => squeezed(cell)) }
+
+// On day 14, customers have just emptied your bid at tick 80, and Okoro is offering at its price.
+test "- only withdraws, even when a side has been emptied" {
+  var game = after_typing(14, [(80, "")])
+  trades = copy game.app.day.floor.exchange.ledger.trades
+  shown = panel_rows(game.press("-"))
+  for row in [
+    "Size 4 Gap 6", "Cash 12,583", "Sacks -13 of ±30", "183 ×5 Okoro", "189 ×10 You Mirza",
+  ] {
+    expect shown.has(row)
+  }
+
+  expect shown.has("Buy 183 restocking")
+    and game.app.day.floor.exchange.book.waiting(:you, :buy) == 0
+
+  smallest = panel_rows(game.press("---"))
+  expect smallest.has("Size 1 Gap 6") and smallest.has("189 ×7 You Mirza")
+  expect game.app.day.floor.exchange.ledger.trades == trades
+}
+
+test "+ offers the new size at once, and leaves the next top-up to replace what that trades" {
+  var game = after_typing(14, [(80, "+")])
+  expect panel_rows(game.press("")).has("You buys 5 @183 Okoro")
+  expect game.app.day.floor.exchange.book.waiting(:you, :buy) == 1
 }
 
 test "day 13 makes -1,542 if it's left alone" {

@@ -440,7 +440,11 @@ fn expect_size_changed_fairly(before: Day, after: Day) {
       expect now.find_where(sack => sack.0 is :you) is some(new_place) and new_place <= place
     }
 
-    if exchange.ledger.trades == before.floor.exchange.ledger.trades {
+    if quote.size < before.your_stall().quote.size {
+      had = was.count(sack => sack.0 is :you)
+      expect now == resized(was, side, quote.price(side), min(Int(quote.size), had))
+      expect exchange.ledger == before.floor.exchange.ledger
+    } else if exchange.ledger.trades == before.floor.exchange.ledger.trades {
       room = exchange.opening_cash.credit(:you) - side.sign * exchange.ledger.account(:you).sacks
       expect now == resized(was, side, quote.price(side), min(Int(quote.size), room))
     }

@@ -5,10 +5,6 @@
   bulletin moves the guide price from 218 to 231, and I offer at 216 and get Okoro's bid of 229. The
   trade's price was right before the bulletin, but mine wasn't. For now that's "your slip", since
   rule 10 says so, and since it would be if my order had been the one waiting.
-- Should + or - keep selling, or buying, until my new size is waiting? If a side has been emptied
-  and someone else's order now waits across my price, the sacks that the key offers trade at once
-  (rule 2), so fewer than my size are left waiting. For now the key offers my size just once, and
-  the next top-up replaces what traded. Otherwise one nervous - could trade away all my credit.
 
 ## Rules that must always hold
 1. **Nobody jumps the queue.** The best price trades first, and at one price, whoever came first.
@@ -38,6 +34,7 @@
     customer's trades alike.
 13. **Changing my size never moves me back in a queue.**
 14. **I never have more sacks waiting on a side than my size.**
+15. **Pressing - never adds a sack to the book, and never makes a trade.**
 
 ## Other rules that a player would notice
 - Prices are whole coins. The gap is an even number from 2 to 40, and the size is 1 to 15 sacks.
@@ -45,9 +42,11 @@
   else's trades with it at once.
 - Moving a quote's prices, changing its gap or pulling out sends both sides to the back of their
   queues.
-- Changing the size keeps both sides' places, and at once brings each to the new size, or as much of
-  it as credit allows. The sacks that would have traded last are the ones withdrawn. Added sacks are
-  a new order at the back of the queue (rule 1), with its own row in Trades when it's taken.
+- Changing the size keeps both sides' places. With -, a side that has more than the new size waiting
+  loses the sacks that would have traded last, and any other side waits for the next top-up.
+- With +, each side is at once brought to the new size, or as much of it as credit allows. Added
+  sacks are a new order at the back of the queue (rule 1), with its own row in Trades when it's
+  taken. They're offered just once, and the next top-up replaces any that trade at once.
 - While you're pulled out, + and - change only the size that you'll come back with. Pressing - at a
   size of 1, or + at 15, does nothing, not even a top-up.
 - Every stall tops its quotes up once a second. The new sacks join the back of the queue, and the

@@ -31,9 +31,9 @@ exporter alone may just be loading a ship. Names that were right once tend to be
 news breaks, press c before Lena gets to you.
 
 Moving your prices, changing your gap or pulling out sends you to the back of the queue. Changing
-your size doesn't. With -, you withdraw the sacks that would have traded last. With +, the sacks
-that were waiting stay where they are, and only the new ones join the back, so the book may show
-"You Lena You".
+your size doesn't. With -, you withdraw the sacks that would have traded last, and never add any or
+trade. With +, the sacks that were waiting stay where they are, and only the new ones join the back,
+so the book may show "You Lena You".
 
 In a week, the cash that you take home opens the next day, and sets your credit: a sack for each
 full 100 coins over 7,000, up to 50. A stall that ends a day with under 8,000 coins is shut, and if
@@ -67,14 +67,15 @@ latest bulletin at a given time.
 - Changing your size never moves you back. This is proved for your first order on each side: it's
   still waiting afterward, with no more sacks ahead of it than before.
 - You never have more sacks waiting on a side than your size.
+- Lowering your size never adds a sack to the book, and never makes a trade.
 - When the exchange cuts a trader's sacks down, it withdraws just the excess, from those that would
   have traded last, and no order changes its place. That the - key does this is only tested.
 - No stall ever owns or owes more sacks than its opening cash gives it credit for, which is one for
   each full 100 coins over 7,000, and 50 at most. No tick or trading key changes that credit.
 - A stall that opens a day with under 8,000 coins is never in the book or in a trade.
-- All else about when a stall sends or withdraws orders is only tested. That includes + and - topping
-  each side up to your new size, as far as credit allows. If the added sacks meet a waiting order,
-  they trade at once, even after -, and fewer than your size are left waiting.
+- All else about when a stall sends or withdraws orders is only tested. That includes + topping each
+  side up to your new size, as far as credit allows. If the added sacks meet a waiting order, they
+  trade at once, and fewer than your size are left waiting.
 
 **The money** (src/ledger.stet, src/day.stet, src/postings.stet, src/review.stet)
 - Everyone's gain or loss of coins and sacks is exactly the sum of their trades, and so is their
@@ -133,7 +134,7 @@ latest bulletin at a given time.
 - That the book on the screen, "first in line" and the sacks ahead of you match the real trades, and
   that a row too short for its queue counts the names that it leaves out.
 - The queues after each + and - over whole days, against a model that moves one sack at a time. It
-  leaves out a key whose new sacks trade at once, which has an example of its own.
+  leaves out a + whose new sacks trade at once, which has an example of its own.
 - That the stalls draw fair lots, at the opening bell and all day, and that all four keep and lose
   their places by the same rules.
 - That in every tick until the bell, the screen is the same whatever the unbroken stories say, and

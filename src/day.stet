@@ -106,11 +106,7 @@ pub fn Day.obey(edit self, command: Command) {
   }
 
   // **Pressing - never adds a sack to the book, and never makes a trade.**
-  claim if command is :smaller {
-    @floor.exchange.ledger.trades == old @floor.exchange.ledger.trades and every trader: Trader {
-      @floor.exchange.book.has_nothing_new(trader, old @floor.exchange.book)
-    }
-  }
+  claim if command is :smaller { @floor.adds_nothing_to(old @floor) }
 
   // No posting is lost, and a new one is dated by this tick and by the trades before this key.
   claim (old @postings).is_prefix_of(@postings) and @postings.size <= old @postings.size + 1

@@ -22,6 +22,13 @@ pub spec fn Floor.keeps_trades_of(self, earlier: Floor) -> Bool {
   earlier.exchange.ledger.trades.is_prefix_of(@exchange.ledger.trades)
 }
 
+// Whether there's been no trade since earlier, and nobody has a sack waiting that they hadn't then.
+pub spec fn Floor.adds_nothing_to(self, earlier: Floor) -> Bool {
+  @exchange.ledger.trades == earlier.exchange.ledger.trades and every trader: Trader {
+    @exchange.book.has_nothing_new(trader, earlier.exchange.book)
+  }
+}
+
 // Whether the cash that fixes each stall's credit, and the stars, are as they were earlier.
 pub spec fn Floor.keeps_morning_of(self, earlier: Floor) -> Bool {
   @exchange.opening_cash == earlier.exchange.opening_cash and @stars == earlier.stars

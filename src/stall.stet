@@ -62,6 +62,8 @@ pub fn Stall.obey(edit self, command: Command, edit floor: Floor) {
     floor.exchange.book.keeps_places_of(@owner, old floor.exchange.book)
   }
 
+  claim if command is :smaller { floor.adds_nothing_to(old floor) }
+
   quote = @quote
   changed = match command {
     :move(coins) => quote.centered_on(quote.middle + Int(coins))
@@ -77,7 +79,7 @@ pub fn Stall.obey(edit self, command: Command, edit floor: Floor) {
 }
 
 // New prices send both of the stall's orders to the back of their queues. A new size alone keeps
-// their places, but any sacks that it adds came last, and so they join the back.
+// their places. A smaller one only withdraws, and the sacks that a larger one adds join the back.
 pub fn Stall.requote(edit self, quote: Quote, edit floor: Floor) {
   claim @keeps_to_quote(old self, floor, old floor)
   claim if quote == Quote { ..old @quote, size: quote.size }
@@ -85,8 +87,14 @@ pub fn Stall.requote(edit self, quote: Quote, edit floor: Floor) {
     floor.exchange.book.keeps_places_of(@owner, old floor.exchange.book)
   }
 
+  claim if quote == Quote { ..old @quote, size: quote.size } and quote.size <= old @quote.size {
+    floor.adds_nothing_to(old floor)
+  }
+
   if quote == @quote { return }
-  if quote.middle == @quote.middle and quote.margin == @quote.margin {
+  keeps_prices = quote.middle == @quote.middle and quote.margin == @quote.margin
+  only_withdraws = keeps_prices and quote.size < @quote.size
+  if keeps_prices {
     floor.exchange.trim(@owner, :buy, quote.size)
     floor.exchange.trim(@owner, :sell, quote.size)
     prove every trader: Trader {
@@ -98,7 +106,7 @@ pub fn Stall.requote(edit self, quote: Quote, edit floor: Floor) {
 
   @quote = quote
   prove @keeps_to_quote(old self, floor, old floor)
-  @restock(edit floor)
+  if not only_withdraws { @restock(edit floor) }
 }
 
 // Call this once in each tick.

@@ -109,12 +109,21 @@ test "a side that's short of credit has what it allows, and keeps its place at a
   expect floor.exchange.book.waiting(:you, :sell) == 3
 }
 
-test "either size key tops up a side that has traded, without waiting for the beat" {
-  (command, added) = each((Command.smaller, 2), (Command.larger, 4))
+test "a larger size tops up a side that has traded, without waiting for the beat" {
   var (yours, floor) = two_stalls()
   floor.offer(:hana, :buy, 203, 3)
-  yours.obey(command, edit floor)
-  expect queue(floor, :sell) == "you 2@203, lena 5@203, you {added}@203"
+  yours.obey(:larger, edit floor)
+  expect queue(floor, :sell) == "you 2@203, lena 5@203, you 4@203"
+}
+
+test "a smaller size leaves a side that has traded to the next top-up" {
+  var (yours, floor) = two_stalls()
+  floor.offer(:hana, :buy, 203, 3)
+  yours.obey(:smaller, edit floor)
+  expect queue(floor, :sell) == "you 2@203, lena 5@203"
+  floor.tick = restock_ticks
+  yours.tend(edit floor)
+  expect queue(floor, :sell) == "you 2@203, lena 5@203, you 2@203"
 }
 
 test "a size key at the end of its range doesn't even top up" {
@@ -127,12 +136,13 @@ test "a size key at the end of its range doesn't even top up" {
   expect floor == before
 }
 
-test "a size key offers the new size just once, even if someone is waiting to take more" {
+test "a larger size is offered just once, even if someone is waiting to take more" {
   var (yours, floor) = two_stalls()
   floor.offer(:noor, :buy, 205, 30)
-  yours.obey(:smaller, edit floor)
-  expect fills(floor) == "you 5, lena 5, noor 4"
-  expect queue(floor, :sell) == "" and queue(floor, :buy) == "noor 16@205, you 4@197, lena 5@197"
+  yours.obey(:larger, edit floor)
+  expect fills(floor) == "you 5, lena 5, noor 6"
+  expect queue(floor, :sell) == ""
+  expect queue(floor, :buy) == "noor 14@205, you 5@197, lena 5@197, you 1@197"
 }
 
 test "a quote that's moved across a rival's takes it" {

@@ -279,3 +279,55 @@ test "a small window takes no keys from a morning or the week's page, and brings
     expect game.frame().runs() == before
   }
 }
+
+const question = "Give up this week?"
+
+test "in a review, q asks first, and any key but y brings the page back as it was" {
+  var game = Game.new(Week.new(19))
+  _ = game.play_day()
+  _ = game.press("n")
+  _ = game.play_day()
+  top = game.press("3")
+  scrolled = game.press("\x1b[6~")
+  expect scrolled != top and scrolled.contains("Tuesday")
+
+  expect game.press("q").contains(question) and game.press("n") == scrolled
+  expect game.press("qq") == scrolled and not game.session.has_quit()
+  _ = game.press("qy")
+  expect game.session.has_quit()
+}
+
+test "during trading, q pauses before it asks, and going back leaves the game paused" {
+  var game = Game.new(Week.new(19))
+  _ = game.press("\r")
+  for _ in 0..40 { game.app.advance() }
+  quote = game.app.day.your_stall().quote
+
+  asked = game.press("q")
+  expect asked.contains(question) and not asked.contains("Paused")
+  expect not Trader.all.any(trader => asked.contains(trader.title))
+  game.session.advance(1m)
+  expect game.press("") == asked and game.app.day.floor.tick == 40
+
+  expect game.press("\x1b[A").contains("Paused") and game.app.day.your_stall().quote == quote
+  expect game.press("p").contains("Order book") and game.app.day.floor.tick == 41
+}
+
+test "one q quits from a week's welcome" {
+  var game = Game.new(Week.new(19))
+  _ = game.press("q")
+  expect game.session.has_quit()
+}
+
+test "one q quits once your stall is shut, and from the next week's welcome" {
+  var game = after_monday()
+  while game.press("").contains("n next day") {
+    _ = game.press("n")
+    _ = game.play_day()
+  }
+
+  expect standings(game.press(""))
+    .any(row => row.starts_with("You") and row.ends_with(" 7,924 shut"))
+  _ = game.press(each("q", "nq"))
+  expect game.session.has_quit()
+}

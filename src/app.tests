@@ -331,3 +331,76 @@ test "one q quits once your stall is shut, and from the next week's welcome" {
   _ = game.press(each("q", "nq"))
   expect game.session.has_quit()
 }
+
+type Scene = morning | trading | paused | result | story | trades | week
+
+// Week 12, on this screen of the day that follows so many quiet ones.
+fn game_at(days: Size, scene: Scene, size: (Int, Int)) -> Game {
+  var game = Game.new(week_after(List.filled(days, [0; 4])))
+  if scene is :trading | :paused {
+    _ = game.press(if scene is :paused { "\rp" } else { "\r" })
+  } else if scene != :morning {
+    _ = game.play_day()
+    _ = game.press(match scene {
+      :result => "1"
+      :story => "2"
+      :trades => "3\x1b[6~"
+      else => "4"
+    })
+  }
+
+  game.session.resize(size)
+  _ = game.frame()
+  game
+}
+
+// Every key but Ctrl-C, alone and with Shift, Alt or Ctrl.
+fn every_key() -> List<tui.Event> {
+  var keys: List<tui.Key> = [:up, :down, :left, :right, :home, :end, :page_up, :page_down]
+  keys.append([:enter, :tab, :backspace, :escape, :insert, :delete, :function(1), :char('é')])
+  for byte in 32..127 { keys.push(:char(Char(u8(byte)))) }
+  keys
+    .flat_map(key => [tui.Mods.plain, :shift, :alt, :ctrl].map(mods => tui.Event.key(key, mods)))
+    .filter(event => event is not :key(:char('c'), :ctrl))
+}
+
+test "no single key gives up a week that's under way, and only q quits outside one" {
+  set_time_limit(120s)
+  (days, scene) = (each(0, 1, 4), each(Scene.all))
+  is_under_way = if days == 4 {
+    scene is :morning | :trading | :paused
+  } else {
+    days > 0 or scene != :morning
+  }
+
+  start = game_at(days, scene, each((80, 24), (79, 24)))
+  for key in every_key() {
+    var game = copy start
+    game.session.send_event(key)
+    is_q = key is :key(:char('q'), :plain)
+    expect game.frame().text().contains(question) == (is_q and is_under_way)
+    expect game.session.has_quit() == (is_q and not is_under_way)
+  }
+}
+
+test "on every screen, y answers the question by quitting, and any other key only goes back" {
+  set_time_limit(120s)
+  (scene, size) = (each(Scene.all), each((80, 24), (79, 24)))
+  var asked = game_at(1, scene, size)
+  expect asked.press("q").contains(question)
+
+  var before = game_at(1, if scene is :trading { :paused } else { scene }, size)
+  before.session.resize((80, 24))
+  screen = before.frame().runs()
+  for key in every_key() {
+    var game = copy asked
+    game.session.send_event(key)
+    _ = game.frame()
+    expect game.session.has_quit() == (key is :key(:char('y'), :plain))
+    if game.session.has_quit() { continue }
+
+    game.session.resize((80, 24))
+    expect game.frame().runs() == screen and game.app.day.floor == before.app.day.floor
+    expect game.app.day.your_stall() == before.app.day.your_stall()
+  }
+}

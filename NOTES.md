@@ -35,6 +35,7 @@
 13. **Changing my size never moves me back in a queue.**
 14. **I never have more sacks waiting on a side than my size.**
 15. **Pressing - never adds a sack to the book, and never makes a trade.**
+16. **No single key but Ctrl-C gives up a week that's under way.**
 
 ## Other rules that a player would notice
 - Prices are whole coins. The gap is an even number from 2 to 40, and the size is 1 to 15 sacks.
@@ -92,6 +93,10 @@
 - A window that becomes too small during trading pauses the game. While it's too small p does
   nothing, and once it has grown the game stays paused until p. The welcome, the morning screens
   and the review come back just as they were.
+- From Monday's opening bell until the week has a verdict, q asks "Give up this week?" on any
+  screen, even in a window that's too small. Only a plain y quits. Any other key but Ctrl-C, even q
+  or Y, goes back and does nothing else. During trading q pauses first, and going back leaves the
+  game paused. On the welcome, after the verdict and with `--day`, q quits at once.
 - A tie with the best rival is a dead heat, and not a win, for a day and for a week.
 - Times in seconds are for the usual pace. `--seconds` stretches or shrinks them all alike.
 - `--week N` plays Monday to Friday on days N to N+4, and with no option the week is picked at

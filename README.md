@@ -22,7 +22,8 @@ pauses the game, until you press p in a window that fits.
 | ← → | Narrow or widen the gap |
 | + - | Change how many sacks you offer, and keep your place in the queue |
 | Space | Pull out for five seconds, or come back early |
-| p, q | Pause or go on, quit |
+| p | Pause or go on |
+| q | Quit. In a week that's under way it asks first, and y gives the week up |
 | Enter | Ring the opening bell |
 | 1 2 3 4, n | After the bell: the pages of the review (4 is the week's), and the next day or week |
 
@@ -107,8 +108,10 @@ latest bulletin at a given time.
 - When a source changes hands, one of the four customers who had one loses it, and a customer who
   had none gains it. That this happens once each night, and is drawn fairly, is only tested.
 
-**The pause** (src/app.stet)
+**Pausing and quitting** (src/app.stet, src/view.stet)
 - Going on from a pause plays exactly one tick before you're back on the floor.
+- In a week that's under way, no screen quits unless "Give up this week?" was already being asked.
+  When a week counts as under way, which keys ask and answer, and Ctrl-C are only tested.
 
 **The customers** (src/insider.stet, src/news.stet, src/day.stet, src/customers.stet)
 - When an insider looks at the book, they trade if some quote is wrong by two coins or more against

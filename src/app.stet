@@ -15,6 +15,8 @@ pub type App {
   pub readonly week: Week? = none,
   pub readonly phase: Phase = :morning,
   pub page: Page = :result,
+  // Whether "Give up this week?" is on the screen.
+  pub readonly is_asking: Bool = false,
   pub readonly tick_length: Duration,
 }
 
@@ -40,6 +42,20 @@ pub fn App.resume(edit self) {
 }
 
 pub fn App.pause(edit self) { @phase = :paused }
+
+// From Monday's opening bell until the verdict.
+pub fn App.is_week_under_way(self) -> Bool {
+  week = @week else return false
+  is_welcome = week.days.is_empty() and @phase is :morning
+  not is_welcome and not week.is_over()
+}
+
+pub fn App.ask_to_give_up(edit self) {
+  if @phase is :trading { @pause() }
+  @is_asking = true
+}
+
+pub fn App.stop_asking(edit self) { @is_asking = false }
 
 pub fn App.advance(edit self) {
   // A day that was settled twice would count twice in the week.

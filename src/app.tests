@@ -404,3 +404,14 @@ test "on every screen, y answers the question by quitting, and any other key onl
     expect game.app.day.your_stall() == before.app.day.your_stall()
   }
 }
+
+test "a pause by q gains no time either, however quickly you go back" {
+  var game = Game.new(Week.new(19))
+  _ = game.press("\r")
+  for _ in 0..10 {
+    game.session.advance(200ms)
+    _ = game.press("qqp")
+  }
+
+  expect game.app.day.floor.tick == 10
+}

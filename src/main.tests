@@ -25,6 +25,15 @@ test "Ctrl-C isn't a success" {
   expect main() == 130
 }
 
+test "in a week that's under way, q and y quit with 0, and Ctrl-C needs no answer" {
+  run_as_written()
+  (keys, status) = each(("qy", 0), ("\x03", 130), ("q\x03", 130), ("qq\x03", 130))
+  Env.arguments = ["--week", "19"]
+  Stdin.after(1s, "\r")
+  Stdin.after(2s, keys)
+  expect main() == status and Terminal.mode is :normal
+}
+
 test "the terminal is put back after SIGTERM" {
   run_as_written()  // If the signal were lost, the program would rightly keep running.
   Signals.after(1s, :term)
@@ -68,7 +77,7 @@ test "--seconds shortens or lengthens the day" {
   (seconds, has_rung) = (each(90, 360), each(false, true))
   Env.arguments = if seconds == 90 { ["--seconds", "90"] } else { ["--seconds", "360"] }
   Stdin.after(1s, "\r")
-  Stdin.after(Duration.from_seconds(seconds + if has_rung { 2 } else { 0 }), "q")
+  Stdin.after(Duration.from_seconds(seconds + if has_rung { 2 } else { 0 }), "qy")
   expect main() == 0 and Stdout.out.contains("True value") == has_rung
 }
 

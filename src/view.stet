@@ -15,6 +15,16 @@ const min_rows = 24
 // This runs again after every key, timer or resize, so the state changes only inside a handler, or
 // in a way that's safe to repeat.
 pub fn show(edit app: App) {
+  // **No single key gives up a week that's under way.**
+  claim before ui.quit() { (old app).is_asking or not (old app).is_week_under_way() }
+
+  // This comes first, so that the question gets each key before any screen does.
+  if app.is_asking {
+    question(edit app)
+  } else if ui.is_pressed(:char('q')) {
+    if app.is_week_under_way() { app.ask_to_give_up() } else { ui.quit() }
+  }
+
   ui.with_size((columns, rows) => {
     if columns < min_columns or rows < min_rows {
       too_small(edit app)
@@ -27,8 +37,28 @@ pub fn show(edit app: App) {
       }
     }
   })
+}
 
-  if ui.is_pressed(:char('q')) { ui.quit() }
+// The screen is still drawn underneath, so that a list remembers how far it was scrolled.
+fn question(edit app: App) {
+  ui.overlay(
+    :center,
+    () => ui.panel(
+      "Give up this week?",
+      padding: (2, 0),
+      () => ui.text("Press y to quit, or any other key to go back."),
+    ),
+  )
+  ui.intercept_keys(event => {
+    match event {
+      :key(:char('c'), :ctrl) => return false
+      :key(:char('y'), :plain) => ui.quit()
+      :key(_, _) => app.stop_asking()
+      else => return false
+    }
+
+    true
+  })
 }
 
 fn too_small(edit app: App) {
@@ -77,6 +107,7 @@ fn trading(edit app: App) {
 // A pause is for stepping away, so it shows nothing of the floor but the time.
 fn paused(edit app: App) {
   floor_view.title_bar(app.day.floor.tick)
+  if app.is_asking { return }
   ui.overlay(
     :center,
     () => ui.panel("Paused", padding: (2, 0), () => ui.label("Press p to go on, or q to quit.")),

@@ -33,6 +33,8 @@ fn main() {
   terminal.add("\r".bytes)
   wait_for(terminal, edit screen, "Order book")
   terminal.add("q".bytes)
+  wait_for(terminal, edit screen, "Give up this week?")
+  terminal.add("y".bytes)
 
   // Read to the end, since it can't end while the terminal's buffer is full.
   while tasks.limit_waits(10s, () => terminal.next()) is not none {}

@@ -21,7 +21,7 @@ fcntl.ioctl(program_side, termios.TIOCSWINSZ, struct.pack("HHHH", 24, 80, 0, 0))
 
 
 @contextlib.contextmanager
-def playing(*options):
+def playing(*options, quit_with="q"):
     """Runs the game for the length of a block, and then quits it."""
     game = subprocess.Popen(
         [os.environ["PROGRAM"], *options],
@@ -31,7 +31,7 @@ def playing(*options):
     )
     try:
         yield
-        os.write(terminal, b"q")
+        os.write(terminal, quit_with.encode())
         assert game.wait(timeout=10) == 0
     finally:
         game.kill()
@@ -64,7 +64,7 @@ with playing("--day", "13", "--seconds", "3600"):
     press("\r" + "+" * 20, then_see="194 ×18 You Lena You")
     press("-" * 20, then_see="194 ×4 You Lena")
 
-with playing("--week", "19", "--seconds", "1"):
+with playing("--week", "19", "--seconds", "1", quit_with="qy"):
     press("", then_see="opening bell on Monday of week 19")
     for weekday in ["Tuesday", "Wednesday", "Thursday", "Friday"]:
         press("\r", then_see="Cash to take home")

@@ -222,6 +222,21 @@ test "+ offers the new size at once, and leaves the next top-up to replace what 
   expect game.app.day.floor.exchange.book.waiting(:you, :buy) == 1
 }
 
+test "a customer who takes many of your orders at once has one row in Trades" {
+  var game = after_typing(12, [(0, "+".repeat(10))])
+  expect panel_rows(game.wait(30)).filter(row => row.contains("@")) == [
+    "Hana buys 3 @207 You",
+    "Lena buys 6 @207 You",
+    "Priya buys 6 @207 You",
+    "Priya buys 4 @207 You",
+    "Kaveh buys 1 @207 You",
+    "Kaveh buys 3 @207 Lena",
+    "Kaveh buys 2 @207 You",
+    "Bashir sells 1 @201 You",
+    "Tariq buys 3 @207 You",
+  ]
+}
+
 test "day 13 makes -1,542 if it's left alone" {
   expect figure(at_the_bell(13, []).press(""), "Profit") == "-1,542"
 }

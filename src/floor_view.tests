@@ -205,6 +205,44 @@ test "the latest trades are shown newest first, with who took whose order and wh
   expect trades[2] == "Jomo buys 1 @200 Noor"
 }
 
+// What makes a trade differ from the one before it. Its sacks may differ too.
+type Change = nothing | tick | taker | side | price | maker
+
+// The rows of Trades, as the trades come in: each joins the top row, or starts a new one above it.
+test "neighbors in Trades are one row just when only their sacks differ, and older ones fill the rest" (
+  steps: List<(Change, Sacks)>,
+) {
+  var floor = Floor { opening_price: 200 }, rows = List<(Text, Int, Text)>()
+  var last = Trade { tick: 0, taker: :hana, maker: :noor, taker_side: :buy, price: 200, sacks: 1 }
+
+  // With a long run first, the oldest row has more trades than the screen has rows.
+  for (change, sacks) in List.filled(each(0, 20), (Change.nothing, Sacks(1))) + steps {
+    match change {
+      :nothing => {}
+      :tick => floor.tick += 1
+      :taker => last.taker = if last.taker is :hana { :jomo } else { :hana }
+      :side => last.taker_side = last.taker_side.opposite()
+      :price => last.price = 401 - last.price
+      :maker => last.maker = if last.maker is :noor { :tariq } else { :noor }
+    }
+
+    floor.trade(last.taker, last.taker_side, sacks, last.price, last.maker)
+    if change != :nothing or rows.is_empty() {
+      rows.insert(
+        0,
+        ("{last.taker.title} {last.taker_side}s", 0, "@{last.price} {last.maker.title}"),
+      )
+    }
+
+    rows[0].1 += sacks
+  }
+
+  // At this height, Trades has room for 13 rows.
+  cells = screen_of(floor, (100, 24)).split_text("│").filter(cell => cell.contains("@"))
+  expected = rows.first_items(13).map(((who, sacks, rest)) => "{who}{sacks.with_commas()}{rest}")
+  expect cells.map(cell => cell.replace(" ", "")) == expected.map(row => row.replace(" ", ""))
+}
+
 test "whatever a trade's price and size, its maker's name starts in the same column" (
   trade: Trade,
 ) {

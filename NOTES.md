@@ -46,14 +46,16 @@
 - Changing the size keeps both sides' places. With -, a side that has more than the new size waiting
   loses the sacks that would have traded last, and any other side waits for the next top-up.
 - With +, each side is at once brought to the new size, or as much of it as credit allows. Added
-  sacks are a new order at the back of the queue (rule 1), with its own row in Trades when it's
-  taken. They're offered just once, and the next top-up replaces any that trade at once.
+  sacks are a new order at the back of the queue (rule 1). They're offered just once, and the next
+  top-up replaces any that trade at once.
 - While you're pulled out, + and - change only the size that you'll come back with. Pressing - at a
   size of 1, or + at 15, does nothing, not even a top-up.
 - Every stall tops its quotes up once a second. The new sacks join the back of the queue, and the
   old ones keep their place. Stalls draw lots for their turns in each tick, but a key acts at once.
 - The book shows the best prices that fit, at least five on each side. Where a queue is too long for
   its row, "+2" stands for two names, but never for your first place in it.
+- Neighboring trades with the same tick, taker, side, price and maker are one row of Trades, with
+  their sacks added up. The review lists and counts each of them.
 - A stall's credit is fixed each morning: a sack for each full 100 coins over 7,000, and 50 at most.
   It may own or owe that many, counting orders that are waiting, and an order is cut down to fit.
   Customers have no limit.

@@ -136,6 +136,7 @@ latest bulletin at a given time.
   sack at a time.
 - That the book on the screen, "first in line" and the sacks ahead of you match the real trades, and
   that a row too short for its queue counts the names that it leaves out.
+- That Trades joins neighboring trades into one row just when only their sacks differ.
 - The queues after each + and - over whole days, against a model that moves one sack at a time. It
   leaves out a + whose new sacks trade at once, which has an example of its own.
 - That the stalls draw fair lots, at the opening bell and all day, and that all four keep and lose

@@ -123,10 +123,13 @@ fn name(trader: Trader, width: Size = 0) -> Run {
   run(trader.title.pad_end(width), style)
 }
 
+// Neighbors that differ only in their sacks share a row, so that one customer doesn't look like a
+// run.
 fn recent_trades(floor: Floor) {
   ui.canvas((edit frame) => {
-    for row, trade in floor.exchange.ledger.trades.last_items(frame.rows).reversed() {
-      frame.put_row(0, row, trade_row(trade, floor))
+    groups = floor.exchange.ledger.trades.chunks_by(trade => Trade { ..trade, sacks: 1 })
+    for row, alike in groups.last_items(frame.rows).reversed() {
+      frame.put_row(0, row, trade_row(alike[0], alike.sum(trade => Int(trade.sacks)), floor))
     }
   })
 }
@@ -135,7 +138,7 @@ fn star_columns(floor: Floor) -> Size {
   if floor.stars.is_empty() { 0 } else { 1 }
 }
 
-fn trade_row(trade: Trade, floor: Floor) -> List<Run> {
+fn trade_row(trade: Trade, sacks: Int, floor: Floor) -> List<Run> {
   width = 8 + star_columns(floor)
   taker = if floor.stars.has(trade.taker) {
     run("{trade.taker.title}*".pad_end(width), look.starred)
@@ -144,7 +147,7 @@ fn trade_row(trade: Trade, floor: Floor) -> List<Run> {
   }
 
   verb = if trade.taker_side is :buy { "buys " } else { "sells" }
-  deal = "{verb}{look.terms(trade)} "
+  deal = "{verb}{look.terms(sacks, trade.price)} "
   [taker, run(deal, look.for_side(trade.taker_side)), name(trade.maker)]
 }
 

@@ -195,7 +195,11 @@ test "only the side that's at its limit says that it has no credit" {
 
 test "the latest trades are shown newest first, with who took whose order and which way" {
   var floor = Floor { opening_price: 200 }
-  for _ in 0..each(1, 50) { floor.trade(:jomo, :buy, 1, 200, :noor) }
+  for tick in 0..each(1, 50) {
+    floor.tick = tick
+    floor.trade(:jomo, :buy, 1, 200, :noor)
+  }
+
   floor.trade(:hana, :sell, 5, 197, :you)
   floor.trade(:you, :buy, 12, 203, :lena)
 
@@ -246,7 +250,9 @@ test "neighbors in Trades are one row just when only their sacks differ, and old
 test "whatever a trade's price and size, its maker's name starts in the same column" (
   trade: Trade,
 ) {
-  row = trade_row(trade, Floor { opening_price: 200 }).map(piece => piece.text).join("")
+  row = trade_row(trade, trade.sacks, Floor { opening_price: 200 })
+    .map(piece => piece.text)
+    .join("")
   expect row[22..] == trade.maker.title
 }
 

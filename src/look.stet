@@ -2,7 +2,7 @@
 import extra/term_ui as ui
 import extra/tui { Run, Style }
 import ./news { closing_bell }
-import ./trading { Side, Tick, Trade }
+import ./trading { Price, Side, Tick }
 
 pub const plain = Style {}
 pub const muted = Style { dim: true }
@@ -34,8 +34,8 @@ pub fn keys(pairs: [(Str, Str)]) {
 // A number at the right of a column that's this wide.
 pub fn column(number: Int, width: Size) -> Text { number.with_commas().pad_start(width) }
 
-// A trade's sacks and price, which always take the same room.
-pub fn terms(trade: Trade) -> Text { column(trade.sacks, 3) + " @{trade.price}".pad_end(5) }
+// Sacks and their price, which always take the same room.
+pub fn terms(sacks: Int, price: Price) -> Text { column(sacks, 3) + " @{price}".pad_end(5) }
 
 pub fn signed(number: Int) -> Text { "{if number > 0 { "+" } else { "" }}{number.with_commas()}" }
 

@@ -217,7 +217,7 @@ fn deal_row(deal: Deal, total: Int) {
   }
 
   line([
-    run(" {look.clock(trade.tick)} {verb}{look.terms(trade)} "),
+    run(" {look.clock(trade.tick)} {verb}{look.terms(trade.sacks, trade.price)} "),
     run(
       "{deal.other.title}, {label}".pad_end(18),
       if deal.is_pick_off() { picked_off } else { look.plain },

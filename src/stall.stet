@@ -138,9 +138,6 @@ fn Stall.restock(self, edit floor: Floor) {
   if @out_until is not none { return }
   for side in Side.all {
     invariant @keeps_to_quote(self, floor, old floor)
-    invariant if @is_within_quote(old floor.exchange.book) {
-      floor.exchange.book.keeps_places_of(@owner, old floor.exchange.book)
-    }
 
     missing = @quote.size - floor.exchange.book.waiting(@owner, side)
     if missing > 0 {

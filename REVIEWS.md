@@ -1,4 +1,5 @@
 # Reviews
+The owner has since answered all five of the questions below, and NOTES.md has the rules.
 
 ## 2027-01-07: after "Keep my place in the queue when I change my size"
 No bug found. Three things are for the owner to decide.

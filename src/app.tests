@@ -2,7 +2,8 @@
 import extra/term_ui as ui
 import extra/tui
 import ./look
-import ./samples { Profits, ledger_making, quiet_news, week_after }
+import ./testing/samples { Profits, ledger_making, quiet_news, week_after }
+import ./testing/keyboard { down, enter, page_down, page_up, up }
 import ./trading { Trader }
 import ./view
 
@@ -27,14 +28,14 @@ fn Game.press(edit self, keys: Str) -> Text {
 
 // Rings the opening bell, types these keys before the first tick, and waits for the closing bell.
 fn Game.play_day(edit self, keys: Str = "") -> Text {
-  _ = @press("\r{keys}")
+  _ = @press("{enter}{keys}")
   while @app.phase is :trading { @app.advance() }
   @press("")
 }
 
 // Plays a day, and settles it as if the stalls had made these profits.
 fn Game.play_day_making(edit self, profits: Profits) -> Text {
-  _ = @press("\r")
+  _ = @press(enter)
   while not @app.day.is_over() { @app.day.advance() }
   @app.ring_closing_bell(ledger_making(profits), quiet_news())
   @press("")
@@ -48,7 +49,7 @@ fn rows(screen: Str) -> List<Text> {
 // Week 12, at the bell of a Monday on which you press PgUp twice before the first tick.
 fn after_monday() -> Game {
   var game = Game.new(Week.new(12))
-  _ = game.play_day("\x1b[5~\x1b[5~")
+  _ = game.play_day("{page_up}{page_up}")
   game
 }
 
@@ -62,7 +63,7 @@ test "Monday's screen is the welcome, and explains the week" {
 
 test "Monday's floor is the single day's but for its title, and no name has a star" {
   var week = Game.new(Week.new(12)), alone = Game { app: App.new(12, tick) }
-  var keys = "\r\x1b[5~\x1b[5~"
+  var keys = "{enter}{page_up}{page_up}"
   while not week.app.day.is_over() {
     (screen, usual) = (week.press(keys), alone.press(keys))
     expect screen.lines()[0].contains("Monday") and screen.lines()[1..] == usual.lines()[1..]
@@ -91,9 +92,9 @@ test "n leads to the next morning, which gives the cash, credit and stars, and w
   expect morning.contains("TUESDAY MORNING") and morning.count("*") == 4
 
   game.session.advance(1m)
-  expect game.press("n\x1b[5~ +p4") == morning
+  expect game.press("n{page_up} +p4") == morning
 
-  floor = game.press("\r")
+  floor = game.press(enter)
   expect floor.contains("Tuesday") and floor.contains("Guide price 191") and floor.contains("09:00")
   for row in ["Cash 10,961", "Sacks 0 of ±39", "Profit 0", "Size 5 Gap 6"] {
     expect rows(floor).has(row)
@@ -105,7 +106,7 @@ test "n leads to the next morning, which gives the cash, credit and stars, and w
 test "Tuesday is settled from Monday's cash, and just the names in its review are starred next" {
   var game = after_monday()
   _ = game.press("n")
-  review = game.play_day(each(" ", "\x1b[6~\x1b[6~"))
+  review = game.play_day(each(" ", "{page_down}{page_down}"))
   expect review.contains("True value 135") and rows(review).has("Cash at the opening 10,961")
 
   (who_knew, wednesday) = (game.press("2"), game.press("n"))
@@ -119,7 +120,8 @@ test "Tuesday is settled from Monday's cash, and just the names in its review ar
 test "a shut rival is shown as shut for the rest of the week" {
   var game = Game.new(week_after([[9_000, 0, 0, 0], [0, 0, 0, -2_001]]))
   for _ in 0..3 {
-    expect rows(game.press("")).has("Mirza 7,999 shut") and rows(game.press("\r")).has("Mirza shut")
+    expect rows(game.press("")).has("Mirza 7,999 shut")
+      and rows(game.press(enter)).has("Mirza shut")
     _ = game.play_day()
     expect rows(game.press("1")).has("Mirza (shut) 0")
     _ = game.press("n")
@@ -147,7 +149,7 @@ test "after Friday, n gives just what the week five later starts with" {
 
 test "a pause hides the weekday and the stars with the rest of the floor" {
   var week = after_monday(), alone = Game { app: App.new(7, tick) }
-  expect week.press("n\rp") == alone.press("\rp")
+  expect week.press("n{enter}p") == alone.press("{enter}p")
 }
 
 type FewMoves = List<Bool> where it.size <= 20
@@ -161,9 +163,9 @@ test "a week is decided by its number and the tick of each trading key, however 
   while not model.is_over() {
     var day = model.open_day()
     game.session.advance(1m)
-    _ = game.press("\r")
+    _ = game.press(enter)
     for is_raise in raises {
-      _ = game.press(if is_raise { "\x1b[Ap" } else { "\x1b[Bp" })
+      _ = game.press(if is_raise { "{up}p" } else { "{down}p" })
       game.session.advance(1m)
       _ = game.press("p")
       day.obey(:move(if is_raise { 1 } else { -1 }))
@@ -180,7 +182,7 @@ test "a week is decided by its number and the tick of each trading key, however 
 
 test "going on from the last tick settles the day, just once" {
   var game = Game.new(Week.new(12))
-  _ = game.press("\r\x1b[5~\x1b[5~")
+  _ = game.press("{enter}{page_up}{page_up}")
   for _ in 0..719 { game.app.advance() }
   _ = game.press("ppp")
   game.session.advance(1s)
@@ -270,11 +272,11 @@ test "the review's title fits in the longest week, on the worst Wednesday" {
 
 test "a small window takes no keys from a morning or the week's page, and brings it back the same" {
   var game = after_monday()
-  _ = game.press(each("4", "3\x1b[6~", "n"))
+  _ = game.press(each("4", "3{page_down}", "n"))
   before = game.frame().runs()
   for size in [(79, 24), (80, 23)] {
     game.session.resize(size)
-    expect game.press("\rn14\x1b[Bp").contains("needs 80 columns")
+    expect game.press("{enter}n14{down}p").contains("needs 80 columns")
     game.session.resize((80, 24))
     expect game.frame().runs() == before
   }
@@ -288,7 +290,7 @@ test "in a review, q asks first, and any key but y brings the page back as it wa
   _ = game.press("n")
   _ = game.play_day()
   top = game.press("3")
-  scrolled = game.press("\x1b[6~")
+  scrolled = game.press(page_down)
   expect scrolled != top and scrolled.contains("Tuesday")
 
   expect game.press("q").contains(question) and game.press("n") == scrolled
@@ -299,7 +301,7 @@ test "in a review, q asks first, and any key but y brings the page back as it wa
 
 test "during trading, q pauses before it asks, and going back leaves the game paused" {
   var game = Game.new(Week.new(19))
-  _ = game.press("\r")
+  _ = game.press(enter)
   for _ in 0..40 { game.app.advance() }
   quote = game.app.day.your_stall().quote
 
@@ -309,7 +311,7 @@ test "during trading, q pauses before it asks, and going back leaves the game pa
   game.session.advance(1m)
   expect game.press("") == asked and game.app.day.floor.tick == 40
 
-  expect game.press("\x1b[A").contains("Paused") and game.app.day.your_stall().quote == quote
+  expect game.press(up).contains("Paused") and game.app.day.your_stall().quote == quote
   expect game.press("p").contains("Order book") and game.app.day.floor.tick == 41
 }
 
@@ -338,13 +340,13 @@ type Scene = morning | trading | paused | result | story | trades | week
 fn game_at(days: Size, scene: Scene, size: (Int, Int)) -> Game {
   var game = Game.new(week_after(List.filled(days, [0; 4])))
   if scene is :trading | :paused {
-    _ = game.press(if scene is :paused { "\rp" } else { "\r" })
+    _ = game.press(if scene is :paused { "{enter}p" } else { enter })
   } else if scene != :morning {
     _ = game.play_day()
     _ = game.press(match scene {
       :result => "1"
       :story => "2"
-      :trades => "3\x1b[6~"
+      :trades => "3{page_down}"
       else => "4"
     })
   }
@@ -407,7 +409,7 @@ test "on every screen, y answers the question by quitting, and any other key onl
 
 test "a pause by q gains no time either, however quickly you go back" {
   var game = Game.new(Week.new(19))
-  _ = game.press("\r")
+  _ = game.press(enter)
   for _ in 0..10 {
     game.session.advance(200ms)
     _ = game.press("qqp")

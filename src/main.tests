@@ -2,6 +2,7 @@
 import sockets { FakeSignals }
 import system { FakeEnv, FakeLog, FakeStdin, FakeStdout }
 import unix { FakeTerminal }
+import ./testing/keyboard { ctrl_c, enter }
 
 with Env = FakeEnv { vars: Map(), arguments: ["--day", "7"] },
   Log = FakeLog.new(),
@@ -13,7 +14,7 @@ with Env = FakeEnv { vars: Map(), arguments: ["--day", "7"] },
 test "q quits, and the terminal is put back" {
   // If the q were lost, the program would rightly keep running.
   run_as_written()
-  Stdin.after(1s, "\r")
+  Stdin.after(1s, enter)
   Stdin.after(2s, "q")
   expect main() == 0 and Terminal.mode is :normal
   expect Stdout.out.contains("Order book")
@@ -21,15 +22,15 @@ test "q quits, and the terminal is put back" {
 
 test "Ctrl-C isn't a success" {
   run_as_written()
-  Stdin.after(1s, "\x03")
+  Stdin.after(1s, ctrl_c)
   expect main() == 130
 }
 
 test "in a week that's under way, q and y quit with 0, and Ctrl-C needs no answer" {
   run_as_written()
-  (keys, status) = each(("qy", 0), ("\x03", 130), ("q\x03", 130), ("qq\x03", 130))
+  (keys, status) = each(("qy", 0), (ctrl_c, 130), ("q{ctrl_c}", 130), ("qq{ctrl_c}", 130))
   Env.arguments = ["--week", "19"]
-  Stdin.after(1s, "\r")
+  Stdin.after(1s, enter)
   Stdin.after(2s, keys)
   expect main() == status and Terminal.mode is :normal
 }
@@ -49,7 +50,7 @@ test "it says so if there's no terminal" {
 test "a day lasts three minutes" {
   run_as_written()
   (wait, has_rung) = each((179s, false), (181s, true))
-  Stdin.after(1s, "\r")
+  Stdin.after(1s, enter)
   Stdin.after(1s + wait, "q")
   expect main() == 0 and Stdout.out.contains("True value") == has_rung
 }
@@ -58,7 +59,7 @@ test "a day lasts three minutes" {
 test "in the real event loop too, going on plays a tick, and the next comes a full tick later" {
   run_as_written()
   (pauses, last_wait, has_rung) = each((719, 240ms, false), (719, 260ms, true), (720, 1ms, true))
-  Stdin.after(1s, "\rp")
+  Stdin.after(1s, "{enter}p")
   for at in 0..pauses {
     Stdin.after(2s + 200ms * at, if at == 0 { "p" } else { "pp" })
   }
@@ -76,7 +77,7 @@ test "--seconds shortens or lengthens the day" {
   run_as_written()
   (seconds, has_rung) = (each(90, 360), each(false, true))
   Env.arguments = if seconds == 90 { ["--seconds", "90"] } else { ["--seconds", "360"] }
-  Stdin.after(1s, "\r")
+  Stdin.after(1s, enter)
   Stdin.after(Duration.from_seconds(seconds + if has_rung { 2 } else { 0 }), "qy")
   expect main() == 0 and Stdout.out.contains("True value") == has_rung
 }

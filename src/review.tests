@@ -1,6 +1,6 @@
 import ./day { Day }
 import ./news { Story }
-import ./samples { review_of }
+import ./testing/samples { review_of }
 import ./stall { Command }
 import ./trading { Sacks, Side, Tick }
 

@@ -4,7 +4,7 @@ import ./cash { Cash }
 import ./day { Day }
 import ./exchange { Exchange }
 import ./news { News, Story }
-import ./samples { review_of }
+import ./testing/samples { review_of }
 import ./stall { Command }
 import ./trading { Price, Sacks, Side, Tick, Trade }
 

@@ -3,8 +3,9 @@ import ./day { Day }
 import ./floor { Floor }
 import ./ledger { Ledger }
 import ./news { News, Story }
-import ./samples { review_of }
+import ./testing/samples { review_of }
 import ./stall { Quote }
+import ./testing/keyboard { down, end, enter, left, page_down, page_up, right, up }
 import ./trading { Tick, Trade, Trader }
 
 const tick = 250ms
@@ -36,8 +37,8 @@ fn Game.wait(edit self, ticks: Int) -> Text {
 }
 
 // Plays up to this tick with no drawing, and gives the next of these commands every two seconds.
-fn Game.skip_to(edit self, end: Tick, commands: [Command] = []) {
-  for now in @app.day.floor.tick..end {
+fn Game.skip_to(edit self, last: Tick, commands: [Command] = []) {
+  for now in @app.day.floor.tick..last {
     if now % 8 == 0 and commands.get(now / 8) is some(command) { @app.day.obey(command) }
     @app.advance()
   }
@@ -45,14 +46,14 @@ fn Game.skip_to(edit self, end: Tick, commands: [Command] = []) {
 
 fn started(seed: u32 = 7) -> Game {
   var game = Game { ..Game.new(), app: App.new(seed, tick) }
-  _ = game.press("\r")
+  _ = game.press(enter)
   game
 }
 
 test "the clock waits for the opening bell, and stops for a pause" {
   var game = Game.new()
   expect game.wait(10).contains("opening bell on day 7")
-  expect game.press("\r").contains("09:00") and game.wait(10).contains("09:05")
+  expect game.press(enter).contains("09:00") and game.wait(10).contains("09:05")
 
   quote = game.app.day.your_stall().quote
   expect game.press("p+").contains("Paused") and game.wait(10).contains("09:05")
@@ -67,7 +68,7 @@ test "a pause shows the clock, and no price, name or figure" {
   expect screen.contains("p to go on") and screen.contains("q to quit")
   expect not screen.replace("09:00", "").replace("15:00", "").bytes.any(byte => byte.is_digit())
   expect not Trader.all.any(trader => screen.contains(trader.title))
-  expect game.wait(240) == screen and game.press("\x1b[5~") == screen
+  expect game.wait(240) == screen and game.press(page_up) == screen
 }
 
 // Every cell of the screen, with its colors, in a pause that comes after these commands.
@@ -118,7 +119,7 @@ test "going on plays a tick before any later key, and the next comes a full tick
   expect game.wait(135).contains("10:07") and game.press("p").contains("Paused")
   _ = unpaused.wait(136)
 
-  keys = each("", "\x1b[A")
+  keys = each("", up)
   screen = game.press("p{keys}")
   expect screen.contains("10:08") and screen.contains("Guide price 222")
   expect screen == unpaused.press(keys) and game.app.day.floor == unpaused.app.day.floor
@@ -140,15 +141,15 @@ test "going on from the last tick rings the closing bell" {
 
 test "each key changes your quote" {
   (keys, move, margin, size) = each(
-    ("\x1b[A", 1, 3, 5),
-    ("\x1b[B", -1, 3, 5),
-    ("\x1b[5~", 5, 3, 5),
-    ("\x1b[6~", -5, 3, 5),
-    ("\x1b[C", 0, 4, 5),
-    ("\x1b[D", 0, 2, 5),
+    (up, 1, 3, 5),
+    (down, -1, 3, 5),
+    (page_up, 5, 3, 5),
+    (page_down, -5, 3, 5),
+    (right, 0, 4, 5),
+    (left, 0, 2, 5),
     ("+=", 0, 3, 7),
     ("-", 0, 3, 4),
-    ("\x1b[Ac", 0, 3, 5),
+    ("{up}c", 0, 3, 5),
   )
 
   var game = started()
@@ -183,7 +184,7 @@ test "a larger size leaves you first in line, with the added sacks behind Lena's
 }
 
 test "moving your prices or changing your gap sends you to the back, even if you undo it" {
-  screen = started(13).press(each("\x1b[A\x1b[B", "\x1b[C\x1b[D"))
+  screen = started(13).press(each("{up}{down}", "{right}{left}"))
   expect shows_places(screen, ["194 ×8 Lena You", "188 ×8 Lena You"], "3 ahead")
 }
 
@@ -283,8 +284,8 @@ type Step = wait(Beats) | press(List<Press>) | resize(Window)
 
 table Press.text(self) -> Str {
   :pause    => "p"
-  :raise    => "\x1b[5~"
-  :lower    => "\x1b[6~"
+  :raise    => page_up
+  :lower    => page_down
   :pull_out => " "
 }
 
@@ -380,10 +381,10 @@ fn at_the_bell(seed: u32, commands: [Command]) -> Game {
   game
 }
 
-// The last word before `end`, on the first row that has `title`.
-fn figure(screen: Str, title: Str, end: Str = "│") -> Text {
+// The last word in the panel, on the first row that has `title`.
+fn figure(screen: Str, title: Str) -> Text {
   rest = screen.cut_text(title).1 else panic("there's no {title} in {screen}")
-  rest.cut_text(end).0.words().last() else panic("nothing follows {title}")
+  rest.cut_text("│").0.words().last() else panic("nothing follows {title}")
 }
 
 test "every page of the review comes to the profit in the ledger" (
@@ -402,7 +403,7 @@ test "every page of the review comes to the profit in the ledger" (
 
   _ = game.press("3")
   last_row =
-    game.press("\x1b[F").lines().last_where(row => row.contains("bought") or row.contains("sold"))
+    game.press(end).lines().last_where(row => row.contains("bought") or row.contains("sold"))
 
   // The eleventh word is the running total.
   expect (last_row?.words().get(10) else "0") == look.signed(profit)
@@ -433,7 +434,7 @@ fn squeezed(row: Str) -> Text { row.words().list().join(" ") }
 
 test "leaning too far before any news is your slip, and not a rival's speed" {
   var game = started(12)
-  _ = game.press("\x1b[5~\x1b[5~")
+  _ = game.press("{page_up}{page_up}")
   game.skip_to(719)
   screen = game.wait(1)
   expect figure(screen, "Profit") == "+961"
@@ -471,7 +472,7 @@ fn review_after(seed: u32, keys: [(Tick, Str)]) -> Text {
 
 // On day 15, a bulletin in tick 139 moves the guide price from 218 to 231.
 test "lowering your prices after you've answered the bulletin is your slip" {
-  screen = review_after(15, [(139, "c"), (141, "\x1b[6~\x1b[6~"), (147, "c")])
+  screen = review_after(15, [(139, "c"), (141, "{page_down}{page_down}"), (147, "c")])
   expect figure(screen, "Profit") == "-459"
   expect culprit_rows(screen).map(row => squeezed(row)) == [
     "Gustav heard early ×8 -128",
@@ -490,7 +491,7 @@ fn rivals_rows(screen: Str) -> List<Text> {
 }
 
 test "rivals were quicker if you were still chasing the news, and had never got there" {
-  expect rivals_rows(review_after(15, [(139, "\x1b[A"), (147, "c")]))
+  expect rivals_rows(review_after(15, [(139, up), (147, "c")]))
     == ["Okoro was quicker ×9 -105", "Lena was quicker ×4 -48"]
 }
 
@@ -502,7 +503,7 @@ test "a rival whose waiting order met your top-up has picked you off" {
 
 // In tick 148 you offer at 216, which is under the old guide price, and get more than the old one.
 test "a price that was wrong even before the bulletin is your slip, whatever the rival was bidding" {
-  rows = rivals_rows(review_after(15, [(139, " "), (148, "\x1b[6~ c")]))
+  rows = rivals_rows(review_after(15, [(139, " "), (148, "{page_down} c")]))
   expect rows.filter(row => row.contains("slip"))
     == ["Mirza your slip ×2 -8", "Okoro your slip ×3 -6"]
 }
@@ -515,9 +516,9 @@ test "day 12 names only its insiders if it's left alone" {
 
 // Either way you come back selling at 224, and are picked off again after the next bulletin.
 test "a price that was right while you were pulled out counts as your answer" {
-  expect rivals_rows(review_after(15, [(139, " \x1b[A\x1b[A\x1b[A "), (147, "c")]))
+  expect rivals_rows(review_after(15, [(139, " {up}{up}{up} "), (147, "c")]))
     == ["Okoro was quicker ×9 -95", "Lena was quicker ×4 -46"]
-  expect rivals_rows(review_after(15, [(139, " c\x1b[6~\x1b[6~ "), (147, "c")])) == [
+  expect rivals_rows(review_after(15, [(139, " c{page_down}{page_down} "), (147, "c")])) == [
     "Okoro was quicker ×4 -60",
     "Lena was quicker ×3 -39",
     "Okoro your slip ×5 -35",
@@ -562,13 +563,13 @@ test "all ten rows of those who picked you off fit and line up, however much the
 test "trading keys don't leave the review, and n starts the next day" {
   var game = at_the_bell(7, [])
   before = game.press("")
-  expect game.press("\x1b[A\x1b[C +-cp") == before
+  expect game.press("{up}{right} +-cp") == before
   expect game.press("3n").contains("opening bell on day 8") and game.app.page is :result
 }
 
 test "a day that's played alone has three pages, and carries nothing over" {
   var game = started(12)
-  _ = game.press("\x1b[5~\x1b[5~")
+  _ = game.press("{page_up}{page_up}")
   game.skip_to(719)
   review = game.wait(1)
   expect review.contains(" 1 2 3 pages")
@@ -576,7 +577,7 @@ test "a day that's played alone has three pages, and carries nothing over" {
     and game.press("4") == review
 
   expect game.press("n").contains("opening bell on day 13")
-  floor = game.press("\r")
+  floor = game.press(enter)
   expect figure(floor, "Cash") == "10,000" and floor.contains("of ±30")
   game.skip_to(719)
   expect game.app.day.floor.stars.is_empty() and figure(game.wait(1), "Profit") == "-1,542"
@@ -585,7 +586,7 @@ test "a day that's played alone has three pages, and carries nothing over" {
 test "shrinking and growing the window keeps your place in your trades" {
   var game = at_the_bell(7, [])
   top = game.press("3")
-  scrolled = game.press("\x1b[6~")
+  scrolled = game.press(page_down)
   expect scrolled != top
 
   game.session.resize((79, 24))
@@ -596,16 +597,16 @@ test "shrinking and growing the window keeps your place in your trades" {
 
 // A key that the welcome screen or the review listens for.
 table MenuKey | text: Str {
-  enter       | "\r"
+  enter       | enter
   next_day    | "n"
   pause       | "p"
   result      | "1"
   story       | "2"
   trades      | "3"
-  up          | "\x1b[A"
-  down        | "\x1b[B"
-  page_down   | "\x1b[6~"
-  end         | "\x1b[F"
+  up          | up
+  down        | down
+  page_down   | page_down
+  end         | end
 }
 
 // These are typed again after each of the other keys, so a long list would make the test slow.

@@ -1,5 +1,5 @@
 import ./look
-import ./samples { Profits, week_after }
+import ./testing/samples { Profits, week_after }
 import ./stall { Command, Quote }
 
 // Plays the week's next day, giving the next of these commands every two seconds, round and round.

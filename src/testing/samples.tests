@@ -1,10 +1,10 @@
 // Days, weeks and reviews that are made to order, for the tests of several modules.
-import ./ledger { Ledger }
-import ./news { News, Story }
-import ./postings { Posting }
-import ./review { Review }
-import ./trading { Side, Trade, Trader }
-import ./week { Week }
+import ../ledger { Ledger }
+import ../news { News, Story }
+import ../postings { Posting }
+import ../review { Review }
+import ../trading { Side, Trade, Trader }
+import ../week { Week }
 
 // What you, Lena, Okoro and Mirza make in one day.
 pub type Profits = [Int; 4]

@@ -2,8 +2,9 @@
 import extra/term_ui as ui
 import extra/tui
 import ./look
-import ./testing/samples { Profits, ledger_making, quiet_news, week_after }
 import ./testing/keyboard { down, enter, page_down, page_up, up }
+import ./testing/samples { Profits, ledger_making, quiet_news, week_after }
+import ./testing/script { play, settle }
 import ./trading { Trader }
 import ./view
 
@@ -36,7 +37,7 @@ fn Game.play_day(edit self, keys: Str = "") -> Text {
 // Plays a day, and settles it as if the stalls had made these profits.
 fn Game.play_day_making(edit self, profits: Profits) -> Text {
   _ = @press(enter)
-  while not @app.day.is_over() { @app.day.advance() }
+  @app.day = play(@app.day)
   @app.ring_closing_bell(ledger_making(profits), quiet_news())
   @press("")
 }
@@ -172,8 +173,7 @@ test "a week is decided by its number and the tick of each trading key, however 
       day.advance()
     }
 
-    while not day.is_over() { day.advance() }
-    model.close_day(day.floor.exchange.ledger, day.secrets() else panic("the day is over"))
+    settle(edit model, play(day))
     _ = game.play_day()
     expect game.app.week == model
     _ = game.press("4n")

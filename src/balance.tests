@@ -3,6 +3,7 @@
 import ./day { Day }
 import ./floor { Floor }
 import ./stall { Command, Stall }
+import ./testing/script { news_of, settle }
 import ./week { Week }
 
 // A star heeder is a trade watcher who counts a starred customer's sacks twice, and a jumpy one
@@ -30,7 +31,7 @@ fn choose(style: Style, floor: Floor, yours: Stall) -> Command? {
   if target == yours.quote.middle { none } else { :move(i8((target - yours.quote.middle).sign())) }
 }
 
-fn play(style: Style, take day: Day) -> Day {
+fn play_as(style: Style, take day: Day) -> Day {
   while not day.is_over() {
     if choose(style, day.floor, day.your_stall()) is some(command) { day.obey(command) }
     day.advance()
@@ -43,7 +44,7 @@ const day_count = 100
 
 fn average_profit(style: Style) -> Int {
   profits = List.filled_by(day_count, seed => {
-    floor = play(style, Day.new(u32(seed))).floor
+    floor = play_as(style, Day.new(u32(seed))).floor
     floor.exchange.ledger.profit(:you, floor.guide())
   })
 
@@ -62,10 +63,7 @@ const week_count = 60
 fn average_weekly_profit(style: Style) -> Int {
   profits = List.filled_by(week_count, at => {
     var week = Week.new(u32(5 * at))
-    while not week.is_over() {
-      day = play(style, week.open_day())
-      week.close_day(day.floor.exchange.ledger, day.secrets() else panic("the day is over"))
-    }
+    while not week.is_over() { settle(edit week, play_as(style, week.open_day())) }
 
     week.cash().you - 10_000
   })
@@ -110,8 +108,8 @@ test "a run of trades usually points the way that the news will go, but not alwa
 }
 
 test "most trades are ordinary ones" {
-  day = play(:news_reader, Day.new(u32(each(0..10))))
-  news = day.secrets() else panic("the day is over")
+  day = play_as(:news_reader, Day.new(u32(each(0..10))))
+  news = news_of(day)
   trades = day.floor.exchange.ledger.trades
   informed = trades.count(trade => news.tip(trade.taker, trade.tick) is not none)
   expect 0 < informed < trades.size / 3

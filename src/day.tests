@@ -4,19 +4,9 @@ import ./app { App, Phase }
 import ./book { Order }
 import ./news { Story }
 import ./stall { break_ticks }
+import ./testing/script { Script, every_tick, no_commands, play, play_tick }
 import ./trading { Side, Trade }
 import ./view
-
-// Plays a whole day, giving the next of these commands in each tick, round and round.
-fn play(seed: u32, commands: [Command]) -> Day {
-  var day = Day.new(seed)
-  while not day.is_over() {
-    if not commands.is_empty() { day.obey(commands[day.floor.tick % commands.size]) }
-    day.advance()
-  }
-
-  day
-}
 
 fn expect_fair_trades(day: Day) {
   var sacks = Map<Trader, Int>()
@@ -36,18 +26,19 @@ test "whatever you press, no insider makes a bad trade and no stall passes its l
   seed: u32,
   commands: List<Command>,
 ) {
-  expect_fair_trades(play(seed, commands))
+  expect_fair_trades(play(Day.new(seed), every_tick(commands)))
 }
 
 test "a day is decided by its seed, and ends at the true value" {
-  day = play(7, [:widen, :narrow])
-  expect day.floor.exchange.ledger.trades == play(7, [:widen, :narrow]).floor.exchange.ledger.trades
-  expect day.floor.exchange.ledger.trades != play(8, [:widen, :narrow]).floor.exchange.ledger.trades
+  script = every_tick([:widen, :narrow])
+  day = play(Day.new(7), script)
+  expect day.floor.exchange.ledger.trades == play(Day.new(7), script).floor.exchange.ledger.trades
+  expect day.floor.exchange.ledger.trades != play(Day.new(8), script).floor.exchange.ledger.trades
   expect day.floor.bulletins.size == 5 and day.floor.guide() == day.news.true_value()
 }
 
 test "nothing trades after the bell" {
-  var day = play(7, [])
+  var day = play(Day.new(7))
   trades = day.floor.exchange.ledger.trades
   day.obey(:move(each(i8(100), i8(-100))))
   day.advance()
@@ -76,7 +67,7 @@ test "you and Lena open at the same prices, and each is first about half the tim
 }
 
 test "a customer's waiting order stands through a bulletin, however far the guide price moves" {
-  day = play(7, [])
+  day = play(Day.new(7))
   trade = day.floor.exchange.ledger.trades.first_where(
     trade => trade.maker is :kaveh and trade.price == 161
   ) else panic("Kaveh's order wasn't taken")
@@ -97,8 +88,7 @@ fn day_with_one_tip(seed: u32, value: Price) -> Day {
 
 test "an insider trades on the next story alone, and is an ordinary customer once it breaks" {
   (value, side) = each((220, Side.buy), (180, Side.sell))
-  var day = day_with_one_tip(1, value)
-  while not day.is_over() { day.advance() }
+  day = play(day_with_one_tip(1, value))
 
   hers = day.floor.exchange.ledger.trades.filter(trade => trade.taker is :hana)
   informed = hers.filter(trade => 10 <= trade.tick < 70)
@@ -158,18 +148,13 @@ fn trades_before_insiders(day: Day, start: Size) -> (List<Trade>, Bool) {
 }
 
 // Returns how many of the ticks had a story waiting to break, and no trade by an insider.
-fn expect_secrets_kept(seed: u32, commands: [Command], change: Int) -> Int {
+fn expect_secrets_kept(seed: u32, script: Script, change: Int) -> Int {
   var day = Day.new(seed), quiet_ticks = 0
   while day.floor.tick < closing_bell - 1 {
     start = day.floor.exchange.ledger.trades.size
     var other = Day { ..day, news: retold(day.news, day.floor.tick + 1, change) }
-    if not commands.is_empty() {
-      day.obey(commands[day.floor.tick % commands.size])
-      other.obey(commands[other.floor.tick % commands.size])
-    }
-
-    day.advance()
-    other.advance()
+    play_tick(edit day, script)
+    play_tick(edit other, script)
     expect day.secrets() is none and day.keepers == other.keepers
     expect day.floor.bulletins == other.floor.bulletins
 
@@ -188,12 +173,12 @@ fn expect_secrets_kept(seed: u32, commands: [Command], change: Int) -> Int {
 
 test "in every tick of a day, only an insider's trade depends on news that hasn't broken" {
   seed = u32(each(0..4))
-  expect expect_secrets_kept(seed, [], each(40, -40)) > 100
+  expect expect_secrets_kept(seed, no_commands(), each(40, -40)) > 100
 }
 
 test "no keys can bring a secret out" (seed: u32, commands: List<Command>, is_up: Bool) {
   set_time_limit(120s)
-  _ = expect_secrets_kept(seed, commands, if is_up { 40 } else { -40 })
+  _ = expect_secrets_kept(seed, every_tick(commands), if is_up { 40 } else { -40 })
 }
 
 test "a story that nobody hears of leaves no mark on the day until it breaks" {
@@ -451,12 +436,10 @@ fn expect_size_changed_fairly(before: Day, after: Day) {
   }
 }
 
-// Gives the next of these commands in each tick, round and round.
-fn expect_fair_sizes(seed: u32, commands: [Command], coins: Int) {
+fn expect_fair_sizes(seed: u32, script: Script, coins: Int) {
   var day = Day.new(seed, Morning { cash: Cash { you: coins } })
   while not day.is_over() {
-    if not commands.is_empty() {
-      command = commands[day.floor.tick % commands.size]
+    if script.command_at(day.floor.tick) is some(command) {
       before = copy day
       day.obey(command)
       if command is :larger | :smaller { expect_size_changed_fairly(before, day) }
@@ -475,12 +458,12 @@ test "whatever else you press, a size key keeps your place and everyone else's" 
   commands: List<Command>,
 ) {
   set_time_limit(120s)
-  expect_fair_sizes(seed, commands, 10_000)
+  expect_fair_sizes(seed, every_tick(commands), 10_000)
 }
 
 test "that holds through every size, with much credit or little, when your prices seldom move" {
   commands = List.filled(16, Command.larger) + List.filled(16, Command.smaller) + [Command.center]
-  expect_fair_sizes(u32(each(0..6)), commands, each(8_000, 12_000))
+  expect_fair_sizes(u32(each(0..6)), every_tick(commands), each(8_000, 12_000))
 }
 
 test "each story reaches the floor on time, so the review goes by the guide price that you saw" (

@@ -1,7 +1,8 @@
 import ./day { Day }
 import ./news { Story }
-import ./testing/samples { review_of }
 import ./stall { Command }
+import ./testing/samples { review_of }
+import ./testing/script { news_of, once_through, play }
 import ./trading { Sacks, Side, Tick }
 
 // The price opens at 200. Hana hears at tick 10 that it's 215, and at the bell it's 210.
@@ -57,17 +58,8 @@ test "over a real day, the insiders who are named took all that insiders took" (
   seed: u32,
   commands: List<Command>,
 ) {
-  var day = Day.new(seed)
-  while not day.is_over() {
-    if commands.get(day.floor.tick / 8) is some(command) and day.floor.tick % 8 == 0 {
-      day.obey(command)
-    }
-
-    day.advance()
-  }
-
-  review =
-    Review.new(day.floor.exchange.ledger, day.secrets() else panic("the day is over"), day.postings)
+  day = play(Day.new(seed), once_through(commands))
+  review = Review.new(day.floor.exchange.ledger, news_of(day), day.postings)
   named = review.culprits().filter(culprit => culprit.trader.role != :stall)
   expect named.sum(culprit => culprit.loss) == -review.sources().insiders
 }

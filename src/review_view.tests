@@ -4,8 +4,9 @@ import ./cash { Cash }
 import ./day { Day }
 import ./exchange { Exchange }
 import ./news { News, Story }
-import ./testing/samples { review_of }
 import ./stall { Command }
+import ./testing/samples { review_of }
+import ./testing/script { news_of, play }
 import ./trading { Price, Sacks, Side, Tick, Trade }
 
 // The price opens at 200. Hana hears at tick 10 that it's 215, and at the bell it's 210.
@@ -271,8 +272,7 @@ test "every page shows a trade with a rival alike, whichever order was waiting" 
 
 test "around each bulletin, the reason is right to the tick and to the coin" (seed: u32) {
   set_time_limit(120s)
-  var day = Day.new(seed)
-  while not day.is_over() { day.advance() }
+  day = play(Day.new(seed))
   var trades = List<Trade>()
   for bulletin in day.floor.bulletins {
     for delay in [-1, 0, 19, 20] {
@@ -286,7 +286,7 @@ test "around each bulletin, the reason is right to the tick and to the coin" (se
     }
   }
 
-  review = review_of(trades, day.secrets() else panic("the day is over"))
+  review = review_of(trades, news_of(day))
   expect_fair_blame(
     review,
     trades.map(trade => Sighting { trade, your_price: trade.price }),

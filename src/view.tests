@@ -3,9 +3,10 @@ import ./day { Day }
 import ./floor { Floor }
 import ./ledger { Ledger }
 import ./news { News, Story }
-import ./testing/samples { review_of }
 import ./stall { Quote }
 import ./testing/keyboard { down, end, enter, left, page_down, page_up, right, up }
+import ./testing/samples { review_of }
+import ./testing/script { Script, no_commands, once_through }
 import ./trading { Tick, Trade, Trader }
 
 const tick = 250ms
@@ -36,10 +37,10 @@ fn Game.wait(edit self, ticks: Int) -> Text {
   @press("")
 }
 
-// Plays up to this tick with no drawing, and gives the next of these commands every two seconds.
-fn Game.skip_to(edit self, last: Tick, commands: [Command] = []) {
+// Plays up to this tick with no drawing.
+fn Game.skip_to(edit self, last: Tick, script: Script = no_commands()) {
   for now in @app.day.floor.tick..last {
-    if now % 8 == 0 and commands.get(now / 8) is some(command) { @app.day.obey(command) }
+    if script.command_at(now) is some(command) { @app.day.obey(command) }
     @app.advance()
   }
 }
@@ -79,7 +80,7 @@ fn paused_screen(
   size: (Int, Int),
 ) -> List<List<tui.Run>> {
   var game = started(seed)
-  game.skip_to(now, commands)
+  game.skip_to(now, once_through(commands))
   game.session.resize(size)
   _ = game.press("p")
   game.frame().runs()
@@ -376,7 +377,7 @@ test "a day is decided by its number and the tick of each trading key, however y
 
 fn at_the_bell(seed: u32, commands: [Command]) -> Game {
   var game = started(seed)
-  game.skip_to(719, commands)
+  game.skip_to(719, once_through(commands))
   _ = game.wait(1)
   game
 }

@@ -1,19 +1,12 @@
 import ./look
-import ./testing/samples { Profits, week_after }
 import ./stall { Command, Quote }
+import ./testing/samples { Profits, week_after }
+import ./testing/script { every_two_seconds, once_through, play, settle }
 
 // Plays the week's next day, giving the next of these commands every two seconds, round and round.
 fn Week.play_day(edit self, commands: [Command] = []) -> Day {
-  var day = @open_day()
-  while not day.is_over() {
-    if day.floor.tick % 8 == 0 and not commands.is_empty() {
-      day.obey(commands[day.floor.tick / 8 % commands.size])
-    }
-
-    day.advance()
-  }
-
-  @close_day(day.floor.exchange.ledger, day.secrets() else panic("the day is over"))
+  day = play(@open_day(), every_two_seconds(commands))
+  settle(edit self, day)
   day
 }
 
@@ -22,8 +15,7 @@ fn after_monday() -> Week {
   var week = Week.new(12)
   var day = week.open_day()
   for _ in 0..2 { day.obey(:move(5)) }
-  while not day.is_over() { day.advance() }
-  week.close_day(day.floor.exchange.ledger, day.secrets() else panic("the day is over"))
+  settle(edit week, play(day))
   week
 }
 
@@ -31,17 +23,8 @@ test "Monday trades exactly as the day of the week's number does" (
   number: u32,
   commands: List<Command>,
 ) {
-  var monday = Week.new(number).open_day(), alone = Day.new(number)
-  while not alone.is_over() {
-    if commands.get(alone.floor.tick / 8) is some(command) and alone.floor.tick % 8 == 0 {
-      monday.obey(command)
-      alone.obey(command)
-    }
-
-    monday.advance()
-    alone.advance()
-  }
-
+  monday = play(Week.new(number).open_day(), once_through(commands))
+  alone = play(Day.new(number), once_through(commands))
   expect monday.floor.exchange == alone.floor.exchange and monday.secrets() == alone.secrets()
   expect monday.floor.weekday == :monday and monday.floor.stars.is_empty()
 }
@@ -105,7 +88,7 @@ test "a rival who's shut is never in the book or in a trade, and keeps what's le
 
     ledger = day.floor.exchange.ledger
     expect ledger.trades.all(trade => trade.taker != :mirza and trade.maker != :mirza)
-    week.close_day(ledger, day.secrets() else panic("the day is over"))
+    settle(edit week, day)
     expect week.cash().mirza == 7_999 and day.floor.exchange.opening_cash.is_shut(:mirza)
   }
 }

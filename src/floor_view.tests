@@ -1,6 +1,7 @@
 import ./cash { Cash }
 import ./exchange { Exchange }
 import ./stall { Quote }
+import ./testing/samples { make_trade }
 import ./trading { Price, Sacks }
 
 // Unless it's given a size, the screen is wide enough for every name in a queue.
@@ -150,11 +151,6 @@ test "at any size, the book shows the best prices that fit, and accounts for eve
   }
 }
 
-fn Floor.trade(edit self, taker: Trader, side: Side, sacks: Sacks, price: Price, maker: Trader) {
-  @exchange.submit(Order { trader: maker, side: side.opposite(), price, sacks }, :waits, @tick)
-  @exchange.submit(Order { trader: taker, side, price, sacks }, :lapses, @tick)
-}
-
 // The words of each row of each panel.
 fn panel_rows(floor: Floor) -> List<Text> {
   screen_of(floor).replace("│", "\n").lines().map(row => row.words().list().join(" "))
@@ -162,9 +158,9 @@ fn panel_rows(floor: Floor) -> List<Text> {
 
 test "your cash and sacks follow from your trades, and profits count sacks at the guide price" {
   var floor = Floor { opening_price: 200 }
-  floor.trade(:hana, :sell, 5, 197, :you)
-  floor.trade(:lena, :buy, 2, 203, :you)
-  floor.trade(:noor, :buy, 4, 204, :okoro)
+  make_trade(edit floor, :hana, :sell, 5, 197, :you)
+  make_trade(edit floor, :lena, :buy, 2, 203, :you)
+  make_trade(edit floor, :noor, :buy, 4, 204, :okoro)
   floor.announce("Hail", 215)
 
   rows = panel_rows(floor)
@@ -176,7 +172,7 @@ test "your cash and sacks follow from your trades, and profits count sacks at th
 test "your cash and credit go by this morning's cash, and a shut rival is shown as shut" {
   cash = Cash { you: 8_050, okoro: 8_000, mirza: 7_999 }
   var floor = Floor { opening_price: 200, exchange: Exchange.new(cash) }
-  floor.trade(:hana, :sell, 5, 197, :you)
+  make_trade(edit floor, :hana, :sell, 5, 197, :you)
 
   rows = panel_rows(floor)
   for row in ["Cash 7,065", "Sacks +5 of ±10", "Profit +15", "Okoro 0", "Mirza shut"] {
@@ -189,7 +185,7 @@ test "only the side that's at its limit says that it has no credit" {
     each((Side.buy, "no credit", "restocking"), (Side.sell, "restocking", "no credit"))
 
   var floor = Floor { opening_price: 200 }
-  floor.trade(:you, side, 30, 200, :noor)
+  make_trade(edit floor, :you, side, 30, 200, :noor)
   expect panel_rows(floor).has("Buy 197 {bid}") and panel_rows(floor).has("Sell 203 {ask}")
 }
 
@@ -197,11 +193,11 @@ test "the latest trades are shown newest first, with who took whose order and wh
   var floor = Floor { opening_price: 200 }
   for tick in 0..each(1, 50) {
     floor.tick = tick
-    floor.trade(:jomo, :buy, 1, 200, :noor)
+    make_trade(edit floor, :jomo, :buy, 1, 200, :noor)
   }
 
-  floor.trade(:hana, :sell, 5, 197, :you)
-  floor.trade(:you, :buy, 12, 203, :lena)
+  make_trade(edit floor, :hana, :sell, 5, 197, :you)
+  make_trade(edit floor, :you, :buy, 12, 203, :lena)
 
   trades = panel_rows(floor).filter(row => row.contains("@"))
   expect trades[0] == "You buys 12 @203 Lena"
@@ -230,7 +226,7 @@ test "neighbors in Trades are one row just when only their sacks differ, and old
       :maker => last.maker = if last.maker is :noor { :tariq } else { :noor }
     }
 
-    floor.trade(last.taker, last.taker_side, sacks, last.price, last.maker)
+    make_trade(edit floor, last.taker, last.taker_side, sacks, last.price, last.maker)
     if change != :nothing or rows.is_empty() {
       rows.insert(
         0,
@@ -258,17 +254,17 @@ test "whatever a trade's price and size, its maker's name starts in the same col
 
 test "the gauge's longer bar is on the side of the run" {
   var floor = Floor { opening_price: 200 }
-  floor.trade(:hana, :sell, 3, 197, :you)
-  floor.trade(:noor, :buy, 10, 203, :you)
+  make_trade(edit floor, :hana, :sell, 3, 197, :you)
+  make_trade(edit floor, :noor, :buy, 10, 203, :you)
   expect screen_of(floor).contains("customers just sold 3 ██│█████ 10 just bought")
 }
 
 test "a starred name has a * and its own color where it begins a row, and the rows line up" {
   var floor = Floor { opening_price: 200, stars: [:chandra, :sunniva, :tariq] }
-  floor.trade(:sunniva, :sell, 6, 197, :chandra)
-  floor.trade(:tariq, :buy, 3, 99, :you)
-  floor.trade(:hana, :buy, 2, 203, :tariq)
-  floor.trade(:you, :sell, 15, 197, :sunniva)
+  make_trade(edit floor, :sunniva, :sell, 6, 197, :chandra)
+  make_trade(edit floor, :tariq, :buy, 3, 99, :you)
+  make_trade(edit floor, :hana, :buy, 2, 203, :tariq)
+  make_trade(edit floor, :you, :sell, 15, 197, :sunniva)
 
   frame = frame_of(floor, (80, 24))
   expect frame.text().split_text("│").filter(cell => cell.contains("@")) == [
@@ -283,15 +279,18 @@ test "a starred name has a * and its own color where it begins a row, and the ro
 
 test "the gauge says how many of each side's sacks starred customers took" {
   var floor = Floor { opening_price: 200, stars: [:tariq] }
-  floor.trade(:tariq, :buy, 6, 203, :you)
-  floor.trade(:hana, :buy, 2, 203, :you)
-  floor.trade(:noor, :sell, 3, 197, :you)
+  make_trade(edit floor, :tariq, :buy, 6, 203, :you)
+  make_trade(edit floor, :hana, :buy, 2, 203, :you)
+  make_trade(edit floor, :noor, :sell, 3, 197, :you)
   expect screen_of(floor, (80, 24)).contains(" 3 sold, 0 starred ██│████ 8 bought, 6 starred")
 }
 
 test "the gauge's figures fit even when starred customers take hundreds of sacks" {
   var floor = Floor { opening_price: 200, stars: [:tariq] }
-  for side in [Side.buy, :buy, :sell, :sell, :sell] { floor.trade(:tariq, side, 99, 200, :noor) }
+  for side in [Side.buy, :buy, :sell, :sell, :sell] {
+    make_trade(edit floor, :tariq, side, 99, 200, :noor)
+  }
+
   screen = screen_of(floor, (80, 24))
   expect screen.contains("297 sold, 297 starred █") and screen.contains("█ 198 bought, 198 starred")
 }

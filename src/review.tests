@@ -1,17 +1,11 @@
 import ./day { Day }
-import ./news { Story }
 import ./stall { Command }
-import ./testing/samples { review_of }
+import ./testing/samples { hail_and_rain, review_of }
 import ./testing/script { news_of, once_through, play }
 import ./trading { Sacks, Side, Tick }
 
-// The price opens at 200. Hana hears at tick 10 that it's 215, and at the bell it's 210.
+// A few trades on the day of the hail and the rain.
 fn sample_review() -> Review {
-  stories: List<Story> = [
-    Story { headline: "Hail", value: 215, leaks_at: 10, breaks_at: 20, insiders: [:hana] },
-    Story { headline: "Rain", value: 210, leaks_at: 30, breaks_at: 40, insiders: [] },
-  ]
-
   trades: List<(Tick, Trader, Side, Sacks, Price, Trader)> = [
     (5, :hana, :sell, 4, 197, :you),
     (12, :hana, :buy, 3, 203, :you),
@@ -28,7 +22,7 @@ fn sample_review() -> Review {
     ledger.record(Trade { tick, taker, maker, taker_side, price, sacks })
   }
 
-  review_of(ledger.trades, News { opening_price: 200, stories })
+  review_of(ledger.trades, hail_and_rain())
 }
 
 test "each trade is judged by what the other side knew" {
@@ -50,7 +44,7 @@ test "a rival who sells into your bid while you're rightly leaning up hasn't pic
   var ledger = Ledger.new()
   tick = each(9, 10)
   ledger.record(Trade { tick, taker: :mirza, maker: :you, taker_side: :sell, price: 205, sacks: 2 })
-  review = review_of(ledger.trades, sample_review().news)
+  review = review_of(ledger.trades, hail_and_rain())
   expect review.deals[0].edge == -10 and review.culprits().is_empty() == (tick == 10)
 }
 
@@ -75,7 +69,7 @@ test "a rival has picked you off only if your quote was wrong by both prices, if
 
   var ledger = Ledger.new()
   ledger.record(Trade { tick: 12, taker: :okoro, maker: :you, taker_side, price, sacks: 1 })
-  expect review_of(ledger.trades, sample_review().news).deals[0].is_pick_off() == is_blamed
+  expect review_of(ledger.trades, hail_and_rain()).deals[0].is_pick_off() == is_blamed
 }
 
 // The bulletin in tick 20 moves the guide price from 200 to 215. In tick 25 Lena buys from you at
@@ -101,5 +95,5 @@ test "it's your slip if your price was right at any moment from the bulletin to 
     ask,
   })
 
-  expect Review.new(ledger, sample_review().news, postings).deals[0].pick_off == reason
+  expect Review.new(ledger, hail_and_rain(), postings).deals[0].pick_off == reason
 }

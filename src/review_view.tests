@@ -1,21 +1,15 @@
 import ./app { App }
-import ./book { Order }
 import ./cash { Cash }
 import ./day { Day }
 import ./exchange { Exchange }
 import ./news { News, Story }
 import ./stall { Command }
-import ./testing/samples { review_of }
+import ./testing/samples { hail_and_rain, make_trade, review_of }
 import ./testing/script { news_of, play }
 import ./trading { Price, Sacks, Side, Tick, Trade }
 
-// The price opens at 200. Hana hears at tick 10 that it's 215, and at the bell it's 210.
+// A few trades on the day of the hail and the rain.
 fn sample_day(cash: Cash = Cash {}) -> (Review, Floor) {
-  stories: List<Story> = [
-    Story { headline: "Hail", value: 215, leaks_at: 10, breaks_at: 20, insiders: [:hana] },
-    Story { headline: "Rain", value: 210, leaks_at: 30, breaks_at: 40, insiders: [] },
-  ]
-
   trades: List<(Tick, Trader, Side, Sacks, Price, Trader)> = [
     (4, :noor, :sell, 4, 197, :you),
     (12, :hana, :buy, 3, 203, :you),
@@ -26,20 +20,16 @@ fn sample_day(cash: Cash = Cash {}) -> (Review, Floor) {
 
   var floor = Floor { opening_price: 200, exchange: Exchange.new(cash) }
   for (tick, taker, side, sacks, price, maker) in trades {
-    floor.exchange.submit(
-      Order { trader: maker, side: side.opposite(), price, sacks },
-      :waits,
-      tick,
-    )
-    floor.exchange.submit(Order { trader: taker, side, price, sacks }, :lapses, tick)
+    floor.tick = tick
+    make_trade(edit floor, taker, side, sacks, price, maker)
   }
 
-  for story in stories {
+  for story in hail_and_rain().stories {
     floor.tick = story.breaks_at
     floor.announce(story.headline, story.value)
   }
 
-  (review_of(floor.exchange.ledger.trades, News { opening_price: 200, stories }), floor)
+  (review_of(floor.exchange.ledger.trades, hail_and_rain()), floor)
 }
 
 // The words of each row of each panel.
@@ -248,7 +238,7 @@ test "every page shows a trade with a rival alike, whichever order was waiting" 
   price: NearTheNews,
   taker_side: Side,
 ) {
-  (sample, floor) = sample_day()
+  (_, floor) = sample_day()
   page = each(Page.result, :story, :trades)
   trade = Trade {
     tick,
@@ -260,7 +250,7 @@ test "every page shows a trade with a rival alike, whichever order was waiting" 
   }
 
   frames = [trade, turned_round(trade)].map(version => {
-    review = review_of([version], sample.news)
+    review = review_of([version], hail_and_rain())
     var session = ui.Session.new((80, 24))
     session
       .render((edit provider) => with ui.View = edit provider { show(page, review, floor, 1) })
@@ -315,9 +305,7 @@ fn standings_for(profits: [Int]) -> Text {
   (review, _) = sample_day()
   var floor = Floor { opening_price: 200 }
   for at, trader in [Trader.you, :lena, :okoro, :mirza] {
-    price = 210 + profits[at]
-    floor.exchange.submit(Order { trader, side: :sell, price, sacks: 1 }, :waits, 0)
-    floor.exchange.submit(Order { trader: :noor, side: :buy, price, sacks: 1 }, :lapses, 0)
+    make_trade(edit floor, :noor, :buy, 1, 210 + profits[at], trader)
   }
 
   var session = ui.Session.new((100, 8))
@@ -347,9 +335,9 @@ test "whatever the four stalls made, the verdict is the one that's true of them"
 
 // The row of your one trade, on the third page.
 fn listed(trade: Trade) -> Text {
-  (sample, floor) = sample_day()
+  (_, floor) = sample_day()
   var session = ui.Session.new((80, 24))
-  review = review_of([trade], sample.news)
+  review = review_of([trade], hail_and_rain())
   frame = session.render((edit provider) => with ui.View = edit provider {
     show(:trades, review, floor, 1)
   })

@@ -1,10 +1,9 @@
-import ./book { Order }
+import ./testing/samples { make_trade }
 import ./trading { Sacks, Side }
 
 fn floor_after_buying_from(seller: Trader) -> Floor {
   var floor = Floor { opening_price: 200 }
-  floor.exchange.submit(Order { trader: seller, side: :sell, price: 200, sacks: 20 }, :waits, 0)
-  floor.exchange.submit(Order { trader: :hana, side: :buy, price: 200, sacks: 20 }, :lapses, 0)
+  make_trade(edit floor, :hana, :buy, 20, maker: seller)
   floor
 }
 
@@ -31,11 +30,6 @@ test "a rival takes a moment to catch up with the news" {
   expect 1.25s <= 250ms * floor.tick <= 2.25s
 }
 
-fn Floor.trade(edit self, trader: Trader, side: Side, sacks: Sacks) {
-  @exchange.submit(Order { trader: :jomo, side: side.opposite(), price: 200, sacks }, :waits, 0)
-  @exchange.submit(Order { trader, side, price: 200, sacks }, :lapses, 0)
-}
-
 test "each sack that a starred customer took counts twice" {
   (star, prices) = each(
     (Trader.tariq, [(200, 206), (198, 206), (195, 207)]),
@@ -43,9 +37,9 @@ test "each sack that a starred customer took counts twice" {
   )
 
   var floor = Floor { opening_price: 200, stars: [star] }
-  floor.trade(:tariq, :buy, 6)
-  floor.trade(:hana, :buy, 2)
-  floor.trade(:noor, :sell, 3)
+  make_trade(edit floor, :tariq, :buy, 6, maker: :jomo)
+  make_trade(edit floor, :hana, :buy, 2)
+  make_trade(edit floor, :noor, :sell, 3)
   for at, rival in Rival.all {
     quote = rival.quote(floor)
     expect (Int(quote.price(:buy)), Int(quote.price(:sell))) == prices[at]
@@ -55,6 +49,6 @@ test "each sack that a starred customer took counts twice" {
 // 100 is the lowest guide price before the bell, and your credit of 50 can absorb 100 sacks.
 test "a stampede of starred sellers pushes a rival's quote only to the end of its range" {
   var floor = Floor { opening_price: 100, stars: [:tariq] }
-  for _ in 0..25 { floor.trade(:tariq, :sell, 6) }
+  for _ in 0..25 { make_trade(edit floor, :tariq, :sell, 6, maker: :jomo) }
   expect Rival.all.map(rival => rival.quote(floor).middle) == [21, 40, 70]
 }

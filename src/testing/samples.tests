@@ -1,10 +1,37 @@
-// Days, weeks and reviews that are made to order, for the tests of several modules.
+// Trades, news, weeks and reviews that are made to order, for the tests of several modules.
+import ../book { Order }
+import ../floor { Floor }
 import ../ledger { Ledger }
 import ../news { News, Story }
 import ../postings { Posting }
 import ../review { Review }
-import ../trading { Side, Trade, Trader }
+import ../trading { Price, Sacks, Side, Trade, Trader }
 import ../week { Week }
+
+// Makes a trade in the floor's current tick, by sending the maker's order and then the taker's.
+pub fn make_trade(
+  edit floor: Floor,
+  taker: Trader,
+  side: Side,
+  sacks: Sacks,
+  price: Price = 200,
+  maker: Trader = :tariq,
+) {
+  waiting = Order { trader: maker, side: side.opposite(), price, sacks }
+  floor.exchange.submit(waiting, :waits, floor.tick)
+  floor.exchange.submit(Order { trader: taker, side, price, sacks }, :lapses, floor.tick)
+}
+
+// The price opens at 200. Hana hears at tick 10 that it's 215, which breaks at tick 20. At tick 40
+// it's 210, to everyone's surprise.
+pub fn hail_and_rain() -> News {
+  stories: List<Story> = [
+    Story { headline: "Hail", value: 215, leaks_at: 10, breaks_at: 20, insiders: [:hana] },
+    Story { headline: "Rain", value: 210, leaks_at: 30, breaks_at: 40, insiders: [] },
+  ]
+
+  News { opening_price: 200, stories }
+}
 
 // What you, Lena, Okoro and Mirza make in one day.
 pub type Profits = [Int; 4]

@@ -1,69 +1,32 @@
-// A week as the player sees it. A Session runs the view with no terminal.
-import extra/term_ui as ui
+// A week as the player sees it.
 import extra/tui
 import ./look
+import ./testing/game { Game, after_monday }
 import ./testing/keyboard { down, enter, page_down, page_up, up }
 import ./testing/samples { Profits, ledger_making, quiet_news, week_after }
+import ./testing/screen { panel_rows, squeezed, stall_rows }
 import ./testing/script { play, settle }
 import ./trading { Trader }
-import ./view
 
-const tick = 250ms
-
-type Game { app: App, session: ui.Session = ui.Session.new((80, 24)) }
-
-fn Game.new(take week: Week) -> Game { Game { app: App.for_week(week, tick) } }
-
-fn Game.frame(edit self) -> tui.Frame {
-  edit app = @app
-  @session.render((edit provider) => with ui.View = edit provider { view.show(edit app) })
+// Plays the rest of the day, and settles it as if the stalls had made these profits.
+pub fn ring_bell_making(edit app: App, profits: Profits) {
+  app.day = play(app.day)
+  app.ring_closing_bell(ledger_making(profits), quiet_news())
 }
 
-// Types these keys, and returns the text on the screen, none of which may be cut short.
-fn Game.press(edit self, keys: Str) -> Text {
-  @session.send_keys(keys)
-  screen = @frame().text()
-  expect not screen.contains("…")
-  screen
-}
-
-// Rings the opening bell, types these keys before the first tick, and waits for the closing bell.
-fn Game.play_day(edit self, keys: Str = "") -> Text {
-  _ = @press("{enter}{keys}")
-  while @app.phase is :trading { @app.advance() }
-  @press("")
-}
-
-// Plays a day, and settles it as if the stalls had made these profits.
-fn Game.play_day_making(edit self, profits: Profits) -> Text {
-  _ = @press(enter)
-  @app.day = play(@app.day)
-  @app.ring_closing_bell(ledger_making(profits), quiet_news())
-  @press("")
-}
-
-// The words of each row of each panel.
-fn rows(screen: Str) -> List<Text> {
-  screen.replace("│", "\n").lines().map(row => row.words().list().join(" "))
-}
-
-// Week 12, at the bell of a Monday on which you press PgUp twice before the first tick.
-fn after_monday() -> Game {
-  var game = Game.new(Week.new(12))
-  _ = game.play_day("{page_up}{page_up}")
-  game
-}
+// Puts up a review that was made to order.
+pub fn show_review(edit app: App, take review: Review) { app.phase = :closed(review) }
 
 test "Monday's screen is the welcome, and explains the week" {
-  var game = Game.new(Week.new(each(u32(12), u32.max_value())))
-  words = game.press("").words().list().join(" ")
+  var game = Game.for_week(Week.new(each(u32(12), u32.max_value())))
+  words = squeezed(game.press(""))
   expect words.contains("You run a stall") and words.contains("passes to someone new.")
   expect words.contains("Every stall starts with 10,000 coins, and credit to own or owe 30 sacks.")
   expect words.contains("opening bell on Monday of week {game.app.day.seed}.")
 }
 
 test "Monday's floor is the single day's but for its title, and no name has a star" {
-  var week = Game.new(Week.new(12)), alone = Game { app: App.new(12, tick) }
+  var week = Game.for_week(Week.new(12)), alone = Game.for_day(12)
   var keys = "{enter}{page_up}{page_up}"
   while not week.app.day.is_over() {
     (screen, usual) = (week.press(keys), alone.press(keys))
@@ -98,7 +61,7 @@ test "n leads to the next morning, which gives the cash, credit and stars, and w
   floor = game.press(enter)
   expect floor.contains("Tuesday") and floor.contains("Guide price 191") and floor.contains("09:00")
   for row in ["Cash 10,961", "Sacks 0 of ±39", "Profit 0", "Size 5 Gap 6"] {
-    expect rows(floor).has(row)
+    expect panel_rows(floor).has(row)
   }
 
   expect floor.contains("Buy  188") and floor.contains("Sell 194")
@@ -108,7 +71,7 @@ test "Tuesday is settled from Monday's cash, and just the names in its review ar
   var game = after_monday()
   _ = game.press("n")
   review = game.play_day(each(" ", "{page_down}{page_down}"))
-  expect review.contains("True value 135") and rows(review).has("Cash at the opening 10,961")
+  expect review.contains("True value 135") and panel_rows(review).has("Cash at the opening 10,961")
 
   (who_knew, wednesday) = (game.press("2"), game.press("n"))
   expect wednesday.contains("WEDNESDAY MORNING")
@@ -119,26 +82,26 @@ test "Tuesday is settled from Monday's cash, and just the names in its review ar
 }
 
 test "a shut rival is shown as shut for the rest of the week" {
-  var game = Game.new(week_after([[9_000, 0, 0, 0], [0, 0, 0, -2_001]]))
+  var game = Game.for_week(week_after([[9_000, 0, 0, 0], [0, 0, 0, -2_001]]))
   for _ in 0..3 {
-    expect rows(game.press("")).has("Mirza 7,999 shut")
-      and rows(game.press(enter)).has("Mirza shut")
+    expect panel_rows(game.press("")).has("Mirza 7,999 shut")
+      and panel_rows(game.press(enter)).has("Mirza shut")
     _ = game.play_day()
-    expect rows(game.press("1")).has("Mirza (shut) 0")
+    expect panel_rows(game.press("1")).has("Mirza (shut) 0")
     _ = game.press("n")
   }
 }
 
 test "with 8,000 coins n goes to Thursday, and with 7,999 to the next week" {
   (loss, date) = each((2_000, "Thursday of week 12"), (2_001, "Monday of week 17"))
-  var game = Game.new(week_after([[0; 4], [0; 4]]))
+  var game = Game.for_week(week_after([[0; 4], [0; 4]]))
   _ = game.play_day_making([-loss, 0, 0, 0])
   expect game.press("n").contains(date)
 }
 
 test "after Friday, n gives just what the week five later starts with" {
   (number, next) = each((u32(12), u32(17)), (u32.max_value(), u32(4)))
-  var game = Game.new(Week.new(number)), fresh = Game.new(Week.new(next))
+  var game = Game.for_week(Week.new(number)), fresh = Game.for_week(Week.new(next))
   for yours in [961, -200, 300, 0, 439] {
     _ = game.play_day_making([yours, 100, 0, -500])
     _ = game.press("3n")
@@ -149,7 +112,7 @@ test "after Friday, n gives just what the week five later starts with" {
 }
 
 test "a pause hides the weekday and the stars with the rest of the floor" {
-  var week = after_monday(), alone = Game { app: App.new(7, tick) }
+  var week = after_monday(), alone = Game.for_day(7)
   expect week.press("n{enter}p") == alone.press("{enter}p")
 }
 
@@ -160,7 +123,7 @@ test "a week is decided by its number and the tick of each trading key, however 
   raises: FewMoves,
 ) {
   set_time_limit(120s)
-  var game = Game.new(Week.new(number)), model = Week.new(number)
+  var game = Game.for_week(Week.new(number)), model = Week.new(number)
   while not model.is_over() {
     var day = model.open_day()
     game.session.advance(1m)
@@ -181,18 +144,13 @@ test "a week is decided by its number and the tick of each trading key, however 
 }
 
 test "going on from the last tick settles the day, just once" {
-  var game = Game.new(Week.new(12))
+  var game = Game.for_week(Week.new(12))
   _ = game.press("{enter}{page_up}{page_up}")
-  for _ in 0..719 { game.app.advance() }
+  game.skip_to(719)
   _ = game.press("ppp")
   game.session.advance(1s)
   _ = game.press("p")
   expect game.app.week == after_monday().app.week
-}
-
-// The words of the rows of page 4 that begin with a stall.
-fn standings(screen: Str) -> List<Text> {
-  rows(screen).filter(row => row.words().first() is some("You" | "Lena" | "Okoro" | "Mirza"))
 }
 
 // Whether the screen says that you've won the week, tied it or lost it.
@@ -208,7 +166,7 @@ test "Monday's review opens on page 1, and page 4 has the week so far, with no v
   expect review.contains(" 1 2 3 4 pages") and review.contains("n next day")
 
   week = game.press("4")
-  expect standings(week)
+  expect stall_rows(week)
     == ["You +961 10,961", "Lena +717 10,717", "Okoro +385 10,385", "Mirza -116 9,884"]
   expect verdicts(week).is_empty()
 }
@@ -224,31 +182,31 @@ test "every page gives the weekday, the cash that you take home and the credit t
   profit = floor.exchange.ledger.profit(:you, 135)
   cash = (10_961 + profit).with_commas()
   expect review.contains("Tuesday, week 12  Cash {cash}  Credit was ±39")
-  expect rows(review).has("Cash to take home {cash}")
-    and rows(review).has("Profit {look.signed(profit)}")
+  expect panel_rows(review).has("Cash to take home {cash}")
+    and panel_rows(review).has("Profit {look.signed(profit)}")
 }
 
 test "after Friday, the review opens on the verdict" {
   (best, verdict) =
     each((1_499, "won the week"), (1_500, "week is a dead heat"), (1_501, "lost the week"))
   var game =
-    Game.new(week_after([[961, 0, 0, 0], [-200, 0, 0, 0], [300, 0, best, 0], [0, -5, 0, 0]]))
+    Game.for_week(week_after([[961, 0, 0, 0], [-200, 0, 0, 0], [300, 0, best, 0], [0, -5, 0, 0]]))
   screen = game.play_day_making([439, 0, 0, 0])
   expect verdicts(screen) == ["{verdict}"] and screen.contains("n next week")
-  expect standings(screen)[if best > 1_500 { 1 } else { 0 }] == "You +961 -200 +300 0 +439 11,500"
+  expect stall_rows(screen)[if best > 1_500 { 1 } else { 0 }] == "You +961 -200 +300 0 +439 11,500"
   expect not screen.contains("shut")
 }
 
 test "if you're shut, the review opens on page 4 and says that you've lost, even if you're richest" {
-  var game = Game.new(week_after([[0; 4], [0; 4]]))
+  var game = Game.for_week(week_after([[0; 4], [0; 4]]))
   screen = game.play_day_making([-2_001, -3_000, -3_000, -3_000])
   expect screen.contains("your stall is shut") and verdicts(screen) == ["lost the week"]
-  expect standings(screen)[0] == "You 0 0 -2,001 7,999 shut"
+  expect stall_rows(screen)[0] == "You 0 0 -2,001 7,999 shut"
 }
 
 test "the week's figures fit and line up, however large they are" {
   var game =
-    Game.new(week_after([[5, 1_200_000, 0, -1], [0, -30, 0, -2_000], [0, 0, 40, 0], [0; 4]]))
+    Game.for_week(week_after([[5, 1_200_000, 0, -1], [0, -30, 0, -2_000], [0, 0, 40, 0], [0; 4]]))
   screen = game.play_day_making([-1_250_000, 0, 0, 0])
   expect screen.lines()[4..9] == [
     "│ Stall     Monday    Tuesday  Wednesday   Thursday     Friday       Cash      │",
@@ -260,7 +218,7 @@ test "the week's figures fit and line up, however large they are" {
 }
 
 test "the review's title fits in the longest week, on the worst Wednesday" {
-  var game = Game.new(Week.new(u32.max_value()))
+  var game = Game.for_week(Week.new(u32.max_value()))
   for _ in 0..2 {
     _ = game.play_day_making([0; 4])
     _ = game.press("n")
@@ -285,7 +243,7 @@ test "a small window takes no keys from a morning or the week's page, and brings
 const question = "Give up this week?"
 
 test "in a review, q asks first, and any key but y brings the page back as it was" {
-  var game = Game.new(Week.new(19))
+  var game = Game.for_week(Week.new(19))
   _ = game.play_day()
   _ = game.press("n")
   _ = game.play_day()
@@ -300,9 +258,9 @@ test "in a review, q asks first, and any key but y brings the page back as it wa
 }
 
 test "during trading, q pauses before it asks, and going back leaves the game paused" {
-  var game = Game.new(Week.new(19))
+  var game = Game.for_week(Week.new(19))
   _ = game.press(enter)
-  for _ in 0..40 { game.app.advance() }
+  game.skip_to(40)
   quote = game.app.day.your_stall().quote
 
   asked = game.press("q")
@@ -316,7 +274,7 @@ test "during trading, q pauses before it asks, and going back leaves the game pa
 }
 
 test "one q quits from a week's welcome" {
-  var game = Game.new(Week.new(19))
+  var game = Game.for_week(Week.new(19))
   _ = game.press("q")
   expect game.session.has_quit()
 }
@@ -328,7 +286,7 @@ test "one q quits once your stall is shut, and from the next week's welcome" {
     _ = game.play_day()
   }
 
-  expect standings(game.press(""))
+  expect stall_rows(game.press(""))
     .any(row => row.starts_with("You") and row.ends_with(" 7,924 shut"))
   _ = game.press(each("q", "nq"))
   expect game.session.has_quit()
@@ -338,7 +296,7 @@ type Scene = morning | trading | paused | result | story | trades | week
 
 // Week 12, on this screen of the day that follows so many quiet ones.
 fn game_at(days: Size, scene: Scene, size: (Int, Int)) -> Game {
-  var game = Game.new(week_after(List.filled(days, [0; 4])))
+  var game = Game.for_week(week_after(List.filled(days, [0; 4])))
   if scene is :trading | :paused {
     _ = game.press(if scene is :paused { "{enter}p" } else { enter })
   } else if scene != :morning {
@@ -408,7 +366,7 @@ test "on every screen, y answers the question by quitting, and any other key onl
 }
 
 test "a pause by q gains no time either, however quickly you go back" {
-  var game = Game.new(Week.new(19))
+  var game = Game.for_week(Week.new(19))
   _ = game.press(enter)
   for _ in 0..10 {
     game.session.advance(200ms)

@@ -1,12 +1,11 @@
-import extra/term_ui as ui
 import extra/tui
 import ./app { App, Phase }
 import ./book { Order }
 import ./news { Story }
 import ./stall { break_ticks }
+import ./testing/game { Game }
 import ./testing/script { Script, every_tick, no_commands, play, play_tick }
 import ./trading { Side, Trade }
-import ./view
 
 fn expect_fair_trades(day: Day) {
   var sacks = Map<Trader, Int>()
@@ -202,11 +201,11 @@ test "a story that nobody hears of leaves no mark on the day until it breaks" {
 
 // Every cell of the screen, with its colors.
 fn screen_of(take day: Day, phase: Phase) -> List<List<tui.Run>> {
-  var app = App.new(0, 250ms), session = ui.Session.new((80, 24))
-  app.day = day
-  if phase is not :morning { app.ring_opening_bell() }
-  if phase is :paused { app.pause() }
-  session.render((edit provider) => with ui.View = edit provider { view.show(edit app) }).runs()
+  var game = Game.for_day(0)
+  game.app.day = day
+  if phase is not :morning { game.app.ring_opening_bell() }
+  if phase is :paused { game.app.pause() }
+  game.frame().runs()
 }
 
 test "until the bell, the screen is the same whatever the unbroken stories say" {

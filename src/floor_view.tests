@@ -2,6 +2,7 @@ import ./cash { Cash }
 import ./exchange { Exchange }
 import ./stall { Quote }
 import ./testing/samples { make_trade }
+import ./testing/screen { book_rows, panel_rows }
 import ./trading { Price, Sacks }
 
 // Unless it's given a size, the screen is wide enough for every name in a queue.
@@ -11,13 +12,6 @@ fn frame_of(floor: Floor, size: (Int, Int)) -> tui.Frame {
   var session = ui.Session.new(size)
   yours = Stall.new(:you, Quote { middle: 200, margin: 3, size: 5 })
   session.render((edit provider) => with ui.View = edit provider { show(floor, yours) })
-}
-
-// The words of each row that's in the order book's panel and begins with a price, from the top
-// down.
-fn book_rows(screen: Str) -> List<Text> {
-  rows = screen.lines().filter_map(row => row.strip_prefix("│"))
-  rows.map(row => row.cut_text("│").0.words().list().join(" ")).filter(row => row.contains("×"))
 }
 
 // The trades that a customer really gets, who takes everything on one side of the book.
@@ -151,11 +145,6 @@ test "at any size, the book shows the best prices that fit, and accounts for eve
   }
 }
 
-// The words of each row of each panel.
-fn panel_rows(floor: Floor) -> List<Text> {
-  screen_of(floor).replace("│", "\n").lines().map(row => row.words().list().join(" "))
-}
-
 test "your cash and sacks follow from your trades, and profits count sacks at the guide price" {
   var floor = Floor { opening_price: 200 }
   make_trade(edit floor, :hana, :sell, 5, 197, :you)
@@ -163,7 +152,7 @@ test "your cash and sacks follow from your trades, and profits count sacks at th
   make_trade(edit floor, :noor, :buy, 4, 204, :okoro)
   floor.announce("Hail", 215)
 
-  rows = panel_rows(floor)
+  rows = panel_rows(screen_of(floor))
   for row in ["Cash 9,421", "Sacks +3 of ±30", "Profit +66", "Lena +24", "Okoro -44", "Mirza 0"] {
     expect rows.has(row)
   }
@@ -174,7 +163,7 @@ test "your cash and credit go by this morning's cash, and a shut rival is shown 
   var floor = Floor { opening_price: 200, exchange: Exchange.new(cash) }
   make_trade(edit floor, :hana, :sell, 5, 197, :you)
 
-  rows = panel_rows(floor)
+  rows = panel_rows(screen_of(floor))
   for row in ["Cash 7,065", "Sacks +5 of ±10", "Profit +15", "Okoro 0", "Mirza shut"] {
     expect rows.has(row)
   }
@@ -186,7 +175,8 @@ test "only the side that's at its limit says that it has no credit" {
 
   var floor = Floor { opening_price: 200 }
   make_trade(edit floor, :you, side, 30, 200, :noor)
-  expect panel_rows(floor).has("Buy 197 {bid}") and panel_rows(floor).has("Sell 203 {ask}")
+  expect panel_rows(screen_of(floor)).has("Buy 197 {bid}")
+    and panel_rows(screen_of(floor)).has("Sell 203 {ask}")
 }
 
 test "the latest trades are shown newest first, with who took whose order and which way" {
@@ -199,7 +189,7 @@ test "the latest trades are shown newest first, with who took whose order and wh
   make_trade(edit floor, :hana, :sell, 5, 197, :you)
   make_trade(edit floor, :you, :buy, 12, 203, :lena)
 
-  trades = panel_rows(floor).filter(row => row.contains("@"))
+  trades = panel_rows(screen_of(floor)).filter(row => row.contains("@"))
   expect trades[0] == "You buys 12 @203 Lena"
   expect trades[1] == "Hana sells 5 @197 You"
   expect trades[2] == "Jomo buys 1 @200 Noor"

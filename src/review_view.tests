@@ -1,10 +1,13 @@
+import extra/tui
 import ./app { App }
 import ./cash { Cash }
 import ./day { Day }
 import ./exchange { Exchange }
 import ./news { News, Story }
 import ./stall { Command }
+import ./testing/game { tick_length }
 import ./testing/samples { hail_and_rain, make_trade, review_of }
+import ./testing/screen { culprit_rows, panel_rows }
 import ./testing/script { news_of, play }
 import ./trading { Price, Sacks, Side, Tick, Trade }
 
@@ -32,47 +35,46 @@ fn sample_day(cash: Cash = Cash {}) -> (Review, Floor) {
   (review_of(floor.exchange.ledger.trades, hail_and_rain()), floor)
 }
 
-// The words of each row of each panel.
-fn panel_rows(page: Page, cash: Cash = Cash {}) -> List<Text> {
+fn frame_of(page: Page, review: Review, floor: Floor, size: (Int, Int) = (80, 24)) -> tui.Frame {
+  var session = ui.Session.new(size)
+  session.render((edit provider) => with ui.View = edit provider { show(page, review, floor, 1) })
+}
+
+// The words of each row of each panel, on a page of the sample day's review.
+fn sample_rows(page: Page, cash: Cash = Cash {}) -> List<Text> {
   (review, floor) = sample_day(cash)
-  var session = ui.Session.new((80, 24))
-  frame =
-    session.render((edit provider) => with ui.View = edit provider { show(page, review, floor, 1) })
-  frame.text().replace("│", "\n").lines().map(row => row.words().list().join(" "))
+  panel_rows(frame_of(page, review, floor).text())
 }
 
 test "the settlement buys back what you owe at the true value" {
-  rows = panel_rows(:result)
+  rows = sample_rows(:result)
   expect rows.has("Cash at the opening 10,000") and rows.has("Takings less payments +400")
   expect rows.has("2 sacks owed, at 210 -420")
   expect rows.has("Cash to take home 9,980") and rows.has("Profit -20")
 }
 
 test "the settlement starts from this morning's cash, and the profit is still the day's" {
-  rows = panel_rows(:result, Cash { you: 10_961 })
+  rows = sample_rows(:result, Cash { you: 10_961 })
   expect rows.has("Cash at the opening 10,961") and rows.has("Cash to take home 10,941")
   expect rows.has("Profit -20")
 }
 
 test "a shut stall is shown as shut, and counts as making 0" {
-  rows = panel_rows(:result, Cash { okoro: 7_999 })
+  rows = sample_rows(:result, Cash { okoro: 7_999 })
   expect rows.filter(row => row.contains("shut")) == ["Okoro (shut) 0"]
 }
 
 test "each source of profit, and each culprit, is shown with its own amount" {
-  rows = panel_rows(:result)
+  rows = sample_rows(:result)
   expect rows.has("Ordinary customers +12") and rows.has("Later news, on your sacks +70")
   expect rows.has("Insiders -36") and rows.has("Rival stalls -66") and rows.has("In 4 trades -20")
   expect rows.filter(row => row.contains("×"))
     == ["Lena was quicker ×5 -60", "Hana heard early ×3 -36", "Mirza your slip ×2 -6"]
 }
 
-// The words of each row of "Who picked you off".
+// The words of each row of "Who picked you off", in a window that has room for any number.
 fn blame_in(review: Review) -> List<Text> {
-  var session = ui.Session.new((40, 30))
-  frame = session.render((edit provider) => with ui.View = edit provider { culprits(review) })
-  rows = frame.text().lines().map(row => row.words().list().join(" "))
-  rows.filter(row => row.contains("×"))
+  culprit_rows(frame_of(:result, review, sample_day().1, (80, 45)).text())
 }
 
 fn blame_for(trades: [Trade], news: News) -> List<Text> { blame_in(review_of(trades, news)) }
@@ -167,7 +169,7 @@ fn expect_fair_blame(review: Review, sightings: [Sighting], floor: Floor) {
 
 // Plays a whole day, giving the next lot of commands in each tick, round and round.
 fn expect_fair_day(seed: u32, commands: [List<Command>]) {
-  var app = App.new(seed, 250ms), onlooker = Onlooker {}
+  var app = App.new(seed, tick_length), onlooker = Onlooker {}
   app.ring_opening_bell()
   onlooker.look(app.day)
   while app.phase is :trading {
@@ -249,14 +251,9 @@ test "every page shows a trade with a rival alike, whichever order was waiting" 
     sacks: 2,
   }
 
-  frames = [trade, turned_round(trade)].map(version => {
-    review = review_of([version], hail_and_rain())
-    var session = ui.Session.new((80, 24))
-    session
-      .render((edit provider) => with ui.View = edit provider { show(page, review, floor, 1) })
-      .runs()
-  })
-
+  frames = [trade, turned_round(trade)].map(
+    version => frame_of(page, review_of([version], hail_and_rain()), floor).runs()
+  )
   expect frames[0] == frames[1]
 }
 
@@ -285,14 +282,14 @@ test "around each bulletin, the reason is right to the tick and to the coin" (se
 }
 
 test "every stall is settled at the true value, and the best comes first" {
-  standings =
-    panel_rows(:result).filter(row => row.words().list() is ["You" | "Lena" | "Okoro" | "Mirza", _])
+  standings = sample_rows(:result)
+    .filter(row => row.words().list() is ["You" | "Lena" | "Okoro" | "Mirza", _])
 
   expect standings == ["Lena +35", "Mirza +16", "Okoro -12", "You -20"]
 }
 
 test "each of your trades is listed with what it made, and why" {
-  expect panel_rows(:trades).filter(row => row.contains("@")) == [
+  expect sample_rows(:trades).filter(row => row.contains("@")) == [
     "09:02 bought 4 @197 Noor, exporter 200 +12 +40 +52 +52",
     "09:06 sold 3 @203 Hana, insider 215 -36 +15 -21 +31",
     "09:11 sold 5 @203 Lena, rival 215 -60 +25 -35 -4",
@@ -300,7 +297,8 @@ test "each of your trades is listed with what it made, and why" {
   ]
 }
 
-// All that the last panel says, on a day when you, Lena, Okoro and Mirza make these profits.
+// The first page, with room for the verdict on one row, on a day when you, Lena, Okoro and Mirza
+// make these profits.
 fn standings_for(profits: [Int]) -> Text {
   (review, _) = sample_day()
   var floor = Floor { opening_price: 200 }
@@ -308,10 +306,8 @@ fn standings_for(profits: [Int]) -> Text {
     make_trade(edit floor, :noor, :buy, 1, 210 + profits[at], trader)
   }
 
-  var session = ui.Session.new((100, 8))
-  session
-    .render((edit provider) => with ui.View = edit provider { standings(review, floor) })
-    .text()
+  floor.announce("Rain", 210)
+  frame_of(:result, review, floor, (200, 24)).text()
 }
 
 test "a tie for first place isn't called a win" {
@@ -335,14 +331,7 @@ test "whatever the four stalls made, the verdict is the one that's true of them"
 
 // The row of your one trade, on the third page.
 fn listed(trade: Trade) -> Text {
-  (_, floor) = sample_day()
-  var session = ui.Session.new((80, 24))
-  review = review_of([trade], hail_and_rain())
-  frame = session.render((edit provider) => with ui.View = edit provider {
-    show(:trades, review, floor, 1)
-  })
-
-  text = frame.text()
+  text = frame_of(:trades, review_of([trade], hail_and_rain()), sample_day().1).text()
   row = text.lines().first_where(row => row.contains("@")) else panic("the trade isn't listed")
   row.trim_end()
 }

@@ -1,58 +1,18 @@
-// A Session runs the view with no terminal.
+import ./app { show_review }
 import ./day { Day }
 import ./floor { Floor }
 import ./ledger { Ledger }
 import ./news { News, Story }
 import ./stall { Quote }
+import ./testing/game { Game, after_typing, at_the_bell, started, tick_length }
 import ./testing/keyboard { down, end, enter, left, page_down, page_up, right, up }
 import ./testing/samples { review_of }
+import ./testing/screen { culprit_rows, drawn_sack_rows, figure, panel_rows }
 import ./testing/script { Script, no_commands, once_through }
 import ./trading { Tick, Trade, Trader }
 
-const tick = 250ms
-
-type Game { app: App, session: ui.Session }
-
-fn Game.new(size: (Int, Int) = (80, 24)) -> Game {
-  Game { app: App.new(7, tick), session: ui.Session.new(size) }
-}
-
-fn Game.frame(edit self) -> tui.Frame {
-  edit app = @app
-  @session.render((edit provider) => with ui.View = edit provider { show(edit app) })
-}
-
-// Types these keys, and returns the text on the screen.
-fn Game.press(edit self, keys: Str) -> Text {
-  @session.send_keys(keys)
-  @frame().text()
-}
-
-fn Game.wait(edit self, ticks: Int) -> Text {
-  for _ in 0..ticks {
-    @session.advance(tick)
-    _ = @press("")
-  }
-
-  @press("")
-}
-
-// Plays up to this tick with no drawing.
-fn Game.skip_to(edit self, last: Tick, script: Script = no_commands()) {
-  for now in @app.day.floor.tick..last {
-    if script.command_at(now) is some(command) { @app.day.obey(command) }
-    @app.advance()
-  }
-}
-
-fn started(seed: u32 = 7) -> Game {
-  var game = Game { ..Game.new(), app: App.new(seed, tick) }
-  _ = game.press(enter)
-  game
-}
-
 test "the clock waits for the opening bell, and stops for a pause" {
-  var game = Game.new()
+  var game = Game.for_day(7)
   expect game.wait(10).contains("opening bell on day 7")
   expect game.press(enter).contains("09:00") and game.wait(10).contains("09:05")
 
@@ -196,9 +156,6 @@ test "while you're pulled out, a size key changes only the size that you come ba
   expect shows_places(game.press(" "), ["194 ×9 Lena You", "188 ×9 Lena You"], "3 ahead")
 }
 
-// The words of each row of each panel.
-fn panel_rows(screen: Str) -> List<Text> { screen.split_text("│").map(cell => squeezed(cell)) }
-
 // On day 14, customers have just emptied your bid at tick 80, and Okoro is offering at its price.
 test "- only withdraws, even when a side has been emptied" {
   var game = after_typing(14, [(80, "")])
@@ -240,7 +197,7 @@ test "a customer who takes many of your orders at once has one row in Trades" {
 }
 
 test "day 13 makes -1,542 if it's left alone" {
-  expect figure(at_the_bell(13, []).press(""), "Profit") == "-1,542"
+  expect figure(at_the_bell(13).press(""), "Profit") == "-1,542"
 }
 
 test "Space takes your orders out of the book for five seconds" {
@@ -301,7 +258,7 @@ table Window.size(self) -> (Int, Int) {
 fn Game.take_step(edit self, step: Step, watch: fn(Str, Floor)) {
   match step {
     :wait(beats) => for _ in 0..beats {
-      @session.advance(tick / beats_per_tick)
+      @session.advance(tick_length / beats_per_tick)
       watch(@press(""), @app.day.floor)
     }
     :press(keys) => watch(@press(keys.map(key => key.text()).join("")), @app.day.floor)
@@ -375,19 +332,6 @@ test "a day is decided by its number and the tick of each trading key, however y
   }
 }
 
-fn at_the_bell(seed: u32, commands: [Command]) -> Game {
-  var game = started(seed)
-  game.skip_to(719, once_through(commands))
-  _ = game.wait(1)
-  game
-}
-
-// The last word in the panel, on the first row that has `title`.
-fn figure(screen: Str, title: Str) -> Text {
-  rest = screen.cut_text(title).1 else panic("there's no {title} in {screen}")
-  rest.cut_text("│").0.words().last() else panic("nothing follows {title}")
-}
-
 test "every page of the review comes to the profit in the ledger" (
   seed: u32,
   commands: List<Command>,
@@ -397,7 +341,7 @@ test "every page of the review comes to the profit in the ledger" (
   floor = game.app.day.floor
   profit = floor.exchange.ledger.profit(:you, floor.guide())
   screen = game.press("")
-  expect screen.contains("True value {floor.guide()}") and not screen.contains("…")
+  expect screen.contains("True value {floor.guide()}")
   expect figure(screen, "Profit") == look.signed(profit)
   expect figure(screen, "│ In ") == look.signed(profit)
   expect figure(screen, "Cash to take home") == (10_000 + profit).with_commas()
@@ -411,7 +355,7 @@ test "every page of the review comes to the profit in the ledger" (
 }
 
 test "the review names who heard early, and who picked you off" {
-  var game = at_the_bell(7, [])
+  var game = at_the_bell(7)
   :closed(review) = copy game.app.phase else panic("the bell has rung")
   expect review.culprits().size >= 2
   for culprit in review.culprits() {
@@ -424,22 +368,13 @@ test "the review names who heard early, and who picked you off" {
   }
 }
 
-// The rows of "Who picked you off", as they're drawn.
-fn culprit_rows(screen: Str) -> List<Text> {
-  cells =
-    screen.lines().filter_map(row => row.strip_prefix("│")).map(row => Text(row.cut_text("│").0))
-  cells.filter(cell => cell.contains("×"))
-}
-
-fn squeezed(row: Str) -> Text { row.words().list().join(" ") }
-
 test "leaning too far before any news is your slip, and not a rival's speed" {
   var game = started(12)
   _ = game.press("{page_up}{page_up}")
   game.skip_to(719)
   screen = game.wait(1)
   expect figure(screen, "Profit") == "+961"
-  expect culprit_rows(screen).map(row => squeezed(row)) == [
+  expect culprit_rows(screen) == [
     "Sunniva heard early ×19 -149",
     "Rafael heard early ×19 -116",
     "Okoro your slip ×27 -106",
@@ -453,17 +388,6 @@ test "leaning too far before any news is your slip, and not a rival's speed" {
   ]
 }
 
-// Starts a day, and types each lot of keys in its tick.
-fn after_typing(seed: u32, keys: [(Tick, Str)]) -> Game {
-  var game = started(seed)
-  for (now, typed) in keys {
-    game.skip_to(now)
-    _ = game.press(typed)
-  }
-
-  game
-}
-
 // The first page of that day's review.
 fn review_after(seed: u32, keys: [(Tick, Str)]) -> Text {
   var game = after_typing(seed, keys)
@@ -475,7 +399,7 @@ fn review_after(seed: u32, keys: [(Tick, Str)]) -> Text {
 test "lowering your prices after you've answered the bulletin is your slip" {
   screen = review_after(15, [(139, "c"), (141, "{page_down}{page_down}"), (147, "c")])
   expect figure(screen, "Profit") == "-459"
-  expect culprit_rows(screen).map(row => squeezed(row)) == [
+  expect culprit_rows(screen) == [
     "Gustav heard early ×8 -128",
     "Okoro was quicker ×7 -112",
     "Hana heard early ×8 -104",
@@ -488,7 +412,7 @@ test "lowering your prices after you've answered the bulletin is your slip" {
 }
 
 fn rivals_rows(screen: Str) -> List<Text> {
-  culprit_rows(screen).filter(row => not row.contains("heard early")).map(row => squeezed(row))
+  culprit_rows(screen).filter(row => not row.contains("heard early"))
 }
 
 test "rivals were quicker if you were still chasing the news, and had never got there" {
@@ -530,7 +454,7 @@ test "a price that was right while you were pulled out counts as your answer" {
 test "all ten rows of those who picked you off fit and line up, however much they took" {
   insiders: List<Trader> = [:hana, :noor, :chandra, :sunniva]
   story = Story { headline: "Hail", value: 215, leaks_at: 50, breaks_at: 100, insiders }
-  var ledger = Ledger.new(), game = at_the_bell(7, [])
+  var ledger = Ledger.new(), game = at_the_bell(7)
   trade = Trade { tick: 60, taker: :hana, maker: :you, taker_side: :buy, price: 203, sacks: 6 }
   for taker in insiders { ledger.record(Trade { ..trade, taker }) }
   for at, taker in [Trader.lena, :okoro, :mirza] {
@@ -541,28 +465,23 @@ test "all ten rows of those who picked you off fit and line up, however much the
   }
 
   review = review_of(ledger.trades, News { opening_price: 200, stories: [story] })
-  edit app = game.app
-  frame = game.session.render((edit provider) => with ui.View = edit provider {
-    closed(review, edit app)
-  })
-
-  expect not frame.text().contains("…")
-    and culprit_rows(frame.text()) == [
-      " Mirza   your slip   ×1080   -208,440 ",
-      " Okoro   your slip    ×120    -23,160 ",
-      " Mirza   was quicker ×1080    -12,960 ",
-      " Lena    your slip     ×12     -2,316 ",
-      " Okoro   was quicker  ×120     -1,440 ",
-      " Lena    was quicker   ×12       -144 ",
-      " Hana    heard early    ×6        -72 ",
-      " Noor    heard early    ×6        -72 ",
-      " Chandra heard early    ×6        -72 ",
-      " Sunniva heard early    ×6        -72 ",
-    ]
+  show_review(edit game.app, review)
+  expect drawn_sack_rows(game.press("")) == [
+    " Mirza   your slip   ×1080   -208,440 ",
+    " Okoro   your slip    ×120    -23,160 ",
+    " Mirza   was quicker ×1080    -12,960 ",
+    " Lena    your slip     ×12     -2,316 ",
+    " Okoro   was quicker  ×120     -1,440 ",
+    " Lena    was quicker   ×12       -144 ",
+    " Hana    heard early    ×6        -72 ",
+    " Noor    heard early    ×6        -72 ",
+    " Chandra heard early    ×6        -72 ",
+    " Sunniva heard early    ×6        -72 ",
+  ]
 }
 
 test "trading keys don't leave the review, and n starts the next day" {
-  var game = at_the_bell(7, [])
+  var game = at_the_bell(7)
   before = game.press("")
   expect game.press("{up}{right} +-cp") == before
   expect game.press("3n").contains("opening bell on day 8") and game.app.page is :result
@@ -585,7 +504,7 @@ test "a day that's played alone has three pages, and carries nothing over" {
 }
 
 test "shrinking and growing the window keeps your place in your trades" {
-  var game = at_the_bell(7, [])
+  var game = at_the_bell(7)
   top = game.press("3")
   scrolled = game.press(page_down)
   expect scrolled != top
@@ -629,7 +548,7 @@ test "outside trading, a small window takes no keys, and growing it brings back 
   meanwhile: FewKeys,
 ) {
   set_time_limit(120s)
-  var welcomed = Game.new(), game = at_the_bell(7, [])
+  var welcomed = Game.for_day(7), game = at_the_bell(7)
   welcomed.expect_same_after_shrinking(meanwhile)
 
   _ = game.press("3")
@@ -642,9 +561,9 @@ test "outside trading, a small window takes no keys, and growing it brings back 
 
 test "q quits from a pause, and from a window that's too small" {
   var game = match each(0..3) {
-    0 => Game.new()
+    0 => Game.for_day(7)
     1 => started()
-    else => at_the_bell(7, [])
+    else => at_the_bell(7)
   }
 
   _ = game.press("3p")
@@ -660,7 +579,7 @@ test "nothing on the trading screen is cut short, even in a heavy run" {
     floor = game.app.day.floor
     heaviest = max(heaviest, floor.flow(:sell))
     expect screen.contains("customers just sold {floor.flow(:sell)} ")
-    expect screen.contains(" {floor.flow(:buy)} just bought") and not screen.contains("…")
+    expect screen.contains(" {floor.flow(:buy)} just bought")
     _ = game.press("c")
   }
 

@@ -1,5 +1,5 @@
 import extra/tui
-import ./app { App, Phase }
+import ./app { Phase }
 import ./book { Order }
 import ./news { Story }
 import ./stall { break_ticks }

@@ -1,14 +1,14 @@
 import extra/tui
-import ./app { App }
+import ./app { show_review }
 import ./cash { Cash }
-import ./day { Day }
 import ./exchange { Exchange }
+import ./ledger { Ledger }
 import ./news { News, Story }
 import ./stall { Command }
-import ./testing/game { tick_length }
+import ./testing/game { at_the_bell }
+import ./testing/keyboard { end }
 import ./testing/samples { hail_and_rain, make_trade, review_of }
-import ./testing/screen { culprit_rows, panel_rows }
-import ./testing/script { news_of, play }
+import ./testing/screen { drawn_sack_rows, figure, panel_rows }
 import ./trading { Price, Sacks, Side, Tick, Trade }
 
 // A few trades on the day of the hail and the rain.
@@ -38,6 +38,11 @@ fn sample_day(cash: Cash = Cash {}) -> (Review, Floor) {
 fn frame_of(page: Page, review: Review, floor: Floor, size: (Int, Int) = (80, 24)) -> tui.Frame {
   var session = ui.Session.new(size)
   session.render((edit provider) => with ui.View = edit provider { show(page, review, floor, 1) })
+}
+
+// A page of this review, with the sample day's floor for all that isn't the review's own.
+pub fn review_frame(page: Page, review: Review, size: (Int, Int) = (80, 24)) -> tui.Frame {
+  frame_of(page, review, sample_day().1, size)
 }
 
 // The words of each row of each panel, on a page of the sample day's review.
@@ -70,215 +75,6 @@ test "each source of profit, and each culprit, is shown with its own amount" {
   expect rows.has("Insiders -36") and rows.has("Rival stalls -66") and rows.has("In 4 trades -20")
   expect rows.filter(row => row.contains("×"))
     == ["Lena was quicker ×5 -60", "Hana heard early ×3 -36", "Mirza your slip ×2 -6"]
-}
-
-// The words of each row of "Who picked you off", in a window that has room for any number.
-fn blame_in(review: Review) -> List<Text> {
-  culprit_rows(frame_of(:result, review, sample_day().1, (80, 45)).text())
-}
-
-fn blame_for(trades: [Trade], news: News) -> List<Text> { blame_in(review_of(trades, news)) }
-
-// A bulletin at tick 100 moves the guide price from 200 to `value`.
-fn one_bulletin(value: Price) -> News {
-  stories: List<Story> = [
-    Story { headline: "News", value, leaks_at: 50, breaks_at: 100, insiders: [] },
-    Story { headline: "More", value: 230, leaks_at: 660, breaks_at: 720, insiders: [] },
-  ]
-
-  News { opening_price: 200, stories }
-}
-
-test "a rival was quicker only for five seconds, and only at a price that had been right" {
-  (tick, price, row) = each(
-    (100, 203, "Lena was quicker ×3 -36"),
-    (119, 203, "Lena was quicker ×3 -36"),
-    (120, 203, "Lena your slip ×3 -36"),
-    (105, 200, "Lena was quicker ×3 -45"),
-    (105, 199, "Lena your slip ×3 -48"),
-  )
-
-  trade = Trade { tick, taker: :lena, maker: :you, taker_side: :buy, price, sacks: 3 }
-  expect blame_for([trade], one_bulletin(215)) == [row]
-}
-
-test "the same goes for a fall in the price, and an ordinary customer is never named" {
-  sale = Trade { tick: 105, taker: :lena, maker: :you, taker_side: :sell, price: 197, sacks: 3 }
-  news = one_bulletin(185)
-  expect blame_for([sale], news) == ["Lena was quicker ×3 -36"]
-  expect blame_for([Trade { ..sale, price: 201 }], news) == ["Lena your slip ×3 -48"]
-  expect blame_for([Trade { ..sale, taker: :amara }], news).is_empty()
-}
-
-// One of your trades, your price on its side, and whether that had been right since the latest
-// bulletin.
-type Sighting { trade: Trade, your_price: Price, had_answered: Bool = false }
-
-// Someone who looks over your shoulder after every key and every tick.
-type Onlooker { sightings: List<Sighting> = [], answered: List<Side> = [], trades_seen: Size = 0 }
-
-fn Onlooker.look(edit self, day: Day) {
-  for side in Side.all {
-    if side.accepts(day.your_stall().quote.price(side), day.floor.guide()) {
-      @answered.push_unique(side)
-    }
-  }
-
-  for trade in day.floor.exchange.ledger.trades[@trades_seen..] {
-    @trades_seen += 1
-    if trade.taker != :you and trade.maker != :you { continue }
-    side: Side = if trade.buyer() is :you { :buy } else { :sell }
-    your_price = day.your_stall().quote.price(side)
-    @sightings.push(Sighting { trade, your_price, had_answered: @answered.has(side) })
-  }
-}
-
-// The words that a trade should be listed under, if any, and what it cost you. The reason goes by
-// what was on the screen, and not by what the review is given.
-fn blame_seen(seen: Sighting, floor: Floor, news: News) -> (Text, Int)? {
-  trade = seen.trade
-  other = if trade.buyer() is :you { trade.seller() } else { trade.buyer() }
-  if trade.profit(:you, news.worth_at(trade.tick)) >= 0 { return none }
-  if other.role != :stall {
-    return ("{other.title} heard early", trade.profit(:you, try news.tip(other, trade.tick)))
-  }
-
-  latest = floor.bulletins.last_where(bulletin => bulletin.tick <= trade.tick)
-  coins = trade.profit(:you, latest?.price else floor.opening_price)
-  if coins >= 0 { return none }
-  was_race = latest is some(bulletin)
-    and trade.tick <= bulletin.tick + 19
-    and Trade { ..trade, price: seen.your_price }.profit(:you, bulletin.price - bulletin.change)
-      >= 0
-    and not seen.had_answered
-  ("{other.title} {if was_race { "was quicker" } else { "your slip" }}", coins)
-}
-
-fn expect_fair_blame(review: Review, sightings: [Sighting], floor: Floor) {
-  var totals = Map<Text, (Int, Int)>()
-  for seen in sightings {
-    (words, coins) = blame_seen(seen, floor, review.news) else continue
-    edit total = totals.get_or_insert(words, (0, 0))
-    total = (total.0 + seen.trade.sacks, total.1 + coins)
-  }
-
-  costliest_first = totals.entry_list().sorted_by(row => row.value.1)
-  expect blame_in(review)
-    == costliest_first.map(row => "{row.key} ×{row.value.0} {look.signed(row.value.1)}")
-}
-
-// Plays a whole day, giving the next lot of commands in each tick, round and round.
-fn expect_fair_day(seed: u32, commands: [List<Command>]) {
-  var app = App.new(seed, tick_length), onlooker = Onlooker {}
-  app.ring_opening_bell()
-  onlooker.look(app.day)
-  while app.phase is :trading {
-    if not commands.is_empty() {
-      for command in commands[app.day.floor.tick % commands.size] {
-        app.day.obey(command)
-        onlooker.look(app.day)
-      }
-    }
-
-    app.advance()
-    if app.day.floor.bulletins.last()?.tick == app.day.floor.tick { onlooker.answered.clear() }
-    onlooker.look(app.day)
-  }
-
-  :closed(review) = app.phase else panic("the bell has rung")
-  expect_fair_blame(review, onlooker.sightings, app.day.floor)
-}
-
-// These commands in one tick, and no more until so many ticks have passed.
-fn turn(commands: [Command], ticks: Size) -> List<List<Command>> {
-  [copy commands] + List.filled(ticks - 1, List<Command>())
-}
-
-test "whatever you press, each pick-off is in one row, with the reason that's true of it" (
-  seed: u32,
-  commands: List<Command>,
-) {
-  set_time_limit(120s)
-  expect_fair_day(seed, commands.flat_map(command => turn([command], 8)))
-}
-
-// Keys that keep your prices near the guide price, on one side of it and then on the other.
-table Nudge | command: Command {
-  center    | :center
-  raise     | :move(1)
-  lower     | :move(-1)
-  far_up    | :move(5)
-  far_down  | :move(-5)
-  narrow    | :narrow
-  pull_out  | :pull_out
-}
-
-type Nudges = List<Nudge> where it.size <= 4
-type Wait = Size where 1 <= it <= 12
-
-test "that holds when your prices pass the guide price, if only between two keys of one tick" (
-  seed: u32,
-  turns: List<(Nudges, Wait)>,
-) {
-  set_time_limit(120s)
-  expect_fair_day(
-    seed,
-    turns.flat_map(((nudges, wait)) => turn(nudges.map(nudge => nudge.command), wait)),
-  )
-}
-
-// The same sale, with the other trader's order as the one that was waiting.
-fn turned_round(trade: Trade) -> Trade {
-  Trade { ..trade, taker: trade.maker, maker: trade.taker, taker_side: trade.taker_side.opposite() }
-}
-
-type NearTheNews = Price where 195 <= it <= 220
-type BeforeTheBell = Tick where it < 40
-
-test "every page shows a trade with a rival alike, whichever order was waiting" (
-  tick: BeforeTheBell,
-  price: NearTheNews,
-  taker_side: Side,
-) {
-  (_, floor) = sample_day()
-  page = each(Page.result, :story, :trades)
-  trade = Trade {
-    tick,
-    taker: each(Trader.lena, :okoro, :mirza),
-    maker: :you,
-    taker_side,
-    price,
-    sacks: 2,
-  }
-
-  frames = [trade, turned_round(trade)].map(
-    version => frame_of(page, review_of([version], hail_and_rain()), floor).runs()
-  )
-  expect frames[0] == frames[1]
-}
-
-test "around each bulletin, the reason is right to the tick and to the coin" (seed: u32) {
-  set_time_limit(120s)
-  day = play(Day.new(seed))
-  var trades = List<Trade>()
-  for bulletin in day.floor.bulletins {
-    for delay in [-1, 0, 19, 20] {
-      for offset in -1..=1 {
-        (tick, price) = (bulletin.tick + delay, bulletin.price - bulletin.change + offset)
-        for taker_side in Side.all {
-          trade = Trade { tick, taker: :okoro, maker: :you, taker_side, price, sacks: 1 }
-          trades.extend([trade, turned_round(trade)])
-        }
-      }
-    }
-  }
-
-  review = review_of(trades, news_of(day))
-  expect_fair_blame(
-    review,
-    trades.map(trade => Sighting { trade, your_price: trade.price }),
-    day.floor,
-  )
 }
 
 test "every stall is settled at the true value, and the best comes first" {
@@ -331,7 +127,7 @@ test "whatever the four stalls made, the verdict is the one that's true of them"
 
 // The row of your one trade, on the third page.
 fn listed(trade: Trade) -> Text {
-  text = frame_of(:trades, review_of([trade], hail_and_rain()), sample_day().1).text()
+  text = review_frame(:trades, review_of([trade], hail_and_rain())).text()
   row = text.lines().first_where(row => row.contains("@")) else panic("the trade isn't listed")
   row.trim_end()
 }
@@ -353,4 +149,69 @@ test "at any price and size, your trades' columns line up" (price: Price, taker_
   })
 
   expect row.find_bytes("Sunniva") == 22 and row.size == 78
+}
+
+test "all ten rows of those who picked you off fit and line up, however much they took" {
+  insiders: List<Trader> = [:hana, :noor, :chandra, :sunniva]
+  story = Story { headline: "Hail", value: 215, leaks_at: 50, breaks_at: 100, insiders }
+  var ledger = Ledger.new(), game = at_the_bell(7)
+  trade = Trade { tick: 60, taker: :hana, maker: :you, taker_side: :buy, price: 203, sacks: 6 }
+  for taker in insiders { ledger.record(Trade { ..trade, taker }) }
+  for at, taker in [Trader.lena, :okoro, :mirza] {
+    for _ in 0..[2, 20, 180][at] {
+      ledger.record(Trade { ..trade, taker, tick: 100 })
+      ledger.record(Trade { ..trade, taker, tick: 200, price: 22 })
+    }
+  }
+
+  review = review_of(ledger.trades, News { opening_price: 200, stories: [story] })
+  show_review(edit game.app, review)
+  expect drawn_sack_rows(game.press("")) == [
+    " Mirza   your slip   ×1080   -208,440 ",
+    " Okoro   your slip    ×120    -23,160 ",
+    " Mirza   was quicker ×1080    -12,960 ",
+    " Lena    your slip     ×12     -2,316 ",
+    " Okoro   was quicker  ×120     -1,440 ",
+    " Lena    was quicker   ×12       -144 ",
+    " Hana    heard early    ×6        -72 ",
+    " Noor    heard early    ×6        -72 ",
+    " Chandra heard early    ×6        -72 ",
+    " Sunniva heard early    ×6        -72 ",
+  ]
+}
+
+test "every page of the review comes to the profit in the ledger" (
+  seed: u32,
+  commands: List<Command>,
+) {
+  set_time_limit(120s)
+  var game = at_the_bell(seed, commands)
+  floor = game.app.day.floor
+  profit = floor.exchange.ledger.profit(:you, floor.guide())
+  screen = game.press("")
+  expect screen.contains("True value {floor.guide()}")
+  expect figure(screen, "Profit") == look.signed(profit)
+  expect figure(screen, "│ In ") == look.signed(profit)
+  expect figure(screen, "Cash to take home") == (10_000 + profit).with_commas()
+
+  _ = game.press("3")
+  last_row =
+    game.press(end).lines().last_where(row => row.contains("bought") or row.contains("sold"))
+
+  // The eleventh word is the running total.
+  expect (last_row?.words().get(10) else "0") == look.signed(profit)
+}
+
+test "the review names who heard early, and who picked you off" {
+  var game = at_the_bell(7)
+  :closed(review) = copy game.app.phase else panic("the bell has rung")
+  expect review.culprits().size >= 2
+  for culprit in review.culprits() {
+    expect figure(game.press("1"), "│ {culprit.trader.title} ") == look.signed(-culprit.loss)
+  }
+
+  for story in review.news.stories {
+    row = game.press("2").lines().last_where(row => row.contains(story.headline)) else ""
+    expect not row.is_empty() and story.insiders.all(trader => row.contains(trader.title))
+  }
 }

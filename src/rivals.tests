@@ -1,5 +1,5 @@
 import ./testing/samples { make_trade }
-import ./trading { Sacks, Side }
+import ./trading
 
 fn floor_after_buying_from(seller: Trader) -> Floor {
   var floor = Floor { opening_price: 200 }

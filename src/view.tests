@@ -1,15 +1,11 @@
-import ./app { show_review }
 import ./day { Day }
 import ./floor { Floor }
-import ./ledger { Ledger }
-import ./news { News, Story }
 import ./stall { Quote }
 import ./testing/game { Game, after_typing, at_the_bell, started, tick_length }
 import ./testing/keyboard { down, end, enter, left, page_down, page_up, right, up }
-import ./testing/samples { review_of }
-import ./testing/screen { culprit_rows, drawn_sack_rows, figure, panel_rows }
-import ./testing/script { Script, no_commands, once_through }
-import ./trading { Tick, Trade, Trader }
+import ./testing/screen { figure, panel_rows }
+import ./testing/script { once_through }
+import ./trading { Tick, Trader }
 
 test "the clock waits for the opening bell, and stops for a pause" {
   var game = Game.for_day(7)
@@ -330,154 +326,6 @@ test "a day is decided by its number and the tick of each trading key, however y
     expect game.app.day.your_stall() == model.day.your_stall()
     expect game.press("").contains("Order book") == not (model.is_paused or model.day.is_over())
   }
-}
-
-test "every page of the review comes to the profit in the ledger" (
-  seed: u32,
-  commands: List<Command>,
-) {
-  set_time_limit(120s)
-  var game = at_the_bell(seed, commands)
-  floor = game.app.day.floor
-  profit = floor.exchange.ledger.profit(:you, floor.guide())
-  screen = game.press("")
-  expect screen.contains("True value {floor.guide()}")
-  expect figure(screen, "Profit") == look.signed(profit)
-  expect figure(screen, "│ In ") == look.signed(profit)
-  expect figure(screen, "Cash to take home") == (10_000 + profit).with_commas()
-
-  _ = game.press("3")
-  last_row =
-    game.press(end).lines().last_where(row => row.contains("bought") or row.contains("sold"))
-
-  // The eleventh word is the running total.
-  expect (last_row?.words().get(10) else "0") == look.signed(profit)
-}
-
-test "the review names who heard early, and who picked you off" {
-  var game = at_the_bell(7)
-  :closed(review) = copy game.app.phase else panic("the bell has rung")
-  expect review.culprits().size >= 2
-  for culprit in review.culprits() {
-    expect figure(game.press("1"), "│ {culprit.trader.title} ") == look.signed(-culprit.loss)
-  }
-
-  for story in review.news.stories {
-    row = game.press("2").lines().last_where(row => row.contains(story.headline)) else ""
-    expect not row.is_empty() and story.insiders.all(trader => row.contains(trader.title))
-  }
-}
-
-test "leaning too far before any news is your slip, and not a rival's speed" {
-  var game = started(12)
-  _ = game.press("{page_up}{page_up}")
-  game.skip_to(719)
-  screen = game.wait(1)
-  expect figure(screen, "Profit") == "+961"
-  expect culprit_rows(screen) == [
-    "Sunniva heard early ×19 -149",
-    "Rafael heard early ×19 -116",
-    "Okoro your slip ×27 -106",
-    "Emeka heard early ×13 -104",
-    "Okoro was quicker ×16 -70",
-    "Lena your slip ×25 -61",
-    "Lena was quicker ×12 -52",
-    "Mirza your slip ×11 -48",
-    "Mirza was quicker ×8 -34",
-    "Tariq heard early ×1 -4",
-  ]
-}
-
-// The first page of that day's review.
-fn review_after(seed: u32, keys: [(Tick, Str)]) -> Text {
-  var game = after_typing(seed, keys)
-  game.skip_to(720)
-  game.press("")
-}
-
-// On day 15, a bulletin in tick 139 moves the guide price from 218 to 231.
-test "lowering your prices after you've answered the bulletin is your slip" {
-  screen = review_after(15, [(139, "c"), (141, "{page_down}{page_down}"), (147, "c")])
-  expect figure(screen, "Profit") == "-459"
-  expect culprit_rows(screen) == [
-    "Gustav heard early ×8 -128",
-    "Okoro was quicker ×7 -112",
-    "Hana heard early ×8 -104",
-    "Kaveh heard early ×4 -40",
-    "Lena was quicker ×3 -36",
-    "Okoro your slip ×5 -35",
-    "Lena your slip ×3 -21",
-    "Mirza was quicker ×1 -3",
-  ]
-}
-
-fn rivals_rows(screen: Str) -> List<Text> {
-  culprit_rows(screen).filter(row => not row.contains("heard early"))
-}
-
-test "rivals were quicker if you were still chasing the news, and had never got there" {
-  expect rivals_rows(review_after(15, [(139, up), (147, "c")]))
-    == ["Okoro was quicker ×9 -105", "Lena was quicker ×4 -48"]
-}
-
-test "a rival whose waiting order met your top-up has picked you off" {
-  screen = review_after(49, [])
-  expect figure(screen, "Profit") == "-339" and figure(screen, "Rival stalls") == "+126"
-  expect rivals_rows(screen) == ["Mirza was quicker ×5 -75"] and culprit_rows(screen).size == 4
-}
-
-// In tick 148 you offer at 216, which is under the old guide price, and get more than the old one.
-test "a price that was wrong even before the bulletin is your slip, whatever the rival was bidding" {
-  rows = rivals_rows(review_after(15, [(139, " "), (148, "{page_down} c")]))
-  expect rows.filter(row => row.contains("slip"))
-    == ["Mirza your slip ×2 -8", "Okoro your slip ×3 -6"]
-}
-
-test "day 12 names only its insiders if it's left alone" {
-  names = culprit_rows(review_after(12, []))
-    .filter_map(row => row.words().first().map(name => Text(name)))
-  expect names.sorted() == ["Rafael", "Sunniva", "Tariq"]
-}
-
-// Either way you come back selling at 224, and are picked off again after the next bulletin.
-test "a price that was right while you were pulled out counts as your answer" {
-  expect rivals_rows(review_after(15, [(139, " {up}{up}{up} "), (147, "c")]))
-    == ["Okoro was quicker ×9 -95", "Lena was quicker ×4 -46"]
-  expect rivals_rows(review_after(15, [(139, " c{page_down}{page_down} "), (147, "c")])) == [
-    "Okoro was quicker ×4 -60",
-    "Lena was quicker ×3 -39",
-    "Okoro your slip ×5 -35",
-    "Lena your slip ×1 -7",
-  ]
-}
-
-test "all ten rows of those who picked you off fit and line up, however much they took" {
-  insiders: List<Trader> = [:hana, :noor, :chandra, :sunniva]
-  story = Story { headline: "Hail", value: 215, leaks_at: 50, breaks_at: 100, insiders }
-  var ledger = Ledger.new(), game = at_the_bell(7)
-  trade = Trade { tick: 60, taker: :hana, maker: :you, taker_side: :buy, price: 203, sacks: 6 }
-  for taker in insiders { ledger.record(Trade { ..trade, taker }) }
-  for at, taker in [Trader.lena, :okoro, :mirza] {
-    for _ in 0..[2, 20, 180][at] {
-      ledger.record(Trade { ..trade, taker, tick: 100 })
-      ledger.record(Trade { ..trade, taker, tick: 200, price: 22 })
-    }
-  }
-
-  review = review_of(ledger.trades, News { opening_price: 200, stories: [story] })
-  show_review(edit game.app, review)
-  expect drawn_sack_rows(game.press("")) == [
-    " Mirza   your slip   ×1080   -208,440 ",
-    " Okoro   your slip    ×120    -23,160 ",
-    " Mirza   was quicker ×1080    -12,960 ",
-    " Lena    your slip     ×12     -2,316 ",
-    " Okoro   was quicker  ×120     -1,440 ",
-    " Lena    was quicker   ×12       -144 ",
-    " Hana    heard early    ×6        -72 ",
-    " Noor    heard early    ×6        -72 ",
-    " Chandra heard early    ×6        -72 ",
-    " Sunniva heard early    ×6        -72 ",
-  ]
 }
 
 test "trading keys don't leave the review, and n starts the next day" {

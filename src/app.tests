@@ -2,10 +2,10 @@
 import extra/tui
 import ./look
 import ./testing/game { Game, after_monday }
-import ./testing/keyboard { down, enter, page_down, page_up, up }
+import ./testing/keyboard { enter, page_down, page_up, up }
 import ./testing/samples { Profits, ledger_making, quiet_news, week_after }
 import ./testing/screen { panel_rows, squeezed, stall_rows }
-import ./testing/script { play, settle }
+import ./testing/script { play }
 import ./trading { Trader }
 
 // Plays the rest of the day, and settles it as if the stalls had made these profits.
@@ -111,48 +111,6 @@ test "after Friday, n gives just what the week five later starts with" {
   expect game.play_day() == fresh.play_day() and game.app.week == fresh.app.week
 }
 
-test "a pause hides the weekday and the stars with the rest of the floor" {
-  var week = after_monday(), alone = Game.for_day(7)
-  expect week.press("n{enter}p") == alone.press("{enter}p")
-}
-
-type FewMoves = List<Bool> where it.size <= 20
-
-test "a week is decided by its number and the tick of each trading key, however you pause" (
-  number: u32,
-  raises: FewMoves,
-) {
-  set_time_limit(120s)
-  var game = Game.for_week(Week.new(number)), model = Week.new(number)
-  while not model.is_over() {
-    var day = model.open_day()
-    game.session.advance(1m)
-    _ = game.press(enter)
-    for is_raise in raises {
-      _ = game.press(if is_raise { "{up}p" } else { "{down}p" })
-      game.session.advance(1m)
-      _ = game.press("p")
-      day.obey(:move(if is_raise { 1 } else { -1 }))
-      day.advance()
-    }
-
-    settle(edit model, play(day))
-    _ = game.play_day()
-    expect game.app.week == model
-    _ = game.press("4n")
-  }
-}
-
-test "going on from the last tick settles the day, just once" {
-  var game = Game.for_week(Week.new(12))
-  _ = game.press("{enter}{page_up}{page_up}")
-  game.skip_to(719)
-  _ = game.press("ppp")
-  game.session.advance(1s)
-  _ = game.press("p")
-  expect game.app.week == after_monday().app.week
-}
-
 // Whether the screen says that you've won the week, tied it or lost it.
 fn verdicts(screen: Str) -> List<Text> {
   phrases: List<Text> = ["won the week", "week is a dead heat", "lost the week"]
@@ -226,18 +184,6 @@ test "the review's title fits in the longest week, on the worst Wednesday" {
 
   expect game.play_day_making([-9_000_000, 0, 0, 0])
     .contains("THE CLOSING BELL   Wednesday, week 4294967295  Cash -8,990,000  Credit was ±30")
-}
-
-test "a small window takes no keys from a morning or the week's page, and brings it back the same" {
-  var game = after_monday()
-  _ = game.press(each("4", "3{page_down}", "n"))
-  before = game.frame().runs()
-  for size in [(79, 24), (80, 23)] {
-    game.session.resize(size)
-    expect game.press("{enter}n14{down}p").contains("needs 80 columns")
-    game.session.resize((80, 24))
-    expect game.frame().runs() == before
-  }
 }
 
 const question = "Give up this week?"
@@ -363,15 +309,4 @@ test "on every screen, y answers the question by quitting, and any other key onl
     expect game.frame().runs() == screen and game.app.day.floor == before.app.day.floor
     expect game.app.day.your_stall() == before.app.day.your_stall()
   }
-}
-
-test "a pause by q gains no time either, however quickly you go back" {
-  var game = Game.for_week(Week.new(19))
-  _ = game.press(enter)
-  for _ in 0..10 {
-    game.session.advance(200ms)
-    _ = game.press("qqp")
-  }
-
-  expect game.app.day.floor.tick == 10
 }

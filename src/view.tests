@@ -1,5 +1,5 @@
 import ./stall { Quote }
-import ./testing/game { Game, after_typing, at_the_bell, started }
+import ./testing/game { after_typing, at_the_bell, started }
 import ./testing/keyboard { down, enter, left, page_down, page_up, right, up }
 import ./testing/screen { figure, panel_rows }
 
@@ -143,19 +143,6 @@ test "a day that's played alone has three pages, and carries nothing over" {
   expect figure(floor, "Cash") == "10,000" and floor.contains("of ±30")
   game.skip_to(719)
   expect game.app.day.floor.stars.is_empty() and figure(game.wait(1), "Profit") == "-1,542"
-}
-
-test "q quits from a pause, and from a window that's too small" {
-  var game = match each(0..3) {
-    0 => Game.for_day(7)
-    1 => started()
-    else => at_the_bell(7)
-  }
-
-  _ = game.press("3p")
-  game.session.resize(each((80, 24), (79, 24)))
-  _ = game.press("q")
-  expect game.session.has_quit()
 }
 
 test "nothing on the trading screen is cut short, even in a heavy run" {

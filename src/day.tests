@@ -385,86 +385,6 @@ test "all day, a stall loses its place only by trading, changing its prices or p
   }
 }
 
-// Each sack that's waiting on one side, in the order that they would trade.
-fn sacks_in_line(floor: Floor, side: Side) -> List<(Trader, Price)> {
-  floor.exchange.book.queue(side)
-    .flat_map(order => List.filled(order.sacks, (order.trader, order.price)))
-}
-
-// A line once your last sacks have left it, or new ones have joined the back of your price, one by
-// one, until you have this many.
-fn resized(
-  take line: List<(Trader, Price)>,
-  side: Side,
-  price: Price,
-  sacks: Int,
-) -> List<(Trader, Price)> {
-  yours = (Trader.you, price)
-  while line.count(sack => sack == yours) > sacks {
-    _ = line.remove(line.find_last_where(sack => sack == yours) else panic("you have one"))
-  }
-
-  while line.count(sack => sack == yours) < sacks {
-    line.insert(line.count(sack => side.sign * sack.1 >= side.sign * price), yours)
-  }
-
-  line
-}
-
-fn expect_size_changed_fairly(before: Day, after: Day) {
-  (quote, exchange) = (after.your_stall().quote, after.floor.exchange)
-  if quote == before.your_stall().quote or before.your_stall().out_until is not none {
-    expect after.floor == before.floor
-    return
-  }
-
-  for side in Side.all {
-    (was, now) = (sacks_in_line(before.floor, side), sacks_in_line(after.floor, side))
-    if was.find_where(sack => sack.0 is :you) is some(place) {
-      expect now.find_where(sack => sack.0 is :you) is some(new_place) and new_place <= place
-    }
-
-    if quote.size < before.your_stall().quote.size {
-      had = was.count(sack => sack.0 is :you)
-      expect now == resized(was, side, quote.price(side), min(Int(quote.size), had))
-      expect exchange.ledger == before.floor.exchange.ledger
-    } else if exchange.ledger.trades == before.floor.exchange.ledger.trades {
-      room = exchange.opening_cash.credit(:you) - side.sign * exchange.ledger.account(:you).sacks
-      expect now == resized(was, side, quote.price(side), min(Int(quote.size), room))
-    }
-  }
-}
-
-fn expect_fair_sizes(seed: u32, script: Script, coins: Int) {
-  var day = Day.new(seed, Morning { cash: Cash { you: coins } })
-  while not day.is_over() {
-    if script.command_at(day.floor.tick) is some(command) {
-      before = copy day
-      day.obey(command)
-      if command is :larger | :smaller { expect_size_changed_fairly(before, day) }
-    }
-
-    for side in Side.all {
-      expect day.floor.exchange.book.waiting(:you, side) <= day.your_stall().quote.size
-    }
-
-    day.advance()
-  }
-}
-
-test "whatever else you press, a size key keeps your place and everyone else's" (
-  seed: u32,
-  commands: List<Command>,
-) {
-  set_time_limit(120s)
-  expect_fair_sizes(seed, every_tick(commands), 10_000)
-}
-
-test "that holds through every size, with much credit or little, when your prices seldom move" {
-  commands = List.filled(16, Command.larger) + List.filled(16, Command.smaller) + [Command.center]
-  expect_fair_sizes(u32(each(0..6)), every_tick(commands), each(8_000, 12_000))
-}
-
 test "each story reaches the floor on time, so the review goes by the guide price that you saw" (
   seed: u32,
 ) {

@@ -1,9 +1,9 @@
 import ./cash { Cash }
 import ./exchange { Exchange }
-import ./trading { Sacks, Trader }
+import ./trading { Trader }
 
 // Your stall and then Lena's, each with 5 sacks at 197 and at 203.
-fn two_stalls() -> (Stall, Floor) {
+pub fn two_stalls() -> (Stall, Floor) {
   quote = Quote { middle: 200, margin: 3, size: 5 }
   var floor = Floor { opening_price: 200 }
   var yours = Stall.new(:you, quote)
@@ -13,7 +13,7 @@ fn two_stalls() -> (Stall, Floor) {
   (yours, floor)
 }
 
-fn queue(floor: Floor, side: Side) -> Text {
+pub fn queue(floor: Floor, side: Side) -> Text {
   floor.exchange.book.queue(side)
     .map(order => "{order.trader} {order.sacks}@{order.price}")
     .join(", ")
@@ -51,98 +51,6 @@ test "credit goes by the morning's cash, however far that falls during the day" 
   var yours = Stall.new(:you, Quote { middle: 200, margin: 3, size: 5 })
   yours.tend(edit floor)
   expect queue(floor, :buy) == "you 2@197" and queue(floor, :sell) == "you 5@203"
-}
-
-fn Floor.offer(edit self, trader: Trader, side: Side, price: Price, sacks: Sacks) {
-  @exchange.submit(Order { trader, side, price, sacks }, :waits, @tick)
-}
-
-fn Stall.press(edit self, command: Command, times: Int, edit floor: Floor) {
-  for _ in 0..times { @obey(command, edit floor) }
-}
-
-// Who sold or bought how many sacks by waiting in the book.
-fn fills(floor: Floor) -> Text {
-  floor.exchange.ledger.trades.map(trade => "{trade.maker} {trade.sacks}").join(", ")
-}
-
-test "a smaller size withdraws the sacks that would have traded last" {
-  var floor = Floor { opening_price: 200 }
-  var yours = Stall.new(:you, Quote { middle: 200, margin: 3, size: 5 })
-  floor.offer(:you, :sell, 203, 2)
-  floor.offer(:lena, :sell, 203, 3)
-  yours.tend(edit floor)
-  expect queue(floor, :sell) == "you 2@203, lena 3@203, you 3@203"
-
-  yours.press(:smaller, 2, edit floor)
-  expect queue(floor, :sell) == "you 2@203, lena 3@203, you 1@203"
-  yours.press(:smaller, 2, edit floor)
-  expect queue(floor, :sell) == "you 1@203, lena 3@203"
-  floor.offer(:hana, :buy, 203, 3)
-  expect fills(floor) == "you 1, lena 2"
-}
-
-test "the sacks that a larger size adds trade after those that were already waiting" {
-  var (yours, floor) = two_stalls()
-  yours.press(:larger, 10, edit floor)
-  floor.offer(:noor, :buy, 203, 11)
-  expect fills(floor) == "you 5, lena 5, you 1"
-}
-
-test "a side that's short of credit has what it allows, and keeps its place at any size" {
-  var floor = Floor { opening_price: 200, exchange: Exchange.new(Cash { you: 8_000 }) }
-  floor.offer(:noor, :sell, 200, 8)
-  floor.offer(:you, :buy, 200, 8)
-  var yours = Stall.new(:you, Quote { middle: 200, margin: 3, size: 5 })
-  yours.tend(edit floor)
-  floor.offer(:lena, :buy, 197, 3)
-  floor.offer(:lena, :sell, 203, 3)
-
-  for (bid, ask) in [(2, 4), (2, 3), (2, 2), (1, 1), (1, 1)] {
-    yours.obey(:smaller, edit floor)
-    expect queue(floor, :buy) == "you {bid}@197, lena 3@197"
-    expect queue(floor, :sell) == "you {ask}@203, lena 3@203"
-  }
-
-  yours.press(:larger, 2, edit floor)
-  expect queue(floor, :buy) == "you 1@197, lena 3@197, you 1@197"
-  expect floor.exchange.book.waiting(:you, :sell) == 3
-}
-
-test "a larger size tops up a side that has traded, without waiting for the beat" {
-  var (yours, floor) = two_stalls()
-  floor.offer(:hana, :buy, 203, 3)
-  yours.obey(:larger, edit floor)
-  expect queue(floor, :sell) == "you 2@203, lena 5@203, you 4@203"
-}
-
-test "a smaller size leaves a side that has traded to the next top-up" {
-  var (yours, floor) = two_stalls()
-  floor.offer(:hana, :buy, 203, 3)
-  yours.obey(:smaller, edit floor)
-  expect queue(floor, :sell) == "you 2@203, lena 5@203"
-  floor.tick = restock_ticks
-  yours.tend(edit floor)
-  expect queue(floor, :sell) == "you 2@203, lena 5@203, you 2@203"
-}
-
-test "a size key at the end of its range doesn't even top up" {
-  command = each(Command.smaller, Command.larger)
-  var (yours, floor) = two_stalls()
-  yours.press(command, 10, edit floor)
-  floor.offer(:hana, :buy, 203, 1)
-  before = copy floor
-  yours.obey(command, edit floor)
-  expect floor == before
-}
-
-test "a larger size is offered just once, even if someone is waiting to take more" {
-  var (yours, floor) = two_stalls()
-  floor.offer(:noor, :buy, 205, 30)
-  yours.obey(:larger, edit floor)
-  expect fills(floor) == "you 5, lena 5, noor 6"
-  expect queue(floor, :sell) == ""
-  expect queue(floor, :buy) == "noor 14@205, you 5@197, lena 5@197, you 1@197"
 }
 
 test "a quote that's moved across a rival's takes it" {

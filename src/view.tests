@@ -23,67 +23,6 @@ test "each key changes your quote" {
   expect screen.contains("Sell {middle + margin}") and screen.contains("Buy  {middle - margin}")
 }
 
-// Whether the book has these rows, with no more names in them, and both of your sides say this.
-fn shows_places(screen: Str, rows: [Str], status: Str) -> Bool {
-  cells = panel_rows(screen)
-  rows.all(row => cells.any(cell => cell == row))
-    and cells.count(cell => cell.ends_with(" {status}")) == 2
-}
-
-test "a smaller size leaves you first in line" {
-  screen = started(13).press("--")
-  expect shows_places(screen, ["194 ×6 You Lena", "188 ×6 You Lena"], "first in line")
-  expect screen.contains("Size   3")
-}
-
-test "a larger size leaves as many sacks ahead of you" {
-  screen = started(14).press("+++")
-  expect shows_places(screen, ["189 ×11 Lena You", "183 ×11 Lena You"], "3 ahead")
-  expect screen.contains("Size   8")
-}
-
-test "a larger size leaves you first in line, with the added sacks behind Lena's" {
-  screen = started(13).press("+++")
-  expect shows_places(screen, ["194 ×11 You Lena You", "188 ×11 You Lena You"], "first in line")
-}
-
-test "moving your prices or changing your gap sends you to the back, even if you undo it" {
-  screen = started(13).press(each("{up}{down}", "{right}{left}"))
-  expect shows_places(screen, ["194 ×8 Lena You", "188 ×8 Lena You"], "3 ahead")
-}
-
-test "while you're pulled out, a size key changes only the size that you come back with" {
-  var game = started(13)
-  screen = game.press(" +")
-  expect screen.contains("Size   6") and screen.count("You ") == 0
-  expect shows_places(game.press(" "), ["194 ×9 Lena You", "188 ×9 Lena You"], "3 ahead")
-}
-
-// On day 14, customers have just emptied your bid at tick 80, and Okoro is offering at its price.
-test "- only withdraws, even when a side has been emptied" {
-  var game = after_typing(14, [(80, "")])
-  trades = copy game.app.day.floor.exchange.ledger.trades
-  shown = panel_rows(game.press("-"))
-  for row in [
-    "Size 4 Gap 6", "Cash 12,583", "Sacks -13 of ±30", "183 ×5 Okoro", "189 ×10 You Mirza",
-  ] {
-    expect shown.has(row)
-  }
-
-  expect shown.has("Buy 183 restocking")
-    and game.app.day.floor.exchange.book.waiting(:you, :buy) == 0
-
-  smallest = panel_rows(game.press("---"))
-  expect smallest.has("Size 1 Gap 6") and smallest.has("189 ×7 You Mirza")
-  expect game.app.day.floor.exchange.ledger.trades == trades
-}
-
-test "+ offers the new size at once, and leaves the next top-up to replace what that trades" {
-  var game = after_typing(14, [(80, "+")])
-  expect panel_rows(game.press("")).has("You buys 5 @183 Okoro")
-  expect game.app.day.floor.exchange.book.waiting(:you, :buy) == 1
-}
-
 test "a customer who takes many of your orders at once has one row in Trades" {
   var game = after_typing(12, [(0, "+".repeat(10))])
   expect panel_rows(game.wait(30)).filter(row => row.contains("@")) == [

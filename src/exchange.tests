@@ -152,7 +152,7 @@ test "the exchange agrees with a model that trades one sack at a time" (
 // With so few traders, the stalls often reach their limits.
 type Regular = Trader where it is :you | :lena | :okoro | :mirza | :noor
 
-test "it agrees with the model when a few traders do all the business" (
+test "the exchange agrees with the model when a few traders do all the business" (
   steps: List<(Regular, Step)>,
 ) {
   var anyones = List<(Trader, Step)>()
@@ -160,7 +160,7 @@ test "it agrees with the model when a few traders do all the business" (
   expect_agreement(anyones)
 }
 
-test "it agrees with the model for every two traders, when the credit runs out in mid-sweep" {
+test "the exchange agrees with the model for every two traders, when the credit runs out in mid-sweep" {
   (first, second, side) = (each(Trader.all), each(Trader.all), each(Side.all))
   expect_agreement([
     (first, :send(side, 200, 20, :waits)),
@@ -175,7 +175,7 @@ test "it agrees with the model for every two traders, when the credit runs out i
 // From a shut stall to one with all the credit that there is.
 type Coins = Int where 7_500 <= it <= 12_500
 
-test "it agrees with the model when each stall has a credit of its own, or is shut" (
+test "the exchange agrees with the model when each stall has a credit of its own, or is shut" (
   steps: List<(Regular, Step)>,
   coins: [Coins; 4],
 ) {

@@ -1,6 +1,7 @@
 import ./cash { Cash }
 import ./exchange { Exchange }
 import ./stall { Quote }
+import ./testing/game { after_typing, started }
 import ./testing/samples { make_trade }
 import ./testing/screen { book_rows, panel_rows }
 import ./trading { Price, Sacks }
@@ -283,4 +284,45 @@ test "the gauge's figures fit even when starred customers take hundreds of sacks
 
   screen = screen_of(floor, (80, 24))
   expect screen.contains("297 sold, 297 starred █") and screen.contains("█ 198 bought, 198 starred")
+}
+
+test "a customer who takes many of your orders at once has one row in Trades" {
+  var game = after_typing(12, [(0, "+".repeat(10))])
+  expect panel_rows(game.wait(30)).filter(row => row.contains("@")) == [
+    "Hana buys 3 @207 You",
+    "Lena buys 6 @207 You",
+    "Priya buys 6 @207 You",
+    "Priya buys 4 @207 You",
+    "Kaveh buys 1 @207 You",
+    "Kaveh buys 3 @207 Lena",
+    "Kaveh buys 2 @207 You",
+    "Bashir sells 1 @201 You",
+    "Tariq buys 3 @207 You",
+  ]
+}
+
+test "news shows only once it has broken" {
+  var game = started()
+  while game.app.day.floor.bulletins.is_empty() {
+    expect game.press("").contains("No word from the hills yet")
+    _ = game.wait(1)
+  }
+
+  bulletin = game.app.day.floor.bulletins[0]
+  expect game.press("").contains("Guide price {bulletin.price}")
+  expect game.press("").contains(bulletin.headline)
+}
+
+test "nothing on the trading screen is cut short, even in a heavy run" {
+  var game = started(), heaviest = 0
+  while game.app.day.floor.tick < 719 {
+    screen = game.wait(1)
+    floor = game.app.day.floor
+    heaviest = max(heaviest, floor.flow(:sell))
+    expect screen.contains("customers just sold {floor.flow(:sell)} ")
+    expect screen.contains(" {floor.flow(:buy)} just bought")
+    _ = game.press("c")
+  }
+
+  expect heaviest > 40
 }

@@ -42,7 +42,7 @@ test "the terminal is put back after SIGTERM" {
   expect Terminal.mode is :normal and Signals.exit_signal == :term
 }
 
-test "it says so if there's no terminal" {
+test "with no terminal, the game says so and fails" {
   Terminal.attached = false
   expect main() == 1 and Log.lines.any(line => line.contains("can't use the terminal"))
 }
@@ -56,7 +56,7 @@ test "a day lasts three minutes" {
 }
 
 // Between pauses the floor is on show for a fifth of a second, which is less than a tick.
-test "in the real event loop too, going on plays a tick, and the next comes a full tick later" {
+test "in the real event loop, going on plays a tick, and the next comes a full tick later" {
   run_as_written()
   (pauses, last_wait, has_rung) = each((719, 240ms, false), (719, 260ms, true), (720, 1ms, true))
   Stdin.after(1s, "{enter}p")

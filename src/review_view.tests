@@ -215,3 +215,7 @@ test "the review names who heard early, and who picked you off" {
     expect not row.is_empty() and story.insiders.all(trader => row.contains(trader.title))
   }
 }
+
+test "day 13 makes -1,542 if it's left alone" {
+  expect figure(at_the_bell(13).press(""), "Profit") == "-1,542"
+}

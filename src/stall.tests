@@ -134,7 +134,7 @@ test "a rival's stall loses its place, tops up and comes back just as yours does
   }
 }
 
-test "that holds for each command, after a sale and through a whole break" {
+test "a rival's stall takes each command as yours does, after a sale and through a whole pull-out" {
   command = each(Command.move(1), :widen, :narrow, :larger, :smaller, :center, :pull_out)
   var steps: List<Step> = [:customer(:buy, 2), :press(command)]
   steps.grow_by(break_ticks + 1, :wait)

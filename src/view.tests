@@ -1,7 +1,8 @@
+// What each key does. Pausing, quitting, resizing and the size keys have test files of their own.
 import ./stall { Quote }
-import ./testing/game { after_typing, at_the_bell, started }
+import ./testing/game { at_the_bell, started }
 import ./testing/keyboard { down, enter, left, page_down, page_up, right, up }
-import ./testing/screen { figure, panel_rows }
+import ./testing/screen { figure }
 
 test "each key changes your quote" {
   (keys, move, margin, size) = each(
@@ -23,42 +24,11 @@ test "each key changes your quote" {
   expect screen.contains("Sell {middle + margin}") and screen.contains("Buy  {middle - margin}")
 }
 
-test "a customer who takes many of your orders at once has one row in Trades" {
-  var game = after_typing(12, [(0, "+".repeat(10))])
-  expect panel_rows(game.wait(30)).filter(row => row.contains("@")) == [
-    "Hana buys 3 @207 You",
-    "Lena buys 6 @207 You",
-    "Priya buys 6 @207 You",
-    "Priya buys 4 @207 You",
-    "Kaveh buys 1 @207 You",
-    "Kaveh buys 3 @207 Lena",
-    "Kaveh buys 2 @207 You",
-    "Bashir sells 1 @201 You",
-    "Tariq buys 3 @207 You",
-  ]
-}
-
-test "day 13 makes -1,542 if it's left alone" {
-  expect figure(at_the_bell(13).press(""), "Profit") == "-1,542"
-}
-
 test "Space takes your orders out of the book for five seconds" {
   var game = started()
   expect game.press("").count("You ") == 2
   expect game.press(" ").count("You ") == 0
   expect game.wait(19).contains("out █") and not game.wait(1).contains("out █")
-}
-
-test "news shows only once it has broken" {
-  var game = started()
-  while game.app.day.floor.bulletins.is_empty() {
-    expect game.press("").contains("No word from the hills yet")
-    _ = game.wait(1)
-  }
-
-  bulletin = game.app.day.floor.bulletins[0]
-  expect game.press("").contains("Guide price {bulletin.price}")
-  expect game.press("").contains(bulletin.headline)
 }
 
 test "trading keys don't leave the review, and n starts the next day" {
@@ -82,18 +52,4 @@ test "a day that's played alone has three pages, and carries nothing over" {
   expect figure(floor, "Cash") == "10,000" and floor.contains("of ±30")
   game.skip_to(719)
   expect game.app.day.floor.stars.is_empty() and figure(game.wait(1), "Profit") == "-1,542"
-}
-
-test "nothing on the trading screen is cut short, even in a heavy run" {
-  var game = started(), heaviest = 0
-  while game.app.day.floor.tick < 719 {
-    screen = game.wait(1)
-    floor = game.app.day.floor
-    heaviest = max(heaviest, floor.flow(:sell))
-    expect screen.contains("customers just sold {floor.flow(:sell)} ")
-    expect screen.contains(" {floor.flow(:buy)} just bought")
-    _ = game.press("c")
-  }
-
-  expect heaviest > 40
 }

@@ -326,3 +326,35 @@ test "nothing on the trading screen is cut short, even in a heavy run" {
 
   expect heaviest > 40
 }
+
+test "a bulletin is lit in reverse for four seconds, and then stays in plain text" {
+  var game = started(12)
+  for tick in 136..=152 {
+    game.skip_to(tick)
+    bulletin = "+18 at 10:08: A landslide has closed the estate road"
+    shown = game.frame().runs()[1].first_where(piece => piece.text.contains(bulletin))
+    expect shown?.style
+      == if tick <= 151 { Style { ..look.notice, reverse: true } } else { look.plain }
+  }
+}
+
+test "while you're pulled out, a bar beside each price counts down to your return" {
+  (tick, blocks) = each((0, 7), (1, 7), (2, 6), (17, 1), (18, 1), (19, 1))
+  var game = after_typing(12, [(0, " ")])
+  rows = panel_rows(game.wait(tick))
+  bar = "█".repeat(blocks)
+  expect rows.has("Sell 207 out {bar}") and rows.has("Buy 201 out {bar}")
+
+  back = panel_rows(game.wait(20 - tick))
+  expect back.has("Sell 207 first in line") and back.has("Buy 201 3 ahead")
+}
+
+test "the title bar's line of progress fills one of its 20 cells every 36 ticks" {
+  (tick, clock, filled) =
+    each((35, "09:17", 0), (36, "09:18", 1), (360, "12:00", 10), (719, "14:59", 19))
+  var game = started(12)
+  game.skip_to(tick)
+  expect game.press("")
+    .lines()[0]
+    .contains("{clock} {"━".repeat(filled)}{"·".repeat(20 - filled)} ")
+}

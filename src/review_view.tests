@@ -5,10 +5,10 @@ import ./exchange { Exchange }
 import ./ledger { Ledger }
 import ./news { News, Story }
 import ./stall { Command }
-import ./testing/game { at_the_bell }
-import ./testing/keyboard { end }
+import ./testing/game { Game, after_typing, at_the_bell }
+import ./testing/keyboard { end, right }
 import ./testing/samples { hail_and_rain, make_trade, review_of }
-import ./testing/screen { drawn_sack_rows, figure, panel_rows }
+import ./testing/screen { drawn_sack_rows, figure, panel_rows, stall_rows }
 import ./trading { Price, Sacks, Side, Tick, Trade }
 
 // A few trades on the day of the hail and the rain.
@@ -218,4 +218,42 @@ test "the review names who heard early, and who picked you off" {
 
 test "day 13 makes -1,542 if it's left alone" {
   expect figure(at_the_bell(13).press(""), "Profit") == "-1,542"
+}
+
+// The review of day 12, if you keep a gap of 40 and center it at each bulletin.
+fn after_no_trades() -> Game {
+  var game =
+    after_typing(12, [(0, right.repeat(17)), (136, "c"), (284, "c"), (384, "c"), (571, "c")])
+  expect panel_rows(game.press("")).has("Size 5 Gap 40")
+  game.skip_to(720)
+  game
+}
+
+test "a day with no trades of yours has nothing to settle, to blame or to list" {
+  var game = after_no_trades()
+  result = game.press("")
+  for row in ["0 sacks held, at 221 0", "In 0 trades 0", "Nobody did."] {
+    expect panel_rows(result).has(row)
+  }
+
+  expect stall_rows(result).first_items(4) == ["Lena +876", "Okoro +389", "You 0", "Mirza -27"]
+  expect game.press("3").contains("You made no trades.")
+}
+
+test "page 2 lists each story with who knew it, and marks no pick-off if there was none" {
+  var game = after_no_trades()
+  screen = game.press("2")
+  stories = panel_rows(screen).filter(row => row.find(':') == 2)
+  expect stories.size == 5
+  for at, (start, names) in [
+    ("10:08 +18", "Sunniva, Tariq"),
+    ("11:22 +9", "Tariq, Rafael, Emeka"),
+    ("12:12 -14", "nobody knew"),
+    ("13:45 -14", "Sunniva, Emeka, Rafael"),
+    ("15:00 +18", "Rafael, Tariq"),
+  ] {
+    expect stories[at] == "{start} {game.app.day.floor.bulletins[at].headline} {names}"
+  }
+
+  expect screen.count("×") == 1 and screen.contains("× you were picked off")
 }

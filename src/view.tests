@@ -24,6 +24,14 @@ test "each key changes your quote" {
   expect screen.contains("Sell {middle + margin}") and screen.contains("Buy  {middle - margin}")
 }
 
+test "PgUp and PgDn stop at the ends of the range of prices" {
+  var game = started(12)
+  highest = game.press(page_up.repeat(200))
+  expect highest.contains("Sell 982 ") and highest.contains("Buy  976 ")
+  lowest = game.press(page_down.repeat(200))
+  expect lowest.contains("Sell  24 ") and lowest.contains("Buy   18 ")
+}
+
 test "Space takes your orders out of the book for five seconds" {
   var game = started()
   expect game.press("").count("You ") == 2
@@ -52,4 +60,10 @@ test "a day that's played alone has three pages, and carries nothing over" {
   expect figure(floor, "Cash") == "10,000" and floor.contains("of ±30")
   game.skip_to(719)
   expect game.app.day.floor.stars.is_empty() and figure(game.wait(1), "Profit") == "-1,542"
+}
+
+test "after the last single day, n goes on to day 0" {
+  var game = at_the_bell(u32.max_value())
+  expect game.press("").lines()[0].contains("Day 4294967295")
+  expect game.press("n").contains("Press Enter to ring the opening bell on day 0.")
 }

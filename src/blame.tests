@@ -1,13 +1,14 @@
 // Who picked you off, and why. First come trades that are made to order, then whole days at the
 // keyboard, and last an onlooker who judges any day from what was on the screen.
 import ./app { App }
+import ./culprits { Culprit }
 import ./day { Day }
 import ./floor { Floor }
 import ./ledger { Ledger }
 import ./look
 import ./news { News, Story }
 import ./postings { Posting }
-import ./review { Culprit, Reason, Review, sample_review }
+import ./review { Reason, Review, sample_review }
 import ./review_view { Page, review_frame }
 import ./stall { Command }
 import ./testing/game { after_typing, started, tick_length }
@@ -18,7 +19,7 @@ import ./testing/script { news_of, once_through, play }
 import ./trading { Price, Side, Tick, Trade, Trader }
 
 test "insiders and rivals picked you off, even in your own haste, but lucky customers didn't" {
-  expect sample_review().culprits() == [
+  expect culprits.add_up(sample_review().deals) == [
     Culprit { trader: :lena, reason: :was_quicker, sacks: 5, loss: 60 },
     Culprit { trader: :hana, reason: :heard_early, sacks: 4, loss: 46 },
     Culprit { trader: :mirza, reason: :your_slip, sacks: 2, loss: 6 },
@@ -30,7 +31,7 @@ test "a rival who sells into your bid while you're rightly leaning up hasn't pic
   tick = each(9, 10)
   ledger.record(Trade { tick, taker: :mirza, maker: :you, taker_side: :sell, price: 205, sacks: 2 })
   review = review_of(ledger.trades, hail_and_rain())
-  expect review.deals[0].edge == -10 and review.culprits().is_empty() == (tick == 10)
+  expect review.deals[0].edge == -10 and culprits.add_up(review.deals).is_empty() == (tick == 10)
 }
 
 // At tick 12, the guide price is 200 and the story that hasn't broken says 215.
@@ -79,7 +80,7 @@ test "over a real day, the insiders who are named took all that insiders took" (
 ) {
   day = play(Day.new(seed), once_through(commands))
   review = Review.new(day.floor.exchange.ledger, news_of(day), day.postings)
-  named = review.culprits().filter(culprit => culprit.trader.role != :stall)
+  named = culprits.add_up(review.deals).filter(culprit => culprit.trader.role != :stall)
   expect named.sum(culprit => culprit.loss) == -review.sources().insiders
 }
 

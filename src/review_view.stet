@@ -3,6 +3,7 @@ import extra/term_ui as ui
 import extra/tui { Style }
 import ./cash { min_cash }
 import ./chart { Layer, Point }
+import ./culprits
 import ./floor { Floor }
 import ./look { line, run }
 import ./review { Deal, Reason, Review }
@@ -58,7 +59,7 @@ fn result_page(review: Review, floor: Floor) {
   })
 
   ui.row(height: :fill, () => {
-    ui.panel("Who picked you off", width: :fill, padding: (1, 0), () => culprits(review))
+    ui.panel("Who picked you off", width: :fill, padding: (1, 0), () => culprit_list(review))
     ui.panel("The stalls", width: :fill, padding: (1, 0), () => standings(review, floor))
   })
 }
@@ -110,8 +111,8 @@ table wording(reason: Reason) -> Str {
   :your_slip   => "your slip"
 }
 
-fn culprits(review: Review) {
-  all = review.culprits()
+fn culprit_list(review: Review) {
+  all = culprits.add_up(review.deals)
   if all.is_empty() { ui.label("Nobody did.") }
   for culprit in all {
     sacks = " ×{culprit.sacks}".pad_start(6)

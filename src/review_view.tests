@@ -205,8 +205,9 @@ test "every page of the review comes to the profit in the ledger" (
 test "the review names who heard early, and who picked you off" {
   var game = at_the_bell(7)
   :closed(review) = copy game.app.phase else panic("the bell has rung")
-  expect review.culprits().size >= 2
-  for culprit in review.culprits() {
+  named = culprits.add_up(review.deals)
+  expect named.size >= 2
+  for culprit in named {
     expect figure(game.press("1"), "│ {culprit.trader.title} ") == look.signed(-culprit.loss)
   }
 

@@ -6,9 +6,8 @@ import ./day { Day }
 import ./floor { Floor }
 import ./ledger { Ledger }
 import ./look
-import ./news { News, Story }
-import ./postings { Posting }
-import ./review { Reason, Review, sample_review }
+import ./news { Story }
+import ./review { Review, sample_review }
 import ./review_view { Page, review_frame }
 import ./stall { Command }
 import ./testing/game { after_typing, started, tick_length }
@@ -16,7 +15,6 @@ import ./testing/keyboard { page_down, page_up, up }
 import ./testing/samples { hail_and_rain, review_of }
 import ./testing/screen { culprit_rows, figure }
 import ./testing/script { news_of, once_through, play }
-import ./trading { Price, Side, Tick, Trade, Trader }
 
 test "insiders and rivals picked you off, even in your own haste, but lucky customers didn't" {
   expect culprits.add_up(sample_review().deals) == [

@@ -1,5 +1,6 @@
 // Adds your pick-offs up into the rows of "Who picked you off".
-import ./review { Deal, Reason }
+import ./blame { Reason }
+import ./review { Deal }
 import ./trading { Trader }
 
 // All that one trader took from you for one reason.

@@ -12,7 +12,7 @@ import ./news { News, closing_bell }
 import ./postings { Posting }
 import ./rivals { Rival }
 import ./stall { Command, Quote, Stall }
-import ./trading { Price, Sacks, Tick, Trader, Weekday }
+import ./trading { Price, Sacks, Tick, Trader, Weekday, gain }
 
 // The chance that an insider looks at the quotes in one tick.
 const insider_chance = 0.14
@@ -141,7 +141,7 @@ pub fn Day.advance(edit self) {
   // **A customer with a tip sends no order but one that the tip makes worthwhile.**
   claim before Exchange.submit(_, order, remainder, _) {
     if order.trader.role != :stall and (old @news).tip(order.trader, now) is some(worth) {
-      remainder is :lapses and insider.gain(order.side, order.price, worth) >= 2
+      remainder is :lapses and gain(order.side, order.price, worth) >= 2
     }
   }
 
@@ -230,7 +230,7 @@ fn let_insiders_act(looks: [(Trader, Sacks)], news: News, edit floor: Floor) {
   claim before Exchange.submit(_, order, remainder, _) {
     news.tip(order.trader, (old floor).tick) is some(worth)
       and remainder is :lapses
-      and insider.gain(order.side, order.price, worth) >= 2
+      and gain(order.side, order.price, worth) >= 2
   }
 
   // If nobody trades, none of those who looked had anything worth taking.

@@ -1,18 +1,10 @@
 // What a customer does who has heard the news early.
 import ./book { Book, Order }
 import ./exchange { Exchange }
-import ./trading { Price, Sacks, Side, Tick, Trader }
+import ./trading { Price, Sacks, Side, Tick, Trader, gain }
 
 // An insider wants at least this much on each sack.
 const edge = 2
-
-// What each sack gains for someone who trades on this side at `price`, and knows what it's worth.
-pub spec fn gain(side: Side, price: Int, worth: Int) -> Int {
-  match side {
-    :buy => worth - price
-    :sell => price - worth
-  }
-}
 
 pub spec fn has_bargain(book: Book, worth: Price) -> Bool {
   any entry in book.entries {

@@ -1,12 +1,13 @@
 // The pages of the review.
 import extra/term_ui as ui
 import extra/tui { Style }
+import ./blame { Reason }
 import ./cash { min_cash }
 import ./chart { Layer, Point }
 import ./culprits
 import ./floor { Floor }
 import ./look { line, run }
-import ./review { Deal, Reason, Review }
+import ./review { Deal, Review }
 import ./trading { Trader, Weekday, all_stalls }
 import ./week { Verdict, Week }
 

@@ -35,6 +35,14 @@ pub fn Side.accepts(self, price: Price, limit: Price) -> Bool {
   }
 }
 
+// What each sack gains for someone who trades on this side at `price`, and knows what it's worth.
+pub spec fn gain(side: Side, price: Int, worth: Int) -> Int {
+  match side {
+    :buy => worth - price
+    :sell => price - worth
+  }
+}
+
 pub type Role = stall | grocer | exporter
 
 pub table Trader | title: Str | role: Role {
@@ -75,12 +83,20 @@ pub data Trade {
   sacks: Sacks,
 }
 
+// A trade's position in the ledger. It tells apart the moments within a tick.
+pub type TradeNumber = Size
+
 pub fn Trade.buyer(self) -> Trader {
   if @taker_side is :buy { @taker } else { @maker }
 }
 
 pub fn Trade.seller(self) -> Trader {
   if @taker_side is :buy { @maker } else { @taker }
+}
+
+// Whom one of its two traders traded with.
+pub fn Trade.other_than(self, trader: Trader) -> Trader {
+  if trader == @taker { @maker } else { @taker }
 }
 
 // The side that one of its two traders was on.

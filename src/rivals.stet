@@ -1,6 +1,6 @@
 // The three other stalls. They see only the trading floor, as you do.
 import ./floor { Floor }
-import ./stall { Margin, Quote, QuoteSize, Stall }
+import ./stall { Margin, Quote, QuoteSize, Stall, middle_near }
 import ./trading { Tick, Trader }
 
 // `patience` is the time between two looks at the market, and `reaction` is how long it takes to
@@ -22,7 +22,8 @@ pub fn Rival.think(self, edit stall: Stall, edit floor: Floor) {
   since_reading =
     floor.tick - (floor.bulletins.last().map(bulletin => bulletin.tick + @reaction) else 0)
   if since_reading >= 0 and since_reading % @patience == 0 {
-    stall.requote(@quote(floor), edit floor)
+    quote = @quote(floor)
+    stall.reprice(quote.middle, quote.margin, edit floor)
   }
 }
 
@@ -32,5 +33,5 @@ fn Rival.quote(self, floor: Floor) -> Quote {
   stock = floor.exchange.ledger.account(@trader).sacks
   pressure = floor.pressure() + floor.starred_pressure()
   lean = (@suspicion * pressure - @caution * stock) / 10
-  Quote { middle: floor.guide(), margin: @margin, size: @size }.centered_on(floor.guide() + lean)
+  Quote { middle: middle_near(floor.guide() + lean), margin: @margin, size: @size }
 }

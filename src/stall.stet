@@ -23,9 +23,7 @@ pub data Quote { middle: Middle, margin: Margin, size: QuoteSize }
 pub fn Quote.price(self, side: Side) -> Price { @middle - side.sign * @margin }
 
 // A quote that's pushed against the end of its range stays there.
-pub fn Quote.centered_on(self, price: Int) -> Quote {
-  Quote { ..self, middle: price.clamp(1 + max_margin, 999 - max_margin) }
-}
+pub fn middle_near(price: Int) -> Middle { price.clamp(1 + max_margin, 999 - max_margin) }
 
 // What the keys can do.
 pub type Command = move(i8) | widen | narrow | larger | smaller | center | pull_out
@@ -64,49 +62,59 @@ pub fn Stall.obey(edit self, command: Command, edit floor: Floor) {
 
   claim if command is :smaller { floor.adds_nothing_to(old floor) }
 
-  quote = @quote
-  changed = match command {
-    :move(coins) => quote.centered_on(quote.middle + Int(coins))
-    :center => quote.centered_on(floor.guide())
-    :widen => Quote { ..quote, margin: min(quote.margin + 1, max_margin) }
-    :narrow => Quote { ..quote, margin: max(quote.margin - 1, 1) }
-    :larger => Quote { ..quote, size: min(quote.size + 1, max_size) }
-    :smaller => Quote { ..quote, size: max(quote.size - 1, 1) }
-    :pull_out => return @pull_out_or_return(edit floor)
+  match command {
+    :move(coins) => @reprice(middle_near(@quote.middle + Int(coins)), @quote.margin, edit floor)
+    :center => @reprice(middle_near(floor.guide()), @quote.margin, edit floor)
+    :widen => @reprice(@quote.middle, min(@quote.margin + 1, max_margin), edit floor)
+    :narrow => @reprice(@quote.middle, max(@quote.margin - 1, 1), edit floor)
+    :larger => @raise_size(edit floor)
+    :smaller => @lower_size(edit floor)
+    :pull_out => if @out_until is none { @pull_out(edit floor) } else { @come_back(edit floor) }
   }
-
-  @requote(changed, edit floor)
 }
 
-// New prices send both of the stall's orders to the back of their queues. A new size alone keeps
-// their places. A smaller one only withdraws, and the sacks that a larger one adds join the back.
-pub fn Stall.requote(edit self, quote: Quote, edit floor: Floor) {
+// New prices send both of the stall's orders to the back of their queues.
+pub fn Stall.reprice(edit self, middle: Middle, margin: Margin, edit floor: Floor) {
   claim @keeps_to_quote(old self, floor, old floor)
-  claim if quote == Quote { ..old @quote, size: quote.size }
-      and (old self).is_within_quote(old floor.exchange.book) {
+  claim if middle == old @quote.middle and margin == old @quote.margin {
+    identical(floor, old floor)
+  }
+
+  if middle == @quote.middle and margin == @quote.margin { return }
+  floor.exchange.cancel(@owner)
+  @quote = Quote { middle, margin, size: @quote.size }
+  prove @keeps_to_quote(old self, floor, old floor)
+  @restock(edit floor)
+}
+
+// The sacks that were waiting keep their places, and the added ones join the back at once.
+fn Stall.raise_size(edit self, edit floor: Floor) {
+  claim @keeps_to_quote(old self, floor, old floor)
+  claim if (old self).is_within_quote(old floor.exchange.book) {
     floor.exchange.book.keeps_places_of(@owner, old floor.exchange.book)
   }
 
-  claim if quote == Quote { ..old @quote, size: quote.size } and quote.size <= old @quote.size {
-    floor.adds_nothing_to(old floor)
+  if @quote.size == max_size { return }
+  @quote.size += 1
+  @restock(edit floor)
+}
+
+// This only withdraws. A side that's short of the new size waits for the next top-up.
+fn Stall.lower_size(edit self, edit floor: Floor) {
+  claim @keeps_to_quote(old self, floor, old floor)
+  claim if (old self).is_within_quote(old floor.exchange.book) {
+    floor.exchange.book.keeps_places_of(@owner, old floor.exchange.book)
   }
 
-  if quote == @quote { return }
-  keeps_prices = quote.middle == @quote.middle and quote.margin == @quote.margin
-  only_withdraws = keeps_prices and quote.size < @quote.size
-  if keeps_prices {
-    floor.exchange.trim(@owner, :buy, quote.size)
-    floor.exchange.trim(@owner, :sell, quote.size)
-    prove every trader: Trader {
-      floor.exchange.book.has_nothing_new(trader, old floor.exchange.book)
-    }
-  } else {
-    floor.exchange.cancel(@owner)
-  }
+  claim floor.adds_nothing_to(old floor)
 
-  @quote = quote
-  prove @keeps_to_quote(old self, floor, old floor)
-  if not only_withdraws { @restock(edit floor) }
+  if @quote.size == 1 { return }
+  @quote.size -= 1
+  floor.exchange.trim(@owner, :buy, @quote.size)
+  floor.exchange.trim(@owner, :sell, @quote.size)
+  prove every trader: Trader {
+    floor.exchange.book.has_nothing_new(trader, old floor.exchange.book)
+  }
 }
 
 // Call this once in each tick.
@@ -114,17 +122,23 @@ pub fn Stall.tend(edit self, edit floor: Floor) {
   claim @keeps_to_quote(old self, floor, old floor)
 
   if @out_until is some(tick) and tick <= floor.tick {
-    @pull_out_or_return(edit floor)
+    @come_back(edit floor)
   } else if floor.tick % restock_ticks == 0 {
     @restock(edit floor)
   }
 }
 
-fn Stall.pull_out_or_return(edit self, edit floor: Floor) {
+fn Stall.pull_out(edit self, edit floor: Floor) {
   claim @keeps_to_quote(old self, floor, old floor)
 
-  @out_until = if @out_until is none { floor.tick + break_ticks } else { none }
+  @out_until = floor.tick + break_ticks
   floor.exchange.cancel(@owner)
+}
+
+fn Stall.come_back(edit self, edit floor: Floor) {
+  claim @keeps_to_quote(old self, floor, old floor)
+
+  @out_until = none
   @restock(edit floor)
 }
 

@@ -71,19 +71,14 @@ fn Day.open(seed: u32, take news: News, take rng: Rng, morning: Morning = Mornin
   var keepers = Rival.all.map(rival => Keeper { stall: rival.open_stall(floor), rival })
   keepers.insert(0, Keeper { stall: yours, rival: none })
 
-  postings = [post(yours.quote, floor)]
+  postings = [post(yours.quote, tick: 0, trades_before: 0)]
   var day = Day { seed, floor, postings, news, keepers, crowd: Crowd.new(), rng }
   tend_stalls(edit day.keepers, edit day.floor, edit day.rng)
   day
 }
 
-fn post(quote: Quote, floor: Floor) -> Posting {
-  Posting {
-    tick: floor.tick,
-    trades_before: floor.exchange.ledger.trades.size,
-    bid: quote.price(:buy),
-    ask: quote.price(:sell),
-  }
+fn post(quote: Quote, tick: Tick, trades_before: Size) -> Posting {
+  Posting { tick, trades_before, bid: quote.price(:buy), ask: quote.price(:sell) }
 }
 
 pub fn Day.your_stall(self) -> read Stall { @keepers[0].stall }
@@ -117,12 +112,13 @@ pub fn Day.obey(edit self, command: Command) {
 
   if @is_over() { return }
   edit yours = @keepers[0].stall
-  before = post(yours.quote, @floor)
+  (earlier, trades_before) = (yours.quote, @floor.exchange.ledger.trades.size)
   yours.obey(command, edit @floor)
 
   // New prices date from before any trade that they made.
-  posting = Posting { ..before, bid: yours.quote.price(:buy), ask: yours.quote.price(:sell) }
-  if posting != before { @postings.push(posting) }
+  if yours.quote.middle != earlier.middle or yours.quote.margin != earlier.margin {
+    @postings.push(post(yours.quote, @floor.tick, trades_before))
+  }
 }
 
 // Plays one tick.

@@ -4,6 +4,7 @@ import ./ledger { Ledger }
 import ./news { News }
 import ./review { Review }
 import ./review_view { Page }
+import ./today { Today }
 import ./trading { all_stalls }
 import ./week { ClosedDay, Week, days_in_week }
 
@@ -11,8 +12,7 @@ pub type Phase = morning | trading | paused | closed(Review)
 
 pub type App {
   pub day: Day,
-  // A day that's played alone has none.
-  pub readonly week: Week? = none,
+  pub readonly today: Today,
   pub readonly phase: Phase = :morning,
   pub page: Page = :result,
   // Whether "Give up this week?" is on the screen.
@@ -20,11 +20,13 @@ pub type App {
   pub readonly tick_length: Duration,
 }
 
-pub fn App.new(seed: u32, tick_length: Duration) -> App { App { day: Day.new(seed), tick_length } }
+pub fn App.new(number: u32, tick_length: Duration) -> App {
+  App { day: Day.new(number), today: :single_day(number), tick_length }
+}
 
 // Starts on the morning of the week's next day.
 pub fn App.for_week(take week: Week, tick_length: Duration) -> App {
-  App { day: week.open_day(), week, tick_length }
+  App { day: week.open_day(), today: :in_week(week.next_weekday(), week), tick_length }
 }
 
 pub fn App.ring_opening_bell(edit self) {
@@ -45,8 +47,8 @@ pub fn App.pause(edit self) { @phase = :paused }
 
 // From Monday's opening bell until the verdict.
 pub fn App.is_week_under_way(self) -> Bool {
-  week = @week else return false
-  is_welcome = week.days.is_empty() and @phase is :morning
+  :in_week(weekday, week) = @today else return false
+  is_welcome = weekday is :monday and @phase is :morning
   not is_welcome and not week.is_over()
 }
 
@@ -62,13 +64,13 @@ pub fn App.advance(edit self) {
   require @phase is :trading
 
   // **Every coin traces back to a trade.** The bell adds just today's trades to the week.
-  claim match (old @week, @week) {
-    (some(before), some(after)) => if @day.secrets() is some(news) {
+  claim match (old @today, @today) {
+    (:in_week(_, before), :in_week(_, after)) => if @day.secrets() is some(news) {
       identical(after.days, before.days + [ClosedDay { ledger: @day.floor.exchange.ledger, news }])
     } else {
       identical(after, before)
     }
-    (none, none) => true
+    (:single_day(_), :single_day(_)) => true
     else => false
   }
 
@@ -78,7 +80,7 @@ pub fn App.advance(edit self) {
 
 fn App.ring_closing_bell(edit self, ledger: Ledger, news: News) {
   @phase = :closed(Review.new(ledger, news, @day.postings))
-  if edit @week is some(week) {
+  if edit @today is :in_week(_, week) {
     // allow(slow-guard): it adds up at most five days, once at each bell.
     week.close_day(ledger, news)
     if week.is_over() { @page = :week }
@@ -89,17 +91,19 @@ pub fn App.next_day(edit self) {
   require @phase is :closed(_)
 
   // The cash that's taken home opens the next day, unless that starts afresh.
-  claim if old @week is some(week) and not week.is_over() {
-    identical(@week, old @week) and @day.floor.exchange.opening_cash == week.cash()
+  claim if old @today is :in_week(_, week) and not week.is_over() {
+    @today is :in_week(_, same)
+      and identical(same, week)
+      and @day.floor.exchange.opening_cash == week.cash()
   } else {
     @day.floor.stars.is_empty()
       and every stall in all_stalls { @day.floor.exchange.opening_cash.of(stall) == 10_000 }
   }
 
-  self = match @week {
-    none => App.new(@day.seed +% 1, @tick_length)
-    some(week) if week.is_over() =>
+  self = match @today {
+    :single_day(number) => App.new(number +% 1, @tick_length)
+    :in_week(_, week) if week.is_over() =>
       App.for_week(Week.new(week.number +% days_in_week), @tick_length)
-    some(week) => App.for_week(week, @tick_length)
+    :in_week(_, week) => App.for_week(week, @tick_length)
   }
 }

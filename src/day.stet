@@ -12,7 +12,7 @@ import ./news { News, closing_bell }
 import ./postings { Posting }
 import ./rivals { Rival }
 import ./stall { Command, Quote, Stall }
-import ./trading { Price, Sacks, Tick, Trader, Weekday, gain }
+import ./trading { Price, Sacks, Tick, Trader, gain }
 
 // The chance that an insider looks at the quotes in one tick.
 const insider_chance = 0.14
@@ -21,10 +21,9 @@ const insider_chance = 0.14
 type Keeper { stall: Stall, rival: Rival? }
 
 // What everyone knows of the days before this one. The defaults are for a day that's played alone.
-pub data Morning { weekday: Weekday? = none, cash: Cash = Cash {}, stars: List<Trader> = [] }
+pub data Morning { cash: Cash = Cash {}, stars: List<Trader> = [] }
 
 pub type Day {
-  pub readonly seed: u32,
   pub readonly floor: Floor,
   pub readonly postings: List<Posting>,
   news: News,
@@ -56,14 +55,13 @@ spec fn is_your_stall_within_quote(keepers: [Keeper], floor: Floor) -> Bool {
 pub fn Day.new(seed: u32, morning: Morning = Morning {}, well_connected: [Trader]? = none) -> Day {
   var rng = random.new(seed)
   news = News.new(edit rng, well_connected)
-  Day.open(seed, news, rng, morning)
+  Day.open(news, rng, morning)
 }
 
-fn Day.open(seed: u32, take news: News, take rng: Rng, morning: Morning = Morning {}) -> Day {
+fn Day.open(take news: News, take rng: Rng, morning: Morning = Morning {}) -> Day {
   floor = Floor {
     opening_price: news.opening_price,
     exchange: Exchange.new(morning.cash),
-    weekday: morning.weekday,
     stars: morning.stars,
   }
 
@@ -72,7 +70,7 @@ fn Day.open(seed: u32, take news: News, take rng: Rng, morning: Morning = Mornin
   keepers.insert(0, Keeper { stall: yours, rival: none })
 
   postings = [post(yours.quote, tick: 0, trades_before: 0)]
-  var day = Day { seed, floor, postings, news, keepers, crowd: Crowd.new(), rng }
+  var day = Day { floor, postings, news, keepers, crowd: Crowd.new(), rng }
   tend_stalls(edit day.keepers, edit day.floor, edit day.rng)
   day
 }

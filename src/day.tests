@@ -68,7 +68,7 @@ fn day_with_one_tip(seed: u32, value: Price) -> Day {
     Story { headline: "Rain", value: 100, leaks_at: 660, breaks_at: closing_bell, insiders: [] },
   ]
 
-  Day.open(seed, News { opening_price: 200, stories }, random.new(seed))
+  Day.open(News { opening_price: 200, stories }, random.new(seed))
 }
 
 test "an insider trades on the next story alone, and is an ordinary customer once it breaks" {
@@ -89,7 +89,7 @@ test "every customer acts on a tip, whenever it comes and whichever way it point
 
   leaks_at = breaks_at - 60
   story = Story { headline: "Hail", value, leaks_at, breaks_at, insiders: [trader] }
-  var day = Day.open(1, News { opening_price: 200, stories: [story] }, random.new(1))
+  var day = Day.open(News { opening_price: 200, stories: [story] }, random.new(1))
   while day.floor.tick < breaks_at { day.advance() }
 
   informed = day.floor.exchange.ledger.trades.filter(

@@ -1,7 +1,7 @@
 // All that anyone on the trading floor can see. The rivals and the trading screen are given this
 // and not the day's news, which is how a secret stays a secret.
 import ./exchange { Exchange }
-import ./trading { Price, Side, Tick, Trade, Trader, Weekday }
+import ./trading { Price, Side, Tick, Trade, Trader }
 
 // A story that has broken. `change` is how far it moved the guide price.
 pub data Bulletin { tick: Tick, headline: Text, price: Price, change: Int }
@@ -11,8 +11,6 @@ pub data Floor {
   tick: Tick = 0,
   exchange: Exchange = Exchange.new(),
   bulletins: List<Bulletin> = [],
-  // A day that's played alone has none.
-  weekday: Weekday? = none,
   // The customers whom yesterday's review named.
   stars: List<Trader> = [],
 }

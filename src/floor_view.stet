@@ -1,4 +1,5 @@
-// The trading screen. It's given only the floor and your stall, so it has no secret to give away.
+// The trading screen. It's given only the floor, your stall and the weekday, so it has no secret to
+// give away.
 import extra/term_ui as ui
 import extra/tui { Run, Style }
 import ./book { Order }
@@ -13,8 +14,8 @@ import ./trading { Owner, Side, Tick, Trade, Trader, Weekday }
 // How long a new bulletin stays lit.
 const flash_ticks = 16
 
-pub fn show(floor: Floor, yours: Stall) {
-  title_bar(floor.tick, floor.weekday)
+pub fn show(floor: Floor, yours: Stall, weekday: Weekday?) {
+  title_bar(floor.tick, weekday)
   news_line(floor)
 
   // A trade's row has no room to spare for a star, but the book can shorten its queues.

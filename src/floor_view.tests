@@ -12,7 +12,7 @@ fn screen_of(floor: Floor, size: (Int, Int) = (400, 30)) -> Text { frame_of(floo
 fn frame_of(floor: Floor, size: (Int, Int)) -> tui.Frame {
   var session = ui.Session.new(size)
   yours = Stall.new(:you, Quote { middle: 200, margin: 3, size: 5 })
-  session.render((edit provider) => with ui.View = edit provider { show(floor, yours) })
+  session.render((edit provider) => with ui.View = edit provider { show(floor, yours, none) })
 }
 
 // The trades that a customer really gets, who takes everything on one side of the book.

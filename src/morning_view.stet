@@ -1,10 +1,10 @@
-// The screens that come before an opening bell. They're given only the floor, as the trading screen
-// is.
+// The screens that come before an opening bell. They're given only the floor and what the day is
+// called, so they have no secret to give away.
 import extra/term_ui as ui
 import ./cash { credit_for, min_cash, starting_cash }
 import ./floor { Floor }
 import ./look { line, run }
-import ./trading { all_stalls }
+import ./trading { Weekday, all_stalls }
 
 const briefing = """
   You run a stall that buys and sells cardamom, and you earn the gap between your two prices. The best price trades first, and then whoever came first.
@@ -25,11 +25,11 @@ const week_briefing = """
   """
 
 // `date` names the day, as in "day 7" or "Monday of week 12".
-pub fn show(floor: Floor, date: Str) {
-  match floor.weekday {
+pub fn show(floor: Floor, weekday: Weekday?, date: Str) {
+  match weekday {
     none => welcome(day_briefing, date)
     some(:monday) => welcome(week_briefing, date)
-    some(weekday) => page("{weekday.title.upper_ascii()} MORNING", date, () => {
+    some(later) => page("{later.title.upper_ascii()} MORNING", date, () => {
       stalls(floor)
       stars(floor)
     })

@@ -106,7 +106,7 @@ test "going on from the last tick settles the day, just once" {
   _ = game.press("ppp")
   game.session.advance(1s)
   _ = game.press("p")
-  expect game.app.week == after_monday().app.week
+  expect game.app.today == after_monday().app.today
 }
 
 test "a pause hides the weekday and the stars with the rest of the floor" {
@@ -260,7 +260,7 @@ test "a week is decided by its number and the tick of each trading key, however 
 
     settle(edit model, play(day))
     _ = game.play_day()
-    expect game.app.week == model
+    expect game.app.today.week() == model
     _ = game.press("4n")
   }
 }

@@ -8,6 +8,7 @@ import ./culprits
 import ./floor { Floor }
 import ./look { line, run }
 import ./review { Deal, Review }
+import ./today { Today }
 import ./trading { Trader, Weekday, all_stalls }
 import ./week { Verdict, Week }
 
@@ -19,17 +20,17 @@ pub table Page | key: Char | title: Str {
 }
 
 // A day that's played alone has no page for the week.
-pub fn pages(week: Week?) -> List<Page> {
-  Page.all.filter(page => page != :week or week is not none)
+pub fn pages(today: Today) -> List<Page> {
+  Page.all.filter(page => page != :week or today is :in_week(_, _))
 }
 
 const picked_off = Style { color: :red, bold: true }
 const secret = Style { color: :magenta }
 
-pub fn show(page: Page, review: Review, floor: Floor, seed: u32, week: Week? = none) {
+pub fn show(page: Page, review: Review, floor: Floor, today: Today) {
   ui.row(padding: (1, 0), style: look.banner, () => {
     ui.label("THE CLOSING BELL", width: :fill)
-    ui.label(if week is some(so_far) { week_title(so_far, floor) } else { "Day {seed}" })
+    ui.label(day_title(today, floor))
   })
 
   last_news = floor.bulletins[floor.bulletins.size - 1]
@@ -37,20 +38,24 @@ pub fn show(page: Page, review: Review, floor: Floor, seed: u32, week: Week? = n
     run(" True value {review.news.true_value()} ", look.notice),
     run(" {look.signed(last_news.change)}: {last_news.headline}"),
   ])
-  line(pages(week)
+  line(pages(today)
     .flat_map(tab => [run(" "), run(" {tab.key} {tab.title} ", Style { reverse: tab == page })]))
   match page {
     :result => result_page(review, floor)
     :story => story_page(review, floor)
     :trades => trades_page(review)
-    :week => week_page(week else panic("only a week has this page"))
+    :week => week_page(today.week() else panic("only a week has this page"))
   }
 }
 
-fn week_title(week: Week, floor: Floor) -> Text {
-  weekday = floor.weekday else panic("a day in a week has a weekday")
-  credit = floor.exchange.opening_cash.credit(:you)
-  "{weekday.title}, week {week.number}  Cash {week.cash().you.with_commas()}  Credit was ±{credit}"
+fn day_title(today: Today, floor: Floor) -> Text {
+  match today {
+    :single_day(number) => "Day {number}"
+    :in_week(weekday, week) => {
+      (cash, credit) = (week.cash().you, floor.exchange.opening_cash.credit(:you))
+      "{weekday.title}, week {week.number}  Cash {cash.with_commas()}  Credit was ±{credit}"
+    }
+  }
 }
 
 fn result_page(review: Review, floor: Floor) {

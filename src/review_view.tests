@@ -37,7 +37,9 @@ fn sample_day(cash: Cash = Cash {}) -> (Review, Floor) {
 
 fn frame_of(page: Page, review: Review, floor: Floor, size: (Int, Int) = (80, 24)) -> tui.Frame {
   var session = ui.Session.new(size)
-  session.render((edit provider) => with ui.View = edit provider { show(page, review, floor, 1) })
+  session.render((edit provider) => with ui.View = edit provider {
+    show(page, review, floor, :single_day(1))
+  })
 }
 
 // A page of this review, with the sample day's floor for all that isn't the review's own.

@@ -71,27 +71,18 @@ fn too_small(edit app: App) {
   // room, and keys are kept from it.
   if app.phase is :closed(review) {
     ui.intercept_keys(event => event is :key(key, :plain) and key != :char('q'))
-    ui.column(
-      height: :fixed(0),
-      () => review_view.show(app.page, review, app.day.floor, app.day.seed, app.week),
-    )
+    ui.column(height: :fixed(0), () => review_page(review, app))
   }
 }
 
 fn morning(edit app: App) {
-  date = if app.week is some(week) and app.day.floor.weekday is some(weekday) {
-    "{weekday.title} of week {week.number}"
-  } else {
-    "day {app.day.seed}"
-  }
-
-  morning_view.show(app.day.floor, date)
+  morning_view.show(app.day.floor, app.today.weekday(), app.today.name())
   trading_keys()
   if ui.is_pressed(:enter) { app.ring_opening_bell() }
 }
 
 fn trading(edit app: App) {
-  floor_view.show(app.day.floor, app.day.your_stall())
+  floor_view.show(app.day.floor, app.day.your_stall(), app.today.weekday())
   trading_keys()
   if ui.is_pressed(:char('p')) { app.pause() }
   ui.on_event(event => {
@@ -146,10 +137,10 @@ fn trading_keys() {
 
 // No trading key leaves this screen, since the player may still be pressing one at the bell.
 fn closed(review: Review, edit app: App) {
-  review_view.show(app.page, review, app.day.floor, app.day.seed, app.week)
-  pages = review_view.pages(app.week)
+  review_page(review, app)
+  pages = review_view.pages(app.today)
   page_keys = pages.map(page => "{page.key}").join(" ")
-  is_week_over = app.week is some(week) and week.is_over()
+  is_week_over = app.today is :in_week(_, week) and week.is_over()
   look.keys([
     (page_keys, "pages"),
     ("↑↓ PgUp/PgDn", "scroll your trades"),
@@ -161,4 +152,8 @@ fn closed(review: Review, edit app: App) {
   }
 
   if ui.is_pressed(:char('n')) { app.next_day() }
+}
+
+fn review_page(review: Review, app: App) {
+  review_view.show(app.page, review, app.day.floor, app.today)
 }

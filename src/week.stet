@@ -62,6 +62,12 @@ fn well_connected(number: u32, nights: Size) -> List<Trader> {
   customers
 }
 
+pub fn Week.next_weekday(self) -> Weekday {
+  require not @is_over()
+
+  Weekday.all[@days.size]
+}
+
 // The next day to be played, before its opening bell.
 pub fn Week.open_day(self) -> Day {
   require not @is_over()
@@ -75,7 +81,7 @@ pub fn Week.open_day(self) -> Day {
         and any story in yesterday.news.stories { story.insiders.has(trader) })
   }
 
-  morning = Morning { weekday: Weekday.all[@days.size], cash: @cash(), stars: @stars() }
+  morning = Morning { cash: @cash(), stars: @stars() }
   Day.new(@number +% u32(@days.size), morning, well_connected(@number, @days.size))
 }
 

@@ -1,7 +1,7 @@
 import ./look
 import ./stall { Command, Quote }
 import ./testing/samples { Profits, week_after }
-import ./testing/script { every_two_seconds, once_through, play, settle }
+import ./testing/script { every_two_seconds, news_of, once_through, play, settle }
 
 // Plays the week's next day, giving the next of these commands every two seconds, round and round.
 fn Week.play_day(edit self, commands: [Command] = []) -> Day {
@@ -26,7 +26,7 @@ test "Monday trades exactly as the day of the week's number does" (
   monday = play(Week.new(number).open_day(), once_through(commands))
   alone = play(Day.new(number), once_through(commands))
   expect monday.floor.exchange == alone.floor.exchange and monday.secrets() == alone.secrets()
-  expect monday.floor.weekday == :monday and monday.floor.stars.is_empty()
+  expect Week.new(number).next_weekday() is :monday and monday.floor.stars.is_empty()
 }
 
 test "the cash that's taken home opens the next day, with fresh quotes and yesterday's names" {
@@ -34,14 +34,9 @@ test "the cash that's taken home opens the next day, with fresh quotes and yeste
   expect tuesday.floor.exchange.opening_cash
     == Cash { you: 10_961, lena: 10_717, okoro: 10_385, mirza: 9_884 }
   expect tuesday.floor.stars == [:emeka, :rafael, :sunniva, :tariq]
-  expect tuesday.floor.weekday == :tuesday and tuesday.floor.guide() == 191
+  expect after_monday().next_weekday() is :tuesday and tuesday.floor.guide() == 191
   expect tuesday.floor.exchange.ledger.trades.is_empty()
   expect tuesday.your_stall().quote == Quote { middle: 191, margin: 3, size: 5 }
-}
-
-test "the days of the last week run on from 0" {
-  var week = Week.new(u32.max_value())
-  expect [week.play_day([:pull_out]).seed, week.open_day().seed] == [u32.max_value(), 0]
 }
 
 // Follows a stall through a day's trades one by one, and returns the cash that it takes home.
@@ -66,13 +61,14 @@ test "whatever you press all week, cash comes from trades and no stall passes it
   stalls: List<Owner> = [:you, :lena, :okoro, :mirza]
   var week = Week.new(number), coins = [10_000; 4]
   for _ in 0..5 {
+    weekday = week.next_weekday()
     day = week.play_day(commands)
     for at, stall in stalls {
       coins[at] = audit(stall, coins[at], day)
       expect week.cash().of(stall) == coins[at]
     }
 
-    expect week.is_over() == (coins[0] < 8_000 or day.floor.weekday == :friday)
+    expect week.is_over() == (coins[0] < 8_000 or weekday is :friday)
     if week.is_over() { return }
   }
 }
@@ -168,6 +164,14 @@ test "each day has the news of its own number, which only that day's well-connec
     expect week.latest_news().stories
       .all(story => Set.of(story.insiders).size == story.insiders.size)
     if week.is_over() { return }
+  }
+}
+
+test "the days of the last week run on from 0" {
+  var week = Week.new(u32.max_value())
+  for number in [u32.max_value(), 0] {
+    var rng = random.new(number)
+    expect nameless(news_of(week.play_day([:pull_out]))) == nameless(News.new(edit rng))
   }
 }
 

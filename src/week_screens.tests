@@ -8,11 +8,12 @@ import ./trading { Trader }
 import ./week { Week }
 
 test "Monday's screen is the welcome, and explains the week" {
-  var game = Game.for_week(Week.new(each(u32(12), u32.max_value())))
+  number = each(u32(12), u32.max_value())
+  var game = Game.for_week(Week.new(number))
   words = squeezed(game.press(""))
   expect words.contains("You run a stall") and words.contains("passes to someone new.")
   expect words.contains("Every stall starts with 10,000 coins, and credit to own or owe 30 sacks.")
-  expect words.contains("opening bell on Monday of week {game.app.day.seed}.")
+  expect words.contains("opening bell on Monday of week {number}.")
 }
 
 test "Monday's floor is the single day's but for its title, and no name has a star" {
@@ -98,7 +99,7 @@ test "after Friday, n gives just what the week five later starts with" {
   }
 
   expect game.frame().runs() == fresh.frame().runs() and game.app.day.floor == fresh.app.day.floor
-  expect game.play_day() == fresh.play_day() and game.app.week == fresh.app.week
+  expect game.play_day() == fresh.play_day() and game.app.today == fresh.app.today
 }
 
 // Whether the screen says that you've won the week, tied it or lost it.

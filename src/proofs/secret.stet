@@ -68,7 +68,6 @@ pub fn key_keeps_secret(day: Day, news: News, command: Command) -> ProofOnly<Boo
 }
 
 pub fn opening_keeps_secret(
-  seed: u32,
   news: News,
   other: News,
   rng: Rng,
@@ -77,7 +76,7 @@ pub fn opening_keeps_secret(
   claim result
 
   if news.opening_price != other.opening_price { return proof_only(true) }
-  real = Day.open(seed, news, rng, morning)
-  imagined = Day.open(seed, other, rng, morning)
+  real = Day.open(news, rng, morning)
+  imagined = Day.open(other, rng, morning)
   proof_only(identical(Day { ..real, news: other }, imagined))
 }

@@ -2,6 +2,7 @@
 import extra/tui
 import ../app { Phase }
 import ../testing/game { Game }
+import ../testing/samples { week_after }
 import ../testing/script { Script, every_tick, no_commands, play_tick }
 import ../trading { Trade }
 
@@ -84,7 +85,7 @@ test "a story that nobody hears of leaves no mark on the day until it breaks" {
   other_news.stories[at].value += 40
   other_news.stories[at].headline = "Locusts"
 
-  var day = Day.open(seed, news, rng), other = Day.open(seed, other_news, rng)
+  var day = Day.open(news, rng), other = Day.open(other_news, rng)
   while day.floor.tick < news.stories[at].breaks_at {
     expect day.floor == other.floor
     day.advance()
@@ -94,9 +95,14 @@ test "a story that nobody hears of leaves no mark on the day until it breaks" {
   expect other.floor.guide() == day.floor.guide() + 40
 }
 
-// Every cell of the screen, with its colors.
+// Every cell of the screen, with its colors. A day that has stars is shown as a Tuesday.
 fn screen_of(take day: Day, phase: Phase) -> List<List<tui.Run>> {
-  var game = Game.for_day(0)
+  var game = if day.floor.stars.is_empty() {
+    Game.for_day(0)
+  } else {
+    Game.for_week(week_after([[0; 4]]))
+  }
+
   game.app.day = day
   if phase is not :morning { game.app.ring_opening_bell() }
   if phase is :paused { game.app.pause() }
@@ -124,7 +130,7 @@ test "until the bell, the screen is the same whatever the unbroken stories say" 
 
 test "until someone is tipped off, nothing shows who has a source today" (seed: u32) {
   set_time_limit(120s)
-  morning = Morning { weekday: :tuesday, stars: [:emeka, :rafael, :sunniva, :tariq] }
+  morning = Morning { stars: [:emeka, :rafael, :sunniva, :tariq] }
   var day = Day.new(seed, morning, [Trader.hana, :rafael, :sunniva, :tariq])
   var other = Day.new(seed, morning, [Trader.emeka, :noor, :tariq, :rafael])
   expect screen_of(day, :morning) == screen_of(other, :morning)
@@ -137,7 +143,7 @@ test "until someone is tipped off, nothing shows who has a source today" (seed: 
 
 test "on a day with stars, the screen is the same whoever really hears early, and whatever it is" {
   set_time_limit(120s)
-  morning = Morning { weekday: :tuesday, stars: [:emeka, :rafael, :sunniva, :tariq] }
+  morning = Morning { stars: [:emeka, :rafael, :sunniva, :tariq] }
   var day = Day.new(13, morning, [Trader.hana, :rafael, :sunniva, :tariq])
   while not day.is_over() {
     var other = copy day

@@ -83,7 +83,7 @@ fn App.ring_closing_bell(edit self, ledger: Ledger, news: News) {
   if edit @today is :in_week(_, week) {
     // allow(slow-guard): it adds up at most five days, once at each bell.
     week.close_day(ledger, news)
-    if week.is_over() { @page = :week }
+    if week.is_over() { @page = :week(week.scoreboard()) }
   }
 }
 

@@ -260,7 +260,7 @@ test "a week is decided by its number and the tick of each trading key, however 
 
     settle(edit model, play(day))
     _ = game.play_day()
-    expect game.app.today.week() == model
+    expect game.app.today is :in_week(_, week) and week == model
     _ = game.press("4n")
   }
 }

@@ -10,18 +10,30 @@ import ./look { line, run }
 import ./review { Deal, Review }
 import ./today { Today }
 import ./trading { Trader, Weekday, all_stalls }
-import ./week { Verdict, Week }
+import ./week { Scoreboard, Verdict }
 
-pub table Page | key: Char | title: Str {
-  result       | '1'       | "Result"
-  story        | '2'       | "Who knew what"
-  trades       | '3'       | "Your trades"
-  week         | '4'       | "The week"
+// The week's page holds what it shows, so a single day can't have one.
+pub type Page = result | story | trades | week(Scoreboard)
+
+pub table Page.key(self) -> Char {
+  :result  => '1'
+  :story   => '2'
+  :trades  => '3'
+  :week(_) => '4'
 }
 
-// A day that's played alone has no page for the week.
+table Page.title(self) -> Str {
+  :result  => "Result"
+  :story   => "Who knew what"
+  :trades  => "Your trades"
+  :week(_) => "The week"
+}
+
 pub fn pages(today: Today) -> List<Page> {
-  Page.all.filter(page => page != :week or today is :in_week(_, _))
+  match today {
+    :single_day(_) => [:result, :story, :trades]
+    :in_week(_, week) => [:result, :story, :trades, :week(week.scoreboard())]
+  }
 }
 
 const picked_off = Style { color: :red, bold: true }
@@ -38,13 +50,15 @@ pub fn show(page: Page, review: Review, floor: Floor, today: Today) {
     run(" True value {review.news.true_value()} ", look.notice),
     run(" {look.signed(last_news.change)}: {last_news.headline}"),
   ])
-  line(pages(today)
-    .flat_map(tab => [run(" "), run(" {tab.key} {tab.title} ", Style { reverse: tab == page })]))
+  line(pages(today).flat_map(tab => [
+    run(" "),
+    run(" {tab.key()} {tab.title()} ", Style { reverse: tab.key() == page.key() }),
+  ]))
   match page {
     :result => result_page(review, floor)
     :story => story_page(review, floor)
     :trades => trades_page(review)
-    :week => week_page(today.week() else panic("only a week has this page"))
+    :week(scoreboard) => week_page(scoreboard)
   }
 }
 
@@ -247,15 +261,14 @@ table week_verdict(outcome: Verdict) -> Text {
 // The room for each day's profit, and for the cash.
 const figure_width = 11
 
-fn week_page(week: Week) {
+fn week_page(scoreboard: Scoreboard) {
   ui.panel("The week", height: :fill, padding: (1, 0), () => {
     weekdays = Weekday.all.map(weekday => weekday.title.pad_start(figure_width)).join("")
     ui.label("Stall{weekdays}{"Cash".pad_start(figure_width)}", style: look.muted)
 
-    cash = week.cash()
-    for stall in all_stalls.sorted_by(stall => -cash.of(stall)) {
+    for standing in scoreboard.standings {
+      (stall, profits) = (standing.stall, standing.profits[..])
       style = if stall is :you { look.yours } else { look.plain }
-      profits = week.days.map(day => day.profit(stall))
       line(
         [run(stall.title.pad_end(5), style)]
           + profits.map(
@@ -263,13 +276,13 @@ fn week_page(week: Week) {
           )
           + [
             run(" ".repeat(figure_width * (Weekday.all.size - profits.size))),
-            run(look.column(cash.of(stall), figure_width), style),
-            run(if cash.is_shut(stall) { " shut" } else { "" }, look.notice),
+            run(look.column(standing.cash, figure_width), style),
+            run(if standing.is_shut { " shut" } else { "" }, look.notice),
           ]
       )
     }
 
-    if week.verdict() is some(outcome) {
+    if scoreboard.verdict is some(outcome) {
       ui.separator()
       ui.text(week_verdict(outcome), style: look.notice)
     }

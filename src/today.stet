@@ -10,10 +10,6 @@ pub fn Today.weekday(self) -> Weekday? {
   if self is :in_week(weekday, _) { weekday } else { none }
 }
 
-pub fn Today.week(self) -> read Week? {
-  if self is :in_week(_, week) { week } else { none }
-}
-
 // As in "day 7" or "Monday of week 12".
 pub fn Today.name(self) -> Text {
   match self {

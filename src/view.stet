@@ -139,7 +139,7 @@ fn trading_keys() {
 fn closed(review: Review, edit app: App) {
   review_page(review, app)
   pages = review_view.pages(app.today)
-  page_keys = pages.map(page => "{page.key}").join(" ")
+  page_keys = pages.map(page => "{page.key()}").join(" ")
   is_week_over = app.today is :in_week(_, week) and week.is_over()
   look.keys([
     (page_keys, "pages"),
@@ -148,7 +148,7 @@ fn closed(review: Review, edit app: App) {
     ("q", "quit"),
   ])
   for page in pages {
-    if ui.is_pressed(:char(page.key)) { app.page = page }
+    if ui.is_pressed(:char(page.key())) { app.page = page }
   }
 
   if ui.is_pressed(:char('n')) { app.next_day() }

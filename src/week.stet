@@ -4,7 +4,7 @@ import ./cash { Cash, starting_cash }
 import ./day { Day, Morning }
 import ./ledger { Ledger }
 import ./news { News, draw_well_connected, pass_on_a_source }
-import ./trading { Owner, Trader, Weekday }
+import ./trading { Owner, Trader, Weekday, all_stalls }
 
 pub const days_in_week = 5
 
@@ -116,3 +116,21 @@ pub fn Week.verdict(self) -> Verdict? {
 }
 
 pub fn Week.is_over(self) -> Bool { @verdict() is not none }
+
+// How the week stands after the latest bell, with the richest stall first.
+pub data Scoreboard { standings: List<Standing>, verdict: Verdict? }
+
+// One stall's profit on each day so far, and what that leaves it.
+pub data Standing { stall: Owner, profits: List<Int>, cash: Int, is_shut: Bool }
+
+pub fn Week.scoreboard(self) -> Scoreboard {
+  cash = @cash()
+  standings = all_stalls.sorted_by(stall => -cash.of(stall)).map(stall => Standing {
+    stall,
+    profits: @days.map(day => day.profit(stall)),
+    cash: cash.of(stall),
+    is_shut: cash.is_shut(stall),
+  })
+
+  Scoreboard { standings, verdict: @verdict() }
+}

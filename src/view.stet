@@ -98,6 +98,8 @@ fn trading(edit app: App) {
 // A pause is for stepping away, so it shows nothing of the floor but the time.
 fn paused(edit app: App) {
   floor_view.title_bar(app.day.floor.tick)
+
+  // The question is already in the middle of the screen, where this panel would cover it.
   if app.is_asking { return }
   ui.overlay(
     :center,

@@ -1,6 +1,6 @@
 import ./book { Order }
 import ./news { Story }
-import ./stall { break_ticks }
+import ./stall { pull_out_ticks }
 import ./testing/script { every_tick, play }
 import ./trading { Side }
 
@@ -120,14 +120,14 @@ fn arrivals(floor: Floor) -> List<Trader> {
 }
 
 // The turns that the stalls take in the day's next tick. To show them, every stall comes back from
-// a break in that tick, to an empty book. Returns none if customers clear a stall out at once.
+// a pull-out in that tick, to an empty book. Returns none if customers clear a stall out at once.
 fn next_turns(take day: Day) -> List<Trader>? {
   day.floor.exchange = Exchange.new()
   for edit keeper in day.keepers {
     var elsewhere = Floor { opening_price: 200 }
     keeper.stall =
       Stall.new(keeper.stall.owner, Quote { middle: day.floor.guide(), margin: 20, size: 15 })
-    elsewhere.tick = max(day.floor.tick + 1 - break_ticks, 0)
+    elsewhere.tick = max(day.floor.tick + 1 - pull_out_ticks, 0)
     keeper.stall.obey(:pull_out, edit elsewhere)
   }
 
@@ -163,7 +163,7 @@ test "the stalls draw fair lots afresh in every tick, whatever the time and the 
     var day = Day.new(u32(seed)), last_turns = List<Trader>()
     while day.floor.tick < closing_bell - 1 {
       tick = day.floor.tick + 1
-      if tick >= break_ticks and next_turns(day) is some(turns) {
+      if tick >= pull_out_ticks and next_turns(day) is some(turns) {
         by_beat.get_or_insert(tick % 8, []).push(turns)
         firsts.add((tick, turns[0]))
         if turns == last_turns { repeats += 1 }
@@ -177,7 +177,7 @@ test "the stalls draw fair lots afresh in every tick, whatever the time and the 
   for _, lots in by_beat { expect_fair_lots(lots) }
 
   // No tick belongs to one stall, and one tick's lots are the last one's about one time in 24.
-  expect firsts.size == 4 * (closing_bell - break_ticks)
+  expect firsts.size == 4 * (closing_bell - pull_out_ticks)
   expect 1250 <= repeats <= 1550
 }
 

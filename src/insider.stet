@@ -4,7 +4,7 @@ import ./exchange { Exchange }
 import ./trading { Price, Sacks, Side, Tick, Trader, gain }
 
 // An insider wants at least this much on each sack.
-const edge = 2
+const min_gain = 2
 
 pub spec fn has_bargain(book: Book, worth: Price) -> Bool {
   any entry in book.entries {
@@ -14,7 +14,7 @@ pub spec fn has_bargain(book: Book, worth: Price) -> Bool {
 
 // Takes up to so many sacks from quotes that are wrong by the insider's knowledge.
 pub fn pick_off(edit exchange: Exchange, insider: Trader, worth: Price, sacks: Sacks, tick: Tick) {
-  require insider.role != :stall and edge < worth <= 999 - edge
+  require insider.role != :stall and min_gain < worth <= 999 - min_gain
 
   spec before = old exchange.ledger.trades
 
@@ -41,11 +41,11 @@ pub fn pick_off(edit exchange: Exchange, insider: Trader, worth: Price, sacks: S
   claim (exchange.ledger.trades.size > before.size) == has_bargain(old exchange.book, worth)
 
   is_cheap = exchange.book.entries.any(
-    entry => entry.order.side is :sell and entry.order.price <= worth - edge
+    entry => entry.order.side is :sell and entry.order.price <= worth - min_gain
   )
   side: Side = if is_cheap { :buy } else { :sell }
   exchange.submit(
-    Order { trader: insider, side, price: worth - side.sign * edge, sacks },
+    Order { trader: insider, side, price: worth - side.sign * min_gain, sacks },
     :lapses,
     tick,
   )

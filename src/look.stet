@@ -6,7 +6,6 @@ import ./trading { Price, Side, Tick }
 
 pub const plain = Style {}
 pub const muted = Style { dim: true }
-pub const strong = Style { bold: true }
 pub const yours = Style { color: :cyan, bold: true }
 pub const notice = Style { color: :yellow, bold: true }
 pub const starred = Style { color: :magenta, bold: true }

@@ -7,7 +7,7 @@ pub const max_margin = 20
 pub const max_size = 15
 
 // How long a stall stays out of the market when it pulls out.
-pub const break_ticks = 20
+pub const pull_out_ticks = 20
 
 // Every stall replaces what it has bought and sold on this beat.
 pub const restock_ticks = 4
@@ -131,7 +131,7 @@ pub fn Stall.tend(edit self, edit floor: Floor) {
 fn Stall.pull_out(edit self, edit floor: Floor) {
   claim @keeps_to_quote(old self, floor, old floor)
 
-  @out_until = floor.tick + break_ticks
+  @out_until = floor.tick + pull_out_ticks
   floor.exchange.cancel(@owner)
 }
 

@@ -64,7 +64,7 @@ test "a stall that pulls out can move its quotes unseen, and comes back by itsel
   var (stall, floor) = two_stalls()
   stall.obey(:pull_out, edit floor)
   stall.obey(:move(1), edit floor)
-  for tick in 1..=break_ticks {
+  for tick in 1..=pull_out_ticks {
     expect queue(floor, :buy) == "lena 5@197"
     floor.tick = tick
     stall.tend(edit floor)
@@ -137,6 +137,6 @@ test "a rival's stall loses its place, tops up and comes back just as yours does
 test "a rival's stall takes each command as yours does, after a sale and through a whole pull-out" {
   command = each(Command.move(1), :widen, :narrow, :larger, :smaller, :center, :pull_out)
   var steps: List<Step> = [:customer(:buy, 2), :press(command)]
-  steps.grow_by(break_ticks + 1, :wait)
+  steps.grow_by(pull_out_ticks + 1, :wait)
   expect history(each(Trader.lena, :okoro, :mirza), steps) == history(:you, steps)
 }

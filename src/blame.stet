@@ -34,7 +34,7 @@ pub fn judge(trade: Trade, number: TradeNumber, news: News, postings: [Posting])
   }
 
   // A rival only has to trade with you at such a price, whichever order was waiting.
-  if other.role != :stall or trade.profit(:you, news.guide_at(trade.tick)) >= 0 { return none }
+  if other.is_customer() or trade.profit(:you, news.guide_at(trade.tick)) >= 0 { return none }
   if lost_race(trade, number, news, postings) { :was_quicker } else { :your_slip }
 }
 

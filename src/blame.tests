@@ -78,7 +78,7 @@ test "over a real day, the insiders who are named took all that insiders took" (
 ) {
   day = play(Day.new(seed), once_through(commands))
   review = Review.new(day.floor.exchange.ledger, news_of(day), day.postings)
-  named = culprits.add_up(review.deals).filter(culprit => culprit.trader.role != :stall)
+  named = culprits.add_up(review.deals).filter(culprit => culprit.trader.is_customer())
   expect named.sum(culprit => culprit.loss) == -review.sources().insiders
 }
 
@@ -261,7 +261,7 @@ fn blame_seen(seen: Sighting, floor: Floor, news: News) -> (Text, Int)? {
   trade = seen.trade
   other = if trade.buyer() is :you { trade.seller() } else { trade.buyer() }
   if trade.profit(:you, news.worth_at(trade.tick)) >= 0 { return none }
-  if other.role != :stall {
+  if other.is_customer() {
     return ("{other.title} heard early", trade.profit(:you, try news.tip(other, trade.tick)))
   }
 

@@ -1,3 +1,5 @@
+import ./trading { all_stalls }
+
 test credit_for {
   -5_000 => 0
   7_999  => 0
@@ -12,7 +14,6 @@ test credit_for {
 
 test "each stall has its own cash and credit, and is shut below 8,000 coins" {
   cash = Cash { you: 10_961, lena: 8_000, okoro: 15_000, mirza: 7_999 }
-  stalls: List<Owner> = [:you, :lena, :okoro, :mirza]
-  expect stalls.map(stall => (cash.of(stall), cash.credit(stall), cash.is_shut(stall)))
+  expect all_stalls.map(stall => (cash.of(stall), cash.credit(stall), cash.is_shut(stall)))
     == [(10_961, 39, false), (8_000, 10, false), (15_000, 50, false), (7_999, 0, true)]
 }

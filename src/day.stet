@@ -134,7 +134,7 @@ pub fn Day.advance(edit self) {
 
   // **A customer with a tip sends no order but one that the tip makes worthwhile.**
   claim before Exchange.submit(_, order, remainder, _) {
-    if order.trader.role != :stall and (old @news).tip(order.trader, now) is some(worth) {
+    if order.trader.is_customer() and (old @news).tip(order.trader, now) is some(worth) {
       remainder is :lapses and gain(order.side, order.price, worth) >= 2
     }
   }
@@ -248,5 +248,5 @@ spec fn find_nothing(looks: [(Trader, Sacks)], news: News, floor: Floor) -> Bool
 }
 
 fn customers_except(insiders: [Trader]) -> List<Trader> {
-  Trader.all.filter(trader => trader.role != :stall and not insiders.has(trader))
+  Trader.all.filter(trader => trader.is_customer() and not insiders.has(trader))
 }

@@ -2,7 +2,7 @@ import ./book { Order }
 import ./news { Story }
 import ./stall { pull_out_ticks }
 import ./testing/script { every_tick, play }
-import ./trading { Side }
+import ./trading { Side, all_stalls }
 
 fn expect_fair_trades(day: Day) {
   var sacks = Map<Trader, Int>()
@@ -107,13 +107,11 @@ test "a customer's waiting order is withdrawn in the tick that the tip comes" {
   expect day.floor.exchange.book.entries.all(entry => entry.order.trader != :hana)
 }
 
-const stalls: List<Trader> = [:you, :lena, :okoro, :mirza]
-
 // The stalls that have orders in the book, in the order that they came.
 fn arrivals(floor: Floor) -> List<Trader> {
   var arrived = List<Trader>()
   for entry in floor.exchange.book.entries {
-    if stalls.has(entry.order.trader) { arrived.push_unique(entry.order.trader) }
+    if entry.order.trader.role is :stall { arrived.push_unique(entry.order.trader) }
   }
 
   arrived
@@ -133,7 +131,7 @@ fn next_turns(take day: Day) -> List<Trader>? {
 
   day.advance()
   turns = arrivals(day.floor)
-  missing = stalls.first_where(stall => not turns.has(stall)) else return turns
+  missing = all_stalls.first_where(stall => not turns.has(stall)) else return turns
   for side in Side.all {
     expect day.floor.exchange.ledger.trades.any(
       trade => trade.maker == missing and trade.taker_side == side

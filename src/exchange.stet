@@ -19,7 +19,7 @@ pub type Exchange {
   // **No stall goes past that morning's credit,** even if all of its orders on one side are filled.
   claim every trader: Trader {
     every side: Side {
-      trader.role != :stall
+      trader.is_customer()
         or side.sign * @ledger.account(trader).sacks + @book.waiting(trader, side)
           <= @opening_cash.credit(trader)
     }
@@ -78,7 +78,7 @@ pub fn Exchange.submit(edit self, order: Order, remainder: Remainder, tick: Tick
   claim if remainder is :lapses and @ledger.trades.size == before.size { identical(self, old self) }
 
   // A customer who could trade does.
-  claim if order.trader.role != :stall {
+  claim if order.trader.is_customer() {
     (@ledger.trades.size > before.size)
       == any entry in old @book.entries { can_trade(order, entry.order) }
   }
@@ -126,8 +126,8 @@ pub fn Exchange.submit(edit self, order: Order, remainder: Remainder, tick: Tick
     invariant every place: Entry { @book.sacks_ahead(place) <= (old @book).sacks_ahead(place) }
     invariant every trader: Trader { @book.has_nothing_new(trader, old @book) }
     invariant if @ledger.trades.size == before.size { identical(self, old self) }
-    invariant order.trader.role != :stall or left <= @credit_left(order.trader, order.side)
-    invariant if order.trader.role != :stall {
+    invariant order.trader.is_customer() or left <= @credit_left(order.trader, order.side)
+    invariant if order.trader.is_customer() {
       if @ledger.trades.size == before.size {
         left > 0 and @book.entries == old @book.entries
       } else {
@@ -168,7 +168,7 @@ pub spec fn is_fill_of(trade: Trade, order: Order, tick: Tick) -> Bool {
 // How much of an order may trade or wait. With its other orders, a stall may own or owe as many
 // sacks as it has credit for.
 pub spec fn Exchange.allowed(self, order: Order) -> Int {
-  if order.trader.role != :stall { return order.sacks }
+  if order.trader.is_customer() { return order.sacks }
   owned = @ledger.account(order.trader).sacks
   waiting = @book.waiting(order.trader, order.side)
   credit = @opening_cash.credit(order.trader)
@@ -200,8 +200,7 @@ pub spec fn after_trades(queue: [Order], trades: [Trade]) -> [Order] {
 
 // Makes one trade, with the order whose turn it is and at that order's price.
 fn Exchange.trade_once(edit self, order: Order, tick: Tick) -> Trade? {
-  proved require order.trader.role != :stall
-    or order.sacks <= @credit_left(order.trader, order.side)
+  proved require order.trader.is_customer() or order.sacks <= @credit_left(order.trader, order.side)
   proved require not is_shut_out(order.trader, @opening_cash)
   claim (result is none) == every entry in old @book.entries { not can_trade(order, entry.order) }
   claim if result is none { identical(self, old self) }
@@ -210,7 +209,7 @@ fn Exchange.trade_once(edit self, order: Order, tick: Tick) -> Trade? {
     @ledger.trades == old @ledger.trades + [trade]
       and is_fill_of(trade, order, tick)
       and trade.sacks <= order.sacks
-      and (order.trader.role != :stall
+      and (order.trader.is_customer()
         or @credit_left(order.trader, order.side)
           >= (old self).credit_left(order.trader, order.side) - trade.sacks)
   }

@@ -1,5 +1,5 @@
 import ./ledger { Account }
-import ./trading { Price }
+import ./trading { Price, all_stalls }
 
 fn Exchange.post(edit self, trader: Trader, side: Side, price: Price, sacks: Sacks) {
   @submit(Order { trader, side, price, sacks }, :waits, 0)
@@ -22,7 +22,7 @@ test "a large order climbs the book at the waiting prices, and the rest of it wa
 }
 
 test "every stall's orders are cut down to the same credit, counting those that wait" {
-  stall = each(Trader.you, Trader.lena, Trader.okoro, Trader.mirza)
+  stall = each(all_stalls)
   side = each(Side.all)
   var exchange = Exchange.new()
   exchange.post(stall, side, 200, 25)

@@ -71,5 +71,5 @@ pub fn Floor.pressure(self) -> Int { @flow(:buy) - @flow(:sell) }
 pub fn Floor.starred_pressure(self) -> Int { @starred_flow(:buy) - @starred_flow(:sell) }
 
 fn is_customer_taking(trade: Trade, side: Side) -> Bool {
-  trade.taker.role != :stall and trade.taker_side == side
+  trade.taker.is_customer() and trade.taker_side == side
 }

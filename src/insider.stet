@@ -14,7 +14,7 @@ pub spec fn has_bargain(book: Book, worth: Price) -> Bool {
 
 // Takes up to so many sacks from quotes that are wrong by the insider's knowledge.
 pub fn pick_off(edit exchange: Exchange, insider: Trader, worth: Price, sacks: Sacks, tick: Tick) {
-  require insider.role != :stall and min_gain < worth <= 999 - min_gain
+  require insider.is_customer() and min_gain < worth <= 999 - min_gain
 
   spec before = old exchange.ledger.trades
 

@@ -50,7 +50,7 @@ pub data Story {
 pub data News { opening_price: Price, stories: List<Story> } where stories.size > 0
 
 pub fn draw_well_connected(edit rng: Rng) -> List<Trader> {
-  rng.sample(Trader.all.filter(trader => trader.role != :stall), well_connected_count)
+  rng.sample(Trader.all.filter(trader => trader.is_customer()), well_connected_count)
 }
 
 // Overnight, one of the well-connected loses their source, and one of the other customers gains
@@ -60,11 +60,11 @@ pub fn pass_on_a_source(edit well_connected: List<Trader>, edit rng: Rng) {
 
   claim any at, newcomer in well_connected {
     well_connected == (old well_connected).with_item_at(at, newcomer)
-      and newcomer.role != :stall
+      and newcomer.is_customer()
       and not (old well_connected).has(newcomer)
   }
 
-  others = Trader.all.filter(trader => trader.role != :stall and not well_connected.has(trader))
+  others = Trader.all.filter(trader => trader.is_customer() and not well_connected.has(trader))
   loser = rng.below(well_connected.size)
   well_connected[loser] = others[rng.below(others.size)]
 }
@@ -142,13 +142,13 @@ pub fn News.tip(self, trader: Trader, tick: Tick) -> Price? {
 // The customers who are sitting on a story.
 pub fn News.insiders_at(self, tick: Tick) -> List<Trader> {
   claim result == Trader.all.filter(
-    trader => trader.role != :stall
+    trader => trader.is_customer()
       and @stories.any(
         story => story.leaks_at <= tick < story.breaks_at and story.insiders.has(trader)
       )
   )
 
-  Trader.all.filter(trader => trader.role != :stall and @tip(trader, tick) is not none)
+  Trader.all.filter(trader => trader.is_customer() and @tip(trader, tick) is not none)
 }
 
 // The headline and the price of each story that breaks at this time.

@@ -18,7 +18,7 @@ test "only a few customers ever hear early, and no stall does" (seed: u32) {
   var rng = random.new(seed)
   insiders = Set.of(News.new(edit rng).stories.flat_map(story => story.insiders))
   expect 2 <= insiders.size <= 4
-  expect insiders.all(trader => trader.role != :stall)
+  expect insiders.all(trader => trader.is_customer())
 }
 
 test "a tip lasts from the leak until the news breaks" {

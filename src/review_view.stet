@@ -9,7 +9,7 @@ import ./floor { Floor }
 import ./look { line, run }
 import ./review { Deal, Review }
 import ./today { Today }
-import ./trading { Trader, Weekday, all_stalls }
+import ./trading { Weekday, all_stalls }
 import ./week { Scoreboard, Verdict }
 
 // The week's page holds what it shows, so a single day can't have one.
@@ -155,9 +155,8 @@ table verdict(lead: Int, profit: Int) -> Str {
 }
 
 fn standings(review: Review, floor: Floor) {
-  stalls = Trader.all.filter(trader => trader.role is :stall)
   profits =
-    stalls.map(stall => (stall, floor.exchange.ledger.profit(stall, review.news.true_value())))
+    all_stalls.map(stall => (stall, floor.exchange.ledger.profit(stall, review.news.true_value())))
   for (stall, profit) in profits.sorted_by(((_, profit)) => -profit) {
     title = if floor.exchange.opening_cash.is_shut(stall) {
       "{stall.title} (shut)"

@@ -9,7 +9,7 @@ import ./testing/game { Game, after_typing, at_the_bell }
 import ./testing/keyboard { end, right }
 import ./testing/samples { hail_and_rain, make_trade, review_of }
 import ./testing/screen { drawn_sack_rows, figure, panel_rows, stall_rows }
-import ./trading { Price, Sacks, Side, Tick, Trade }
+import ./trading { Price, Sacks, Side, Tick, Trade, Trader }
 
 // A few trades on the day of the hail and the rain.
 fn sample_day(cash: Cash = Cash {}) -> (Review, Floor) {
@@ -100,7 +100,7 @@ test "each of your trades is listed with what it made, and why" {
 fn standings_for(profits: [Int]) -> Text {
   (review, _) = sample_day()
   var floor = Floor { opening_price: 200 }
-  for at, trader in [Trader.you, :lena, :okoro, :mirza] {
+  for at, trader in all_stalls {
     make_trade(edit floor, :noor, :buy, 1, 210 + profits[at], trader)
   }
 

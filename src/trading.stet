@@ -68,10 +68,20 @@ pub table Trader | title: Str | role: Role {
   tariq          | "Tariq"    | :exporter
 }
 
+// A grocer or an exporter.
+pub fn Trader.is_customer(self) -> Bool {
+  // Other claims rest on this, so it's checked against the stalls by name.
+  claim result == (self is not :you | :lena | :okoro | :mirza)
+
+  @role != :stall
+}
+
 // Someone who runs a stall.
 pub type Owner = Trader where it.role is :stall
 
 pub const all_stalls: List<Owner> = [:you, :lena, :okoro, :mirza]
+
+expect Trader.all.all(trader => all_stalls.any(stall => stall == trader) == (trader.role is :stall))
 
 // The maker's order was waiting in the book, and the taker's came in and met it.
 pub data Trade {

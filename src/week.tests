@@ -58,12 +58,11 @@ test "whatever you press all week, cash comes from trades and no stall passes it
   commands: List<Command>,
 ) {
   set_time_limit(120s)
-  stalls: List<Owner> = [:you, :lena, :okoro, :mirza]
   var week = Week.new(number), coins = [10_000; 4]
   for _ in 0..5 {
     weekday = week.next_weekday()
     day = week.play_day(commands)
-    for at, stall in stalls {
+    for at, stall in all_stalls {
       coins[at] = audit(stall, coins[at], day)
       expect week.cash().of(stall) == coins[at]
     }
@@ -178,7 +177,7 @@ test "the days of the last week run on from 0" {
 // Who lost their source in the night after this day, and who gained one.
 fn change_after(number: u32, day: Size) -> (Trader, Trader) {
   (before, after) = (Set.of(well_connected(number, day)), Set.of(well_connected(number, day + 1)))
-  expect before.size == 4 and after.size == 4 and after.all(trader => trader.role != :stall)
+  expect before.size == 4 and after.size == 4 and after.all(trader => trader.is_customer())
   ([loser], [newcomer]) = (before.difference(after).keys(), after.difference(before).keys()) else {
     panic("more or less than one source changed hands")
   }
@@ -201,7 +200,7 @@ test "each night, any of the four is as likely to lose their source to any of th
     List.filled_by(4800, number => {
       four = well_connected(u32(number), day)
       (loser, newcomer) = change_after(u32(number), day)
-      twelve = Trader.all.filter(trader => trader.role != :stall and not four.has(trader))
+      twelve = Trader.all.filter(trader => trader.is_customer() and not four.has(trader))
       (
         four.find(loser) else panic("the loser had no source"),
         twelve.find(newcomer) else panic("the newcomer had one"),

@@ -68,7 +68,7 @@ test "Tuesday is settled from Monday's cash, and just the names in its review ar
   expect wednesday.contains("WEDNESDAY MORNING")
   for trader in Trader.all {
     expect wednesday.contains("{trader.title}*")
-      == (trader.role != :stall and who_knew.contains(trader.title))
+      == (trader.is_customer() and who_knew.contains(trader.title))
   }
 }
 

@@ -5,7 +5,7 @@ import ../ledger { Ledger }
 import ../news { News, Story }
 import ../postings { Posting }
 import ../review { Review }
-import ../trading { Price, Sacks, Side, Trade, Trader }
+import ../trading { Price, Sacks, Side, Trade, Trader, all_stalls }
 import ../week { Week }
 
 // Makes a trade in the floor's current tick, by sending the maker's order and then the taker's.
@@ -45,7 +45,7 @@ pub fn quiet_news() -> News {
 // Trades that make these profits, when they're settled at 200.
 pub fn ledger_making(profits: Profits) -> Ledger {
   var ledger = Ledger.new()
-  for at, maker in [Trader.you, :lena, :okoro, :mirza] {
+  for at, maker in all_stalls {
     taker_side: Side = if profits[at] > 0 { :buy } else { :sell }
     var left = profits[at].abs()
     while left > 0 {

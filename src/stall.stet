@@ -1,5 +1,6 @@
 // A market maker's stall. Yours and your rivals' are the same, and follow the same rules.
 import ./book { Book, Order }
+import ./exchange { Exchange }
 import ./floor { Floor }
 import ./trading { Owner, Price, Side, Tick, Trader }
 
@@ -75,6 +76,7 @@ pub fn Stall.obey(edit self, command: Command, edit floor: Floor) {
 
 // New prices send both of the stall's orders to the back of their queues.
 pub fn Stall.reprice(edit self, middle: Middle, margin: Margin, edit floor: Floor) {
+  claim before Exchange.submit(_, order, _, _) { order.trader.role is :stall }
   claim @keeps_to_quote(old self, floor, old floor)
   claim if middle == old @quote.middle and margin == old @quote.margin {
     identical(floor, old floor)
@@ -119,6 +121,7 @@ fn Stall.lower_size(edit self, edit floor: Floor) {
 
 // Call this once in each tick.
 pub fn Stall.tend(edit self, edit floor: Floor) {
+  claim before Exchange.submit(_, order, _, _) { order.trader.role is :stall }
   claim @keeps_to_quote(old self, floor, old floor)
 
   if @out_until is some(tick) and tick <= floor.tick {

@@ -42,7 +42,7 @@ README.md gives the rules of play. These are the ones that it and SPEC.md leave 
 - A quote that meets someone else's waiting order trades with it at once.
 - After -, a side that's short of the new size waits for the next top-up. After +, each side is
   topped up at once, but only once, so any new sacks that trade wait for the next top-up.
-- While you're pulled out, the keys change only the quotes that you'll come back with.
+- While you're pulled out, a new price or size changes only the quotes that you'll come back with.
 - Credit counts orders that are waiting, and an order is cut down to fit. Customers have no limit.
 - Every day starts with no sacks and fresh quotes. Cash may be overdrawn, with no interest or fees.
 
@@ -83,8 +83,8 @@ README.md gives the rules of play. These are the ones that it and SPEC.md leave 
 - A pause shows only the title bar with the clock, and how to go on or quit. Trading keys do nothing
   in it. The tick that going on plays comes before any later key, and the next comes a full tick
   later. Ringing the opening bell plays no tick.
-- A window that's too small takes no key but q and its answer. The welcome, the morning screens and
-  the review come back just as they were.
+- A window that's too small takes no keys but those for quitting. The welcome, the morning screens
+  and the review come back just as they were.
 - A week is under way from Monday's opening bell until it has a verdict. Only a plain y answers
   "Give up this week?" by quitting. Any other key but Ctrl-C, even q or Y, goes back and does
   nothing else. During trading q pauses first, and going back leaves the game paused.
